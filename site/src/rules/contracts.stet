@@ -1,0 +1,142 @@
+// Contracts, and what they owe on one company's loss.
+import ./money { Cents, Rate, whole }
+
+pub type CompanyId = Int
+
+// A percentage of a loss, up to a limit if there is one.
+pub data Share { rate: Rate, limit: Cents? = none }
+
+// The part of a loss that lies between two amounts.
+pub data Slice { from: Cents, to: Cents } where from < to
+
+pub type Terms = share(Share) | slice(Slice)
+
+// The buyer passes part of its loss to the seller.
+pub data Contract { key id: Int, buyer: CompanyId, seller: CompanyId, terms: Terms }
+
+pub fn Terms.limit(self) -> Cents? {
+  match self {
+    :share(share) => share.limit
+    :slice(slice) => slice.to - slice.from
+  }
+}
+
+// The percentage that a contract takes, which is nothing for a slice.
+pub fn rate_of(contract: Contract) -> Int {
+  if contract.terms is :share(share) { share.rate } else { 0 }
+}
+
+// The part of a loss that's in a contract's slice, which is nothing for a percentage.
+pub fn sliced(contract: Contract, loss: Cents) -> Cents {
+  :slice(slice) = contract.terms else return 0
+  loss.clamp(slice.from, slice.to) - slice.from
+}
+
+fn overlap(a: Contract, b: Contract) -> Bool {
+  a.terms is :slice(one)
+    and b.terms is :slice(other)
+    and one.from < other.to
+    and other.from < one.to
+}
+
+// Two slices would pay for the same dollars.
+pub data Overlap { first: Contract, second: Contract }
+
+// A company's percentages add up to `rate`, which is more than all of its loss.
+pub data TooMuchShared { buyer: CompanyId, rate: Int }
+
+// All the contracts that one company has bought. They never cover a dollar twice.
+pub type Cover { pub readonly contracts: List<Contract> }
+  claim are_apart(@contracts)
+  claim @contracts.sum(rate_of) <= whole
+
+pub spec fn are_apart(contracts: [Contract]) -> Bool {
+  every later in 0..contracts.size {
+    every earlier in 0..later { not overlap(contracts[earlier], contracts[later]) }
+  }
+}
+
+pub fn Cover.of(buyer: CompanyId, all: [Contract]) -> Cover {
+  spec own = all.filter(it => it.buyer == buyer)
+  claim succeeds == (are_apart(own) and own.sum(rate_of) <= whole)
+  claim if succeeds { result.contracts == own }
+
+  contracts = all.filter(it => it.buyer == buyer)
+  for at, second in contracts {
+    for first in contracts[..at] {
+      if overlap(first, second) { fail Overlap { first, second } }
+    }
+  }
+
+  rate = contracts.sum(rate_of)
+  if rate > whole { fail TooMuchShared { buyer, rate } }
+  Cover { contracts }
+}
+
+// Slices pay first, and the percentages apply to what they leave.
+pub fn Cover.left_by_slices(self, loss: Cents) -> Cents {
+  claim never panics
+
+  proof slices_fit(@contracts, loss)
+  loss - @contracts.sum(it => sliced(it, loss))
+}
+
+// What each contract owes on a loss. A percentage rounds down, so the buyer keeps any odd cent.
+pub fn Cover.owed(self, loss: Cents) -> List<Cents> {
+  claim result.size == @contracts.size
+  claim every at, contract in @contracts {
+    result[at] == promised(contract.terms, loss, @left_by_slices(loss))
+  }
+
+  // Nobody makes money from a flood.
+  claim result.sum() <= loss
+
+  left = @left_by_slices(loss)
+  var amounts = List<Cents>()
+  for at, contract in @contracts {
+    invariant (amounts.sum() - @contracts[..at].sum(it => sliced(it, loss))) * whole
+      <= left * @contracts[..at].sum(rate_of)
+
+    amounts.push(match contract.terms {
+      :slice(_) => sliced(contract, loss)
+      :share(share) => min(left * share.rate / whole, share.limit else left)
+    })
+  }
+
+  amounts
+}
+
+// What a contract's wording promises on a loss, of which the slices leave `left`.
+pub spec fn promised(terms: Terms, loss: Int, left: Int) -> Int {
+  match terms {
+    :slice(slice) => min(max(loss - slice.from, 0), slice.to - slice.from)
+    :share(share) => {
+      part = left * share.rate / 10_000
+      if share.limit is some(limit) and part > limit { limit } else { part }
+    }
+  }
+}
+
+// Slices that don't overlap take at most the whole loss, since each cent is in at most one.
+proof fn slices_fit(contracts: [Contract], loss: Cents) {
+  require are_apart(contracts)
+  claim contracts.sum(it => sliced(it, loss)) <= loss
+
+  if loss > 0 {
+    slices_fit(contracts, loss - 1)
+    cent_is_sliced_once(contracts, loss - 1, loss)
+  }
+}
+
+proof fn cent_is_sliced_once(contracts: [Contract], low: Cents, high: Cents) {
+  require are_apart(contracts) and high == low + 1
+  claim contracts.sum(it => sliced(it, high)) <= contracts.sum(it => sliced(it, low)) + 1
+
+  last = contracts.last() else return
+  others = contracts[..contracts.size - 1]
+  if sliced(last, high) == sliced(last, low) {
+    cent_is_sliced_once(others, low, high)
+  } else {
+    sum_same(others, it => sliced(it, high), it => sliced(it, low))
+  }
+}
