@@ -1,14 +1,7 @@
-fn share(rate: Rate, limit: Cents? = none) -> Terms { :share(Share { rate, limit }) }
-
-fn slice(from: Cents, to: Cents) -> Terms { :slice(Slice { from, to }) }
+import ./fixtures { contracts_of, share, slice }
 
 fn cover(all_terms: [Terms]) -> Cover {
-  Cover.of(1, List.filled_by(all_terms.size, id => Contract {
-    id,
-    buyer: 1,
-    seller: 2,
-    terms: all_terms[id],
-  }))
+  Cover.of(1, contracts_of(all_terms.map(terms => (1, 2, terms))))
 }
 
 test "a slice pays nothing up to its start, and no more past its end" {

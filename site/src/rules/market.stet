@@ -1,0 +1,92 @@
+// A set of companies and contracts that a loss can be followed through.
+import ./contracts { CompanyId, Contract, Cover }
+import ./money { Cents }
+import ./tiers { Circle, Tiers, chains_descend, climbs, is_circle, rank }
+
+// The flood falls first on the policyholders. They buy cover just as a company does, so a failed
+// insurer's share comes back to them by the same rule as any other.
+pub const policyholders: CompanyId = 0
+
+// `capital` is the most that the company could keep and stay in business, if that's known.
+pub data Company { key id: CompanyId, name: Text, capital: Cents? = none }
+
+pub type Malformed = no_policyholders | repeated_id | unknown_company | policyholders_sell
+
+// Only `Market.of` makes one, so every market on the page keeps these claims.
+pub type Market {
+  pub readonly companies: List<Company>,
+  pub readonly contracts: List<Contract>,
+  pub readonly tiers: Tiers,
+  pub readonly covers: Map<CompanyId, Cover>,
+}
+  claim are_distinct(@companies) and is_among(policyholders, @companies)
+  claim every contract in @contracts {
+    is_among(contract.buyer, @companies)
+      and is_among(contract.seller, @companies)
+      and contract.seller != policyholders
+  }
+  claim every company in @companies {
+    @covers.get(company.id) is some(cover)
+      and cover.contracts == @contracts.filter(it => it.buyer == company.id)
+  }
+  // Buyers are listed before their sellers.
+  claim climbs(@tiers, @contracts) and every company in @companies { @tiers.has(company.id) }
+  claim every later in 0..@companies.size {
+    every earlier in 0..later {
+      @tiers[@companies[earlier].id] <= @tiers[@companies[later].id]
+    }
+  }
+
+pub fn is_among(id: CompanyId, companies: [Company]) -> Bool { companies.any(it => it.id == id) }
+
+pub fn are_distinct(companies: [Company]) -> Bool {
+  claim result == every later in 0..companies.size {
+    every earlier in 0..later { companies[earlier].id != companies[later].id }
+  }
+
+  for at, company in companies {
+    if is_among(company.id, companies[..at]) { return false }
+  }
+
+  true
+}
+
+pub fn Market.of(companies: [Company], contracts: [Contract]) -> Market {
+  claim if succeeds {
+    is_permutation(result.companies, companies) and result.contracts == contracts
+  }
+
+  claim if fails Circle(circle) { is_circle(circle.companies, contracts) }
+
+  tiers = rank(companies.map(it => it.id), contracts, policyholders)
+  in_order = companies.sorted_by(it => tiers[it.id])
+  check_parties(in_order, contracts)
+  var covers = Map<CompanyId, Cover>()
+  for company in in_order { covers[company.id] = Cover.of(company.id, contracts) }
+
+  Market { companies: in_order, contracts, tiers, covers }
+}
+
+fn check_parties(companies: [Company], contracts: [Contract]) {
+  if not is_among(policyholders, companies) { fail Malformed.no_policyholders }
+  if not are_distinct(companies) { fail Malformed.repeated_id }
+  if contracts.any(it => it.seller == policyholders) { fail Malformed.policyholders_sell }
+  if not contracts.all(it => is_among(it.buyer, companies) and is_among(it.seller, companies)) {
+    fail Malformed.unknown_company
+  }
+}
+
+pub fn Market.company(self, id: CompanyId) -> Company? { @companies.first_where(it => it.id == id) }
+
+pub fn Market.name(self, id: CompanyId) -> Text {
+  @company(id)?.name else panic("the id is from another market")
+}
+
+// No company covers itself, through any number of others.
+pub proof fn cover_is_never_circular(market: Market, companies: [CompanyId]) {
+  claim not is_circle(companies, market.contracts)
+
+  if is_circle(companies, market.contracts) {
+    chains_descend(companies, market.contracts, market.tiers)
+  }
+}
