@@ -75,6 +75,7 @@ pub fn Cover.of(buyer: CompanyId, all: [Contract]) -> Cover {
 
 // Slices pay first, and the percentages apply to what they leave.
 pub fn Cover.left_by_slices(self, loss: Cents) -> Cents {
+  claim result == loss - @contracts.sum(it => in_slice(it.terms, loss))
   claim never panics
 
   proof slices_fit(@contracts, loss)
@@ -85,7 +86,7 @@ pub fn Cover.left_by_slices(self, loss: Cents) -> Cents {
 pub fn Cover.owed(self, loss: Cents) -> List<Cents> {
   claim result.size == @contracts.size
   claim every at, contract in @contracts {
-    result[at] == promised(contract.terms, loss, @left_by_slices(loss))
+    result[at] == promised(contract.terms, loss, @contracts)
   }
 
   // Nobody makes money from a flood.
@@ -106,15 +107,15 @@ pub fn Cover.owed(self, loss: Cents) -> List<Cents> {
   amounts
 }
 
-// What a contract's wording promises on a loss, of which the slices leave `left`.
-pub spec fn promised(terms: Terms, loss: Int, left: Int) -> Int {
-  match terms {
-    :slice(slice) => min(max(loss - slice.from, 0), slice.to - slice.from)
-    :share(share) => {
-      part = left * share.rate / 10_000
-      if share.limit is some(limit) and part > limit { limit } else { part }
-    }
-  }
+// What a contract's wording promises on a loss, given all the cover that its buyer has.
+pub spec fn promised(terms: Terms, loss: Int, cover: [Contract]) -> Int {
+  :share(share) = terms else return in_slice(terms, loss)
+  part = (loss - cover.sum(it => in_slice(it.terms, loss))) * share.rate / 10_000
+  if share.limit is some(limit) and part > limit { limit } else { part }
+}
+
+pub spec fn in_slice(terms: Terms, loss: Int) -> Int {
+  if terms is :slice(slice) { min(max(loss - slice.from, 0), slice.to - slice.from) } else { 0 }
 }
 
 // Slices that don't overlap take at most the whole loss, since each cent is in at most one.

@@ -22,3 +22,25 @@ pub fn contracts_of(deals: [Deal]) -> List<Contract> {
 pub fn market_of(deals: [Deal]) -> Market {
   Market.of(List.filled_by(6, id => Company { id, name: "Company {id}" }), contracts_of(deals))
 }
+
+pub type Party = Int where 0 <= it <= 5
+pub type Small = Int where 0 <= it <= 1000
+
+// A contract for a test to generate. Its amounts are small, so that losses land inside its slices.
+pub data Offer { buyer: Party, seller: Party, rate: Rate?, from: Small, limit: Small? }
+
+// Takes each offer that the market doesn't refuse.
+pub fn market_from(offers: [Offer]) -> Market {
+  var deals = List<Deal>()
+  for offer in offers {
+    terms = match offer.rate {
+      some(rate) => share(rate, limit: offer.limit)
+      none => slice(offer.from, offer.from + 1 + (offer.limit else 0))
+    }
+
+    deals.push((offer.buyer, offer.seller, terms))
+    _ = market_of(deals) catch _ { _ = deals.pop() }
+  }
+
+  market_of(deals)
+}

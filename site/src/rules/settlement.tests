@@ -1,0 +1,71 @@
+import ./fixtures { Offer, Party, Small, market_from, market_of, share, slice }
+
+// The policyholders insure 80% with 1. It buys a slice from 2, which shares half with 3.
+fn down_the_chain(flood: Cents, failed: [CompanyId]) -> Settlement {
+  settle(
+    market_of([(2, 3, share(5000)), (1, 2, slice(100, 700)), (0, 1, share(8000))]),
+    flood,
+    failed,
+  )
+}
+
+fn kept(settlement: Settlement) -> List<Int> { List.filled_by(4, id => settlement.kept(id)) }
+
+test "a loss is passed down a chain" {
+  expect kept(down_the_chain(1000, [])) == [200, 200, 300, 300]
+  expect kept(down_the_chain(100, [])) == [20, 80, 0, 0]
+  expect kept(down_the_chain(0, [])) == [0, 0, 0, 0]
+}
+
+test "a failed company's share falls back on its buyer" {
+  settlement = down_the_chain(1000, [3])
+  expect kept(settlement) == [200, 200, 600, 0]
+  expect List.filled_by(4, id => settlement.fell_back(id)) == [0, 0, 300, 0]
+}
+
+test "a failed company has nothing to claim from its own cover" {
+  expect kept(down_the_chain(1000, [2])) == [200, 800, 0, 0]
+  expect kept(down_the_chain(1000, [2, 3])) == [200, 800, 0, 0]
+}
+
+test "a failed insurer's share falls back on the policyholders" {
+  expect kept(down_the_chain(1000, [1])) == [1000, 0, 0, 0]
+}
+
+test "a slice applies to everything that reaches its buyer, by any route" {
+  market = market_of([
+    (2, 3, slice(500, 900)), (0, 2, share(4000)), (0, 1, share(6000)), (1, 2, share(5000)),
+  ])
+  expect kept(settle(market, 1000, [])) == [0, 300, 500, 200]
+}
+
+// This model works backward from each company, with no tiers, and counts a slice a cent at a time.
+fn model_loss(id: CompanyId, all: [Contract], flood: Int, failed: [CompanyId]) -> Int {
+  if id == 0 { return flood }
+  all.filter(it => it.seller == id).sum(it => model_paid(it, all, flood, failed))
+}
+
+fn model_paid(contract: Contract, all: [Contract], flood: Int, failed: [CompanyId]) -> Int {
+  if failed.has(contract.seller) { return 0 }
+  cents = List.filled_by(model_loss(contract.buyer, all, flood, failed), cent => cent)
+  :share(terms) = contract.terms else return cents.count(cent => takes(contract, cent))
+  left = cents.count(cent => not all.any(it => it.buyer == contract.buyer and takes(it, cent)))
+  min(left * terms.rate / 10_000, terms.limit else flood)
+}
+
+fn takes(contract: Contract, cent: Int) -> Bool {
+  contract.terms is :slice(layer) and layer.from <= cent < layer.to
+}
+
+test "matches a slow model" (offers: List<Offer>, flood: Small, casualties: (Party?, Party?)) {
+  insurance = Offer { buyer: 0, seller: 1, rate: 9000, from: 0, limit: none }
+  market = market_from([insurance] + offers)
+  failed = [casualties.0, casualties.1].filter_map(it => it.map(id => Int(id)))
+  settlement = settle(market, flood, failed)
+  expect settlement.payments.size == market.contracts.size
+  for payment in settlement.payments {
+    expect payment.paid == model_paid(payment.contract, market.contracts, flood, failed)
+  }
+
+  expect market.companies.sum(it => settlement.kept(it.id)) == flood
+}

@@ -1,0 +1,132 @@
+part of settlement
+
+// A company has claimed on all its cover, and has passed on no more than it received.
+spec fn is_settled(id: CompanyId, market: Market, flood: Int, payments: [Payment]) -> Bool {
+  claims = payments.filter(it => it.contract.buyer == id)
+  left_with(id, flood, payments) >= 0
+    and market.covers.get(id) is some(cover)
+    and follows_terms(claims, cover, loss_of(id, flood, payments))
+}
+
+// A company's claims settle it, and leave the companies before it as they were.
+proof fn turn_settles(
+  market: Market,
+  turn: Int,
+  flood: Cents,
+  payments: [Payment],
+  claims: [Payment],
+) {
+  require 0 <= turn < market.companies.size
+
+  spec id = market.companies[turn].id
+
+  require every payment in payments { is_among(payment.contract.buyer, market.companies[..turn]) }
+  require every done in market.companies[..turn] { is_settled(done.id, market, flood, payments) }
+  require follows_terms(claims, market.covers[id], loss_of(id, flood, payments))
+  require claims.sum(it => it.paid) <= loss_of(id, flood, payments)
+
+  claim every done in market.companies[..turn + 1] {
+    is_settled(done.id, market, flood, payments + claims)
+  }
+
+  prove every payment in claims {
+    payment.contract.buyer == id and market.contracts.has(payment.contract)
+  }
+
+  own_claims_settle(id, market, flood, payments, claims)
+  prove every done in market.companies[..turn] {
+    is_settled(done.id, market, flood, payments + claims)
+  } by {
+    bystander_stays_settled(done.id, market, flood, payments, claims)
+  }
+}
+
+proof fn own_claims_settle(
+  id: CompanyId,
+  market: Market,
+  flood: Cents,
+  payments: [Payment],
+  claims: [Payment],
+) {
+  require every payment in payments { payment.contract.buyer != id }
+  require every payment in claims {
+    payment.contract.buyer == id and payment.contract.seller != id
+  }
+
+  require market.covers.get(id) is some(cover)
+    and follows_terms(claims, cover, loss_of(id, flood, payments))
+  require claims.sum(it => it.paid) <= loss_of(id, flood, payments)
+  claim is_settled(id, market, flood, payments + claims)
+
+  prove loss_of(id, flood, payments + claims) == loss_of(id, flood, payments)
+  prove (payments + claims).filter(it => it.contract.buyer == id) == claims
+}
+
+proof fn bystander_stays_settled(
+  id: CompanyId,
+  market: Market,
+  flood: Cents,
+  payments: [Payment],
+  claims: [Payment],
+) {
+  require is_settled(id, market, flood, payments)
+  require every payment in claims {
+    payment.contract.buyer != id and payment.contract.seller != id
+  }
+
+  claim is_settled(id, market, flood, payments + claims)
+
+  prove loss_of(id, flood, payments + claims) == loss_of(id, flood, payments)
+  prove (payments + claims).filter(it => it.contract.buyer == id)
+    == payments.filter(it => it.contract.buyer == id)
+}
+
+// Each payment takes from one company just what it gives to another.
+proof fn nothing_is_lost(companies: [Company], flood: Cents, payments: [Payment]) {
+  require are_distinct(companies) and is_among(policyholders, companies)
+  require every payment in payments {
+    is_among(payment.contract.buyer, companies) and is_among(payment.contract.seller, companies)
+  }
+
+  claim companies.sum(it => left_with(it.id, flood, payments)) == flood
+
+  if payments.last() is some(last) {
+    earlier = payments[..payments.size - 1]
+    nothing_is_lost(companies, flood, earlier)
+    counted_once(companies, last.contract.buyer, last.paid)
+    counted_once(companies, last.contract.seller, last.paid)
+    payment_moves(companies, flood, payments)
+  } else {
+    counted_once(companies, policyholders, flood)
+    sum_same(
+      companies,
+      it => left_with(it.id, flood, payments),
+      it => if it.id == policyholders { flood } else { 0 },
+    )
+  }
+}
+
+spec fn given_to(companies: [Company], id: CompanyId, amount: Int) -> Int {
+  companies.sum(it => if it.id == id { amount } else { 0 })
+}
+
+proof fn payment_moves(companies: [Company], flood: Cents, payments: [Payment]) {
+  require payments.size > 0
+
+  spec last = payments[payments.size - 1]
+  claim companies.sum(it => left_with(it.id, flood, payments))
+    == companies.sum(it => left_with(it.id, flood, payments[..payments.size - 1]))
+      + given_to(companies, last.contract.seller, last.paid)
+      - given_to(companies, last.contract.buyer, last.paid)
+
+  if companies.size > 0 {
+    payment_moves(companies[..companies.size - 1], flood, payments)
+  }
+}
+
+proof fn counted_once(companies: [Company], id: CompanyId, amount: Cents) {
+  require are_distinct(companies)
+  claim given_to(companies, id, amount) == if is_among(id, companies) { amount } else { 0 }
+
+  if companies.size > 0 { counted_once(companies[..companies.size - 1], id, amount) }
+}
