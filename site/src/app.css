@@ -1,0 +1,34 @@
+.page {
+  --gutter: max(clamp(0.75rem, 2vw, 1.5rem), (100% - 100rem) / 2);
+  min-height: 100dvh;
+  background: linear-gradient(var(--deep), var(--deep)) top / 100% 14rem no-repeat var(--ground);
+}
+
+.masthead {
+  display: flex;
+  flex-wrap: wrap;
+  align-items: center;
+  justify-content: space-between;
+  gap: 0.75rem 2rem;
+  padding: 1rem var(--gutter);
+  color-scheme: dark;
+  color: white;
+  background: var(--deep);
+}
+
+hgroup { display: flex; flex-flow: row wrap; align-items: center; gap: 0.1rem 1.25rem; }
+hgroup p { margin: 0; color: var(--foam); }
+h1 { display: flex; align-items: center; gap: 0.6rem; font-size: 1.65rem; }
+h1 :global(svg) { color: var(--surf); }
+
+main {
+  display: grid;
+  grid-template-columns: minmax(0, 1fr) 23rem;
+  align-items: start;
+  gap: 1rem;
+  padding: 0 var(--gutter) 3rem;
+}
+
+@media (max-width: 68rem) {
+  main { grid-template-columns: minmax(0, 1fr); }
+}

@@ -1,0 +1,54 @@
+// Markets to start from. The companies are made up.
+import ./rules/contracts { CompanyId, Contract, Share, Slice, Terms }
+import ./rules/market { Company, policyholders }
+import ./rules/money { million }
+import ./rules/scenario { Scenario }
+
+// If Atlas fails, each tier in turn is left with more than its capital.
+pub fn river_valley() -> Scenario {
+  var it = blank()
+  riverside = company(edit it, "Riverside Mutual", 90)
+  levee = company(edit it, "Levee & County", 80)
+  harbor = company(edit it, "Harbor Home", 60)
+  meridian = company(edit it, "Meridian Re", 150)
+  northgate = company(edit it, "Northgate Re", 110)
+  alpine = company(edit it, "Alpine Retro", 120)
+  atlas = company(edit it, "Atlas Fund", 200)
+  buy(edit it, policyholders, riverside, share(40))
+  buy(edit it, policyholders, levee, share(30))
+  buy(edit it, policyholders, harbor, share(20))
+  buy(edit it, riverside, meridian, slice(40, 220))
+  buy(edit it, levee, meridian, slice(100, 200))
+  buy(edit it, levee, northgate, share(60))
+  buy(edit it, harbor, northgate, slice(30, 130))
+  buy(edit it, meridian, alpine, slice(60, 260))
+  buy(edit it, northgate, alpine, share(50, up_to: 80))
+  buy(edit it, northgate, atlas, slice(100, 160))
+  buy(edit it, alpine, atlas, slice(70, 270))
+  it
+}
+
+pub fn blank() -> Scenario {
+  Scenario {
+    flood: 500 * million,
+    scale: 1000 * million,
+    companies: [Company { id: policyholders, name: "Policyholders" }],
+  }
+}
+
+// These helpers take amounts in millions of dollars.
+fn company(edit scenario: Scenario, name: Str, capital: Int) -> CompanyId {
+  id = scenario.companies.size
+  scenario.companies.push(Company { id, name, capital: capital * million })
+  id
+}
+
+fn buy(edit scenario: Scenario, buyer: CompanyId, seller: CompanyId, terms: Terms) {
+  scenario.contracts.push(Contract { id: scenario.contracts.size, buyer, seller, terms })
+}
+
+fn share(percent: Int, up_to: Int? = none) -> Terms {
+  :share(Share { rate: percent * 100, limit: up_to.map(it => it * million) })
+}
+
+fn slice(from: Int, to: Int) -> Terms { :slice(Slice { from: from * million, to: to * million }) }

@@ -1,0 +1,13 @@
+// The scenario that's open, all that follows from it, and the ways to change it.
+import ./examples
+import ./rules/money { Cents }
+import ./rules/settlement { settle }
+
+pub var scenario = examples.river_valley()
+
+pub live market = @scenario.market() catch _ { panic("a scenario is checked before it's kept") }
+pub live outcome = settle(@market, @scenario.flood, @scenario.failed)
+
+pub fn set_flood(flood: Cents) { @scenario.set_flood(flood) }
+
+pub fn slide_flood(flood: Cents) { @scenario.flood = flood }

@@ -1,0 +1,13 @@
+fn scale_after(flood: Cents) -> Cents {
+  var scenario = Scenario { flood: 500_000, scale: 1_000_000, companies: [] }
+  scenario.set_flood(flood)
+  scenario.scale
+}
+
+test "the scale follows a flood only when that leaves its range" {
+  expect scale_after(each(0, 50_000, 1_000_000)) == 1_000_000
+  expect scale_after(1_000_001) == 5_000_000
+  expect scale_after(9_000) == 20_000
+  expect scale_after(1) == 1000
+  expect scale_after(max_cents) == max_cents
+}

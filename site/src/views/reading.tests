@@ -1,0 +1,16 @@
+// Ways for the page tests to read the page.
+import test_tabs { BrowserTab, css }
+
+// Each line of "Where it finally rests", such as "Atlas Fund $160,000,000.00".
+pub fn resting(tab: BrowserTab) -> List<Text> {
+  amounts = tab.texts(css(".resting .amount"))
+  names = tab.texts(css(".resting .name"))
+  List.filled_by(names.size, at => "{names[at]} {amounts[at]}")
+}
+
+pub fn total_kept(tab: BrowserTab) -> Text { tab.texts(css(".total output")).join("") }
+
+pub fn enter_flood(tab: BrowserTab, typed: Str) {
+  tab.type("Flood loss", typed)
+  tab.press("enter")
+}
