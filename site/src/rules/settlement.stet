@@ -30,6 +30,9 @@ pub fn Settlement.kept(self, id: CompanyId) -> Int {
 // The part of what a company keeps that its failed sellers should have paid.
 pub fn Settlement.fell_back(self, id: CompanyId) -> Int { @claims_by(id).sum(it => it.unpaid()) }
 
+// What a failed company owes and can't pay.
+pub fn Settlement.unpaid_by(self, id: CompanyId) -> Int { @claims_on(id).sum(it => it.unpaid()) }
+
 pub fn Settlement.claims_by(self, buyer: CompanyId) -> List<Payment> {
   @payments.filter(it => it.contract.buyer == buyer)
 }
