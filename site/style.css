@@ -32,3 +32,18 @@
 }
 
 .panel h2 { font-size: 1.25rem; }
+
+.legend {
+  display: flex;
+  flex-wrap: wrap;
+  gap: 0.25rem 1.25rem;
+  margin: 0;
+  padding: 0;
+  font-size: 0.8rem;
+  color: var(--muted-foreground);
+}
+
+.legend li { display: flex; align-items: center; gap: 0.4rem; margin: 0; }
+.swatch { width: 0.8rem; height: 0.8rem; border-radius: 2px; }
+.swatch.passed { background: var(--water); }
+.swatch.kept { background: var(--silt); }

@@ -1,4 +1,5 @@
 import icons { Icon }
+import ./views/diagram { Diagram }
 import ./views/flood { FloodControl }
 import ./views/resting { RestingPlaces }
 
@@ -12,6 +13,10 @@ view Page() {
       <FloodControl/>
     </header>
     <main>
+      <section class="panel">
+        <h2>"How the loss flows"</h2>
+        <Diagram/>
+      </section>
       <aside class="panel"><RestingPlaces/></aside>
     </main>
   </div>

@@ -11,7 +11,10 @@ pub fn arrange(market: Market) -> List<List<Slot>> {
   var columns = List<List<Slot>>()
   for tier in 0..=last_tier {
     var slots = slots_in(market, tier)
-    if columns.last() is some(previous) { slots.sort_by(slot => pull(market, slot, tier, previous)) }
+    if columns.last() is some(previous) {
+      slots.sort_by(slot => pull(market, slot, tier, previous))
+    }
+
     columns.push(slots)
   }
 
@@ -28,7 +31,8 @@ pub fn slot_of(market: Market, contract: Contract, tier: Int) -> Slot? {
 
 fn slots_in(market: Market, tier: Int) -> List<Slot> {
   companies = market.companies.filter(it => market.tiers[it.id] == tier)
-  lanes = market.contracts.filter_map(it => slot_of(market, it, tier)).filter(it => it is :lane(_, _))
+  lanes =
+    market.contracts.filter_map(it => slot_of(market, it, tier)).filter(it => it is :lane(_, _))
   companies.map(it => Slot.company(it.id)) + lanes
 }
 

@@ -4,7 +4,7 @@ import ../rules/market { Market }
 import ../rules/settlement { Payment, Settlement }
 import ./columns { Slot, arrange, slot_of }
 
-pub const tank_width = 144.0
+pub const tank_width = 138.0
 pub const label_height = 44.0
 const flood_height = 300.0
 const least_width = 1000.0

@@ -1,0 +1,32 @@
+.diagram { display: block; width: 100%; background: var(--card); }
+
+.bed { fill: var(--water); opacity: 0.3; transition: opacity 0.2s; }
+.stream:hover .bed { opacity: 0.5; }
+.dry { fill: none; stroke: var(--input); stroke-dasharray: 2 4; }
+
+.current {
+  fill: none;
+  stroke: white;
+  stroke-width: 1.5;
+  stroke-linecap: round;
+  stroke-dasharray: 9 31;
+  opacity: 0.7;
+  pointer-events: none;
+  animation: run 1.6s linear infinite;
+}
+
+@keyframes run { to { stroke-dashoffset: -40; } }
+@media (prefers-reduced-motion: reduce) { .current { animation: none; } }
+
+.label { fill: var(--muted); }
+.rim { fill: none; stroke: var(--input); stroke-width: 0.75; }
+.name { font-size: 13px; font-weight: 600; fill: var(--foreground); }
+.summary { font-size: 11px; fill: var(--muted-foreground); }
+
+:is(.passed, .kept) rect { stroke: #ffffff66; stroke-width: 0.5; }
+.note, .sum { dominant-baseline: central; fill: white; }
+.note { font-size: 10px; }
+.sum { font-size: 12px; font-weight: 600; text-anchor: end; }
+.passed rect { fill: var(--water); }
+.kept rect { fill: var(--silt); }
+.kept text { fill: #382704; }

@@ -1,0 +1,104 @@
+// The flow diagram, in which the loss runs from left to right and settles as it goes.
+import extra/zoomable { Zoomable }
+import ../drawing/layout { Stream, Tank, height_of, label_height, lay_out, tank_width }
+import ../model
+import ../rules/money
+import ../wording
+
+// A band that's thinner than this has no room for its amount.
+const text_height = 13.0
+const longest_label = 17
+
+live layout = lay_out(model.market, model.outcome)
+
+pub view Diagram() {
+  <Zoomable label="How the loss flows" most={4.0}>
+    <svg class="diagram" viewBox="0 0 {@layout.width} {@layout.height}">
+      for stream in @layout.streams key stream.payment.contract.id { <Ribbon stream={stream}/> }
+      for tank in @layout.tanks { <Vessel tank={tank}/> }
+    </svg>
+  </Zoomable>
+  <ul class="legend">
+    <li><span class="swatch passed"></span>"Passed on"</li>
+    <li><span class="swatch kept"></span>"Kept"</li>
+  </ul>
+}
+
+view Ribbon(stream: Stream) {
+  live payment = stream.payment
+  live currents = (stream.thickness / 16.0).ceil().to_int_clamped(0, 20)
+
+  <g class="stream" data-contract={@payment.contract.id}>
+    <title>
+      "{model.market.name(@payment.contract.buyer)} to {model.market.name(@payment.contract.seller)}: "
+      {money.exact(@payment.paid)}
+    </title>
+    if @payment.owed == 0 {
+      <path class="dry" d={stream.current(0.0)}/>
+    } else {
+      <path class="bed" d={stream.outline(max(stream.thickness, 1.0))}/>
+    }
+    for line in 0..@currents {
+      <path
+        class="current"
+        d={stream.current((F64(line) + 0.5) / F64(@currents))}
+        style.animation-delay="{line * line * -370}ms"
+      />
+    }
+  </g>
+}
+
+view Vessel(tank: Tank) {
+  live name = model.market.name(tank.id)
+  live kept = model.outcome.kept(tank.id)
+  live silt = height_of(@kept, model.outcome)
+  live outflows = @layout.streams.filter(it => it.payment.contract.buyer == tank.id)
+  live summary = "keeps {money.rounded(@kept)} of {money.rounded(model.outcome.received(tank.id))}"
+
+  <g class="tank" data-company={tank.id} transform="translate({tank.x} {tank.top})">
+    <title>"{@name} {@summary}"</title>
+    <rect class="label" y={-label_height} width={tank_width} height={label_height}/>
+    <text class="name" x="9" y="-26">{shorten(@name)}</text>
+    <text class="summary" x="9" y="-10">{@summary}</text>
+    for stream in @outflows key stream.payment.contract.id {
+      <Band
+        class="passed"
+        top={stream.edge[0].y - tank.top}
+        cents={stream.payment.owed}
+        note={wording.terms_label(stream.payment.contract.terms)}
+      />
+    }
+    <Band class="kept" top={tank.depth - @silt} cents={@kept}/>
+    <rect
+      class="rim"
+      y={-label_height}
+      width={tank_width}
+      height={label_height + tank.depth}
+      rx="2"
+    />
+  </g>
+}
+
+view Band(top: F64, cents: Int, note: Str = "", ...g) {
+  live height = height_of(cents, model.outcome)
+
+  if cents > 0 {
+    <g ...>
+      <rect y={top} width={tank_width} height={@height}/>
+      if @height >= text_height {
+        if not note.is_empty() {
+          <text class="note" x="9" y={top + @height / 2.0}>{note}</text>
+        }
+        <text class="sum" x={tank_width - 7.0} y={top + @height / 2.0}>{money.rounded(cents)}</text>
+      }
+    </g>
+  }
+}
+
+fn shorten(name: Str) -> Text {
+  if name.char_count() <= longest_label {
+    name
+  } else {
+    "{name.first_bytes(longest_label - 1).trim()}…"
+  }
+}

@@ -1,0 +1,34 @@
+import test_tabs { css, open_tab }
+import ./reading { enter_flood }
+
+with test_tabs
+
+test "each tank is labeled with what it keeps and what it passes on" {
+  tab = open_tab("/")
+  expect tab.texts(css(".tank .summary")) == [
+    "keeps $50M of $500M",
+    "keeps $40M of $200M",
+    "keeps $40M of $150M",
+    "keeps $30M of $100M",
+    "keeps $60M of $210M",
+    "keeps $50M of $130M",
+    "keeps $70M of $200M",
+    "keeps $160M of $160M",
+  ]
+  expect tab.texts(css("[data-company='2'] .name")) == ["Levee & County"]
+  expect tab.texts(css("[data-company='2'] .passed text")) == ["$100M–200M", "$50M", "60%", "$60M"]
+  expect tab.texts(css("[data-company='2'] .kept text")) == ["$40M"]
+}
+
+test "bands are as deep as their part of the flood" {
+  tab = open_tab("/")
+  silt = css("[data-company='6'] .kept rect")
+  expect (tab.attribute(silt, "y"), tab.attribute(silt, "height")) == (some("78"), some("42"))
+}
+
+test "a contract that the flood doesn't reach is drawn dry" {
+  tab = open_tab("/")
+  expect (tab.count(css(".stream .bed")), tab.count(css(".stream .dry"))) == (11, 0)
+  enter_flood(tab, "50m")
+  expect (tab.count(css(".stream .bed")), tab.count(css(".stream .dry"))) == (5, 6)
+}
