@@ -31,7 +31,11 @@
   background: var(--card);
 }
 
-.panel h2 { font-size: 1.25rem; }
+.panel > header { display: flex; flex-wrap: wrap; align-items: center; gap: 0.4rem; }
+.panel h2 { flex: auto; min-width: 0; font-size: 1.25rem; }
+
+button.name { display: inline; text-align: start; white-space: normal; overflow-wrap: anywhere; text-decoration: none; }
+button.name:hover { text-decoration: underline; }
 
 .legend {
   display: flex;

@@ -1,6 +1,8 @@
 import icons { Icon }
+import ./selection
 import ./views/diagram { Diagram }
 import ./views/flood { FloodControl }
+import ./views/inspector { Inspector }
 import ./views/resting { RestingPlaces }
 
 view Page() {
@@ -17,7 +19,13 @@ view Page() {
         <h2>"How the loss flows"</h2>
         <Diagram/>
       </section>
-      <aside class="panel"><RestingPlaces/></aside>
+      <aside class="panel">
+        if selection.company is some(company) {
+          <Inspector company={company}/>
+        } else {
+          <RestingPlaces/>
+        }
+      </aside>
     </main>
   </div>
 }

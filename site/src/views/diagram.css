@@ -18,6 +18,10 @@
 @keyframes run { to { stroke-dashoffset: -40; } }
 @media (prefers-reduced-motion: reduce) { .current { animation: none; } }
 
+.tank { cursor: pointer; outline: none; }
+.tank:hover .rim { stroke: var(--foreground); stroke-width: 1.5; }
+.tank:is(.chosen, :focus-visible) .rim { stroke: var(--foreground); stroke-width: 2.5; }
+
 .label { fill: var(--muted); }
 .rim { fill: none; stroke: var(--input); stroke-width: 0.75; }
 .name { font-size: 13px; font-weight: 600; fill: var(--foreground); }

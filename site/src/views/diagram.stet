@@ -3,6 +3,7 @@ import extra/zoomable { Zoomable }
 import ../drawing/layout { Stream, Tank, height_of, label_height, lay_out, tank_width }
 import ../model
 import ../rules/money
+import ../selection
 import ../wording
 
 // A band that's thinner than this has no room for its amount.
@@ -55,7 +56,18 @@ view Vessel(tank: Tank) {
   live outflows = @layout.streams.filter(it => it.payment.contract.buyer == tank.id)
   live summary = "keeps {money.rounded(@kept)} of {money.rounded(model.outcome.received(tank.id))}"
 
-  <g class="tank" data-company={tank.id} transform="translate({tank.x} {tank.top})">
+  <g
+    class="tank"
+    class.chosen={selection.company?.id == tank.id}
+    data-company={tank.id}
+    transform="translate({tank.x} {tank.top})"
+    role="button"
+    tabindex="0"
+    aria-label="Inspect {@name}"
+    on.click={selection.choose(tank.id)}
+    on.keydown.enter={selection.choose(tank.id)}
+    on.keydown.space.prevent={selection.choose(tank.id)}
+  >
     <title>"{@name} {@summary}"</title>
     <rect class="label" y={-label_height} width={tank_width} height={label_height}/>
     <text class="name" x="9" y="-26">{shorten(@name)}</text>
@@ -65,7 +77,7 @@ view Vessel(tank: Tank) {
         class="passed"
         top={stream.edge[0].y - tank.top}
         cents={stream.payment.owed}
-        note={wording.terms_label(stream.payment.contract.terms)}
+        note={wording.terms_label(stream.payment.contract)}
       />
     }
     <Band class="kept" top={tank.depth - @silt} cents={@kept}/>

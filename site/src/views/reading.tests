@@ -14,3 +14,8 @@ pub fn enter_flood(tab: BrowserTab, typed: Str) {
   tab.type("Flood loss", typed)
   tab.press("enter")
 }
+
+pub fn inspect(tab: BrowserTab, name: Str) { tab.click("Inspect {name}") }
+
+// What the inspected company receives, passes on and keeps.
+pub fn figures(tab: BrowserTab) -> List<Text> { tab.texts(css(".account .figure")) }

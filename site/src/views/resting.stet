@@ -1,6 +1,7 @@
 import ../model
 import ../rules/market { Company }
 import ../rules/money
+import ./company_link { CompanyLink }
 
 // What each company is left with, largest first, and the sum that they come to.
 pub view RestingPlaces() {
@@ -23,7 +24,7 @@ view Place(company: Company, largest: Int) {
   fn width(cents: Int) -> F64 { 100.0 * F64(cents) / F64(max(largest, 1)) }
 
   <li>
-    <span class="name">{company.name}</span>
+    <span><CompanyLink id={company.id}/></span>
     <span class="amount">{money.exact(@kept)}</span>
     <span class="bar"><span class="kept" style.width="{width(@kept)}%"></span></span>
   </li>

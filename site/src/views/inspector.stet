@@ -1,0 +1,60 @@
+// One company's side of the flood.
+import icons { Icon }
+import ../model
+import ../rules/contracts { CompanyId }
+import ../rules/market { Company, policyholders }
+import ../rules/money
+import ../rules/settlement { Payment }
+import ../selection
+import ../wording
+import ./company_link { CompanyLink }
+
+pub view Inspector(company: Company) {
+  <header>
+    <h2 id="inspector" tabindex="-1">{company.name}</h2>
+    <button class="ghost icon" aria-label="Back to the overview" on.click={selection.clear()}>
+      <Icon name={icons.x}/>
+    </button>
+  </header>
+  <Account company={company}/>
+}
+
+view Account(company: Company) {
+  live id = company.id
+
+  <div class="account">
+    <Heading label="Receives" cents={model.outcome.received(@id)}/>
+    <ul class="incoming">
+      claims = model.outcome.claims_on(@id)
+      for payment in claims key payment.contract.id {
+        <Entry direction="from" other={payment.contract.buyer} payment={payment}/>
+      }
+      if @id == policyholders {
+        <li class="muted">"The whole flood falls here first."</li>
+      } else if claims.is_empty() {
+        <li class="muted">"Nobody has bought its cover."</li>
+      }
+    </ul>
+    <Heading label="Passes on" cents={model.outcome.passed_on(@id)}/>
+    <ul class="outgoing">
+      claims = model.outcome.claims_by(@id)
+      for payment in claims key payment.contract.id {
+        <Entry direction="to" other={payment.contract.seller} payment={payment}/>
+      }
+      if claims.is_empty() { <li class="muted">"No cover has been bought."</li> }
+    </ul>
+    <Heading label="Keeps" cents={model.outcome.kept(@id)}/>
+  </div>
+}
+
+view Heading(label: Str, cents: Int) {
+  <h3>{label} <span class="figure">{money.exact(cents)}</span></h3>
+}
+
+view Entry(direction: Str, other: CompanyId, payment: Payment) {
+  <li>
+    <span>"{direction} " <CompanyLink id={other}/></span>
+    <span class="amount">{money.exact(payment.paid)}</span>
+    <small class="muted">{wording.terms(payment.contract, model.market)}</small>
+  </li>
+}
