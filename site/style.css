@@ -51,3 +51,4 @@ button.name:hover { text-decoration: underline; }
 .swatch { width: 0.8rem; height: 0.8rem; border-radius: 2px; }
 .swatch.passed { background: var(--water); }
 .swatch.kept { background: var(--silt); }
+.swatch.returned { background: var(--breach); }

@@ -1,8 +1,10 @@
 import icons { Icon }
 import ./selection
 import ./views/diagram { Diagram }
+import ./views/failures { Failures }
 import ./views/flood { FloodControl }
 import ./views/inspector { Inspector }
+import ./views/prompt { Prompt }
 import ./views/resting { RestingPlaces }
 
 view Page() {
@@ -17,7 +19,9 @@ view Page() {
     <main>
       <section class="panel">
         <h2>"How the loss flows"</h2>
+        <Prompt/>
         <Diagram/>
+        <Failures/>
       </section>
       <aside class="panel">
         if selection.company is some(company) {

@@ -1,5 +1,6 @@
 // The scenario that's open, all that follows from it, and the ways to change it.
 import ./examples
+import ./rules/contracts { CompanyId }
 import ./rules/money { Cents }
 import ./rules/settlement { settle }
 
@@ -11,3 +12,9 @@ pub live outcome = settle(@market, @scenario.flood, @scenario.failed)
 pub fn set_flood(flood: Cents) { @scenario.set_flood(flood) }
 
 pub fn slide_flood(flood: Cents) { @scenario.flood = flood }
+
+pub fn set_failed(id: CompanyId, is_failed: Bool) { @scenario.set_failed(id, is_failed) }
+
+pub fn restore_all() { @scenario.failed.clear() }
+
+pub fn has_failed(id: CompanyId) -> Bool { @scenario.failed.has(id) }

@@ -31,3 +31,8 @@ fn scale_for(flood: Cents) -> Cents {
 
   max_cents
 }
+
+pub fn Scenario.set_failed(edit self, id: CompanyId, is_failed: Bool) {
+  @failed.retain(it => it != id)
+  if is_failed { @failed.push(id) }
+}

@@ -27,10 +27,20 @@
 .name { font-size: 13px; font-weight: 600; fill: var(--foreground); }
 .summary { font-size: 11px; fill: var(--muted-foreground); }
 
-:is(.passed, .kept) rect { stroke: #ffffff66; stroke-width: 0.5; }
+:is(.passed, .kept, .returned) rect { stroke: #ffffff66; stroke-width: 0.5; }
 .note, .sum { dominant-baseline: central; fill: white; }
 .note { font-size: 10px; }
 .sum { font-size: 12px; font-weight: 600; text-anchor: end; }
 .passed rect { fill: var(--water); }
 .kept rect { fill: var(--silt); }
 .kept text { fill: #382704; }
+.returned rect { fill: var(--breach); }
+
+/* The current runs backward from a company that can't pay. */
+.broken .bed { fill: var(--breach); }
+.broken .current { animation-direction: reverse; }
+.hatch { fill: var(--breach); opacity: 0.35; }
+.failed .label { fill: var(--destructive-soft); }
+.failed :is(.name, .summary) { fill: var(--destructive); }
+.failed .name { text-decoration: line-through; }
+.tank.failed .rim { stroke: var(--destructive); stroke-dasharray: 5 3; }

@@ -15,6 +15,15 @@ live layout = lay_out(model.market, model.outcome)
 pub view Diagram() {
   <Zoomable label="How the loss flows" most={4.0}>
     <svg class="diagram" viewBox="0 0 {@layout.width} {@layout.height}">
+      <pattern
+        id="hatching"
+        width="8"
+        height="8"
+        patternUnits="userSpaceOnUse"
+        patternTransform="rotate(45)"
+      >
+        <rect class="hatch" width="2" height="8"/>
+      </pattern>
       for stream in @layout.streams key stream.payment.contract.id { <Ribbon stream={stream}/> }
       for tank in @layout.tanks { <Vessel tank={tank}/> }
     </svg>
@@ -22,6 +31,8 @@ pub view Diagram() {
   <ul class="legend">
     <li><span class="swatch passed"></span>"Passed on"</li>
     <li><span class="swatch kept"></span>"Kept"</li>
+    <li><span class="swatch returned"></span>"Kept because a company failed"</li>
+    <li>"Choose a company to see its account."</li>
   </ul>
 }
 
@@ -29,10 +40,15 @@ view Ribbon(stream: Stream) {
   live payment = stream.payment
   live currents = (stream.thickness / 16.0).ceil().to_int_clamped(0, 20)
 
-  <g class="stream" data-contract={@payment.contract.id}>
+  <g
+    class="stream"
+    class.broken={model.has_failed(@payment.contract.seller)}
+    data-contract={@payment.contract.id}
+  >
     <title>
       "{model.market.name(@payment.contract.buyer)} to {model.market.name(@payment.contract.seller)}: "
-      {money.exact(@payment.paid)}
+      {money.exact(@payment.owed)}
+      if @payment.unpaid() > 0 { " unpaid" }
     </title>
     if @payment.owed == 0 {
       <path class="dry" d={stream.current(0.0)}/>
@@ -52,12 +68,18 @@ view Ribbon(stream: Stream) {
 view Vessel(tank: Tank) {
   live name = model.market.name(tank.id)
   live kept = model.outcome.kept(tank.id)
-  live silt = height_of(@kept, model.outcome)
+  live silt = @kept - model.outcome.fell_back(tank.id)
+  live has_failed = model.has_failed(tank.id)
   live outflows = @layout.streams.filter(it => it.payment.contract.buyer == tank.id)
-  live summary = "keeps {money.rounded(@kept)} of {money.rounded(model.outcome.received(tank.id))}"
+  live summary = if @has_failed {
+    "can't pay {money.rounded(model.outcome.unpaid_by(tank.id))}"
+  } else {
+    "keeps {money.rounded(@kept)} of {money.rounded(model.outcome.received(tank.id))}"
+  }
 
   <g
     class="tank"
+    class.failed={@has_failed}
     class.chosen={selection.company?.id == tank.id}
     data-company={tank.id}
     transform="translate({tank.x} {tank.top})"
@@ -74,13 +96,16 @@ view Vessel(tank: Tank) {
     <text class="summary" x="9" y="-10">{@summary}</text>
     for stream in @outflows key stream.payment.contract.id {
       <Band
-        class="passed"
+        class={if stream.payment.unpaid() > 0 { "returned" } else { "passed" }}
         top={stream.edge[0].y - tank.top}
         cents={stream.payment.owed}
         note={wording.terms_label(stream.payment.contract)}
       />
     }
-    <Band class="kept" top={tank.depth - @silt} cents={@kept}/>
+    <Band class="kept" top={tank.depth - height_of(@silt, model.outcome)} cents={@silt}/>
+    if @has_failed {
+      <rect width={tank_width} height={tank.depth} fill="url(#hatching)"/>
+    }
     <rect
       class="rim"
       y={-label_height}

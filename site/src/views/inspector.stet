@@ -5,6 +5,7 @@ import ../rules/contracts { CompanyId }
 import ../rules/market { Company, policyholders }
 import ../rules/money
 import ../rules/settlement { Payment }
+import ../rules/solvency { shortfall }
 import ../selection
 import ../wording
 import ./company_link { CompanyLink }
@@ -16,6 +17,17 @@ pub view Inspector(company: Company) {
       <Icon name={icons.x}/>
     </button>
   </header>
+  if company.id != policyholders {
+    <label>
+      <input
+        type="checkbox"
+        role="switch"
+        checked={model.has_failed(company.id)}
+        on.change={model.set_failed(company.id, checked)}
+      />
+      "Mark as failed"
+    </label>
+  }
   <Account company={company}/>
 }
 
@@ -44,7 +56,27 @@ view Account(company: Company) {
       if claims.is_empty() { <li class="muted">"No cover has been bought."</li> }
     </ul>
     <Heading label="Keeps" cents={model.outcome.kept(@id)}/>
+    <Burden company={company}/>
   </div>
+}
+
+view Burden(company: Company) {
+  live fell_back = model.outcome.fell_back(company.id)
+  live excess = shortfall(company, model.outcome)
+
+  <ul>
+    if @fell_back > 0 {
+      <li class="danger">"{money.exact(@fell_back)} of this fell back."</li>
+    }
+    if model.has_failed(company.id) {
+      <li class="muted">"It pays nothing, so it has nothing to claim."</li>
+    } else if company.capital is some(capital) {
+      comparison = if @excess > 0 { "{money.rounded(@excess)} more than" } else { "within" }
+      <li class="capital" class.danger={@excess > 0} class.muted={@excess == 0}>
+        "That's {comparison} its capital of {money.brief(capital)}."
+      </li>
+    }
+  </ul>
 }
 
 view Heading(label: Str, cents: Int) {
@@ -56,5 +88,8 @@ view Entry(direction: Str, other: CompanyId, payment: Payment) {
     <span>"{direction} " <CompanyLink id={other}/></span>
     <span class="amount">{money.exact(payment.paid)}</span>
     <small class="muted">{wording.terms(payment.contract, model.market)}</small>
+    if payment.unpaid() > 0 {
+      <small class="unpaid danger">"{money.exact(payment.unpaid())} unpaid"</small>
+    }
   </li>
 }

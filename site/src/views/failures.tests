@@ -1,0 +1,76 @@
+import test_tabs { css, open_tab }
+import ./reading { enter_flood, figures, inspect, resting, total_kept }
+
+with test_tabs
+
+test "a failed company's share falls back on those who bought its cover" {
+  tab = open_tab("/")
+  tab.click("What if it can't pay?")
+  expect tab.texts(css(".failures p")) == [
+    "Atlas Fund can't pay. Its share falls back on Northgate Re ($30M) and Alpine Retro ($130M).",
+  ]
+  expect figures(tab) == ["$0.00", "$0.00", "$0.00"]
+  expect tab.texts(css(".incoming .unpaid")) == ["$30,000,000.00 unpaid", "$130,000,000.00 unpaid"]
+  expect tab.texts(css(".tank.failed .summary")) == ["can't pay $160M"]
+  expect tab.texts(css("[data-company='6'] .returned .sum")) == ["$130M"]
+  expect tab.texts(css("[data-company='6'] .kept .sum")) == ["$70M"]
+  expect tab.count(css(".stream.broken")) == 2
+
+  tab.click("Back to the overview")
+  expect resting(tab)[..2] == ["Alpine Retro $200,000,000.00", "Northgate Re $80,000,000.00"]
+  expect tab.texts(css(".resting .note"))
+    == ["$130M fell back", "$80M over its capital", "$30M fell back", "Failed"]
+  expect tab.attribute(css(".resting li:nth-child(2) .kept"), "style") == "width: 25%;"
+  expect tab.attribute(css(".resting li:nth-child(2) .returned"), "style") == "width: 15%;"
+  expect total_kept(tab) == "$500,000,000.00"
+}
+
+test "failures can be followed all the way back to the policyholders" {
+  tab = open_tab("/")
+  tab.click("What if it can't pay?")
+  for (name, excess) in [
+    ("Alpine Retro", 80), ("Meridian Re", 60), ("Riverside Mutual", 110), ("Northgate Re", 20),
+    ("Levee & County", 70), ("Harbor Home", 40),
+  ] {
+    expect tab.texts(css(".prompt p")) == ["{name} is left with ${excess}M more than its capital."]
+    tab.click("Let it fail")
+  }
+
+  expect tab.texts(css(".prompt b")) == ["$450M"]
+  inspect(tab, "Policyholders")
+  expect figures(tab) == ["$500,000,000.00", "$0.00", "$500,000,000.00"]
+  expect not tab.is_visible("Mark as failed")
+  tab.click("Restore all")
+  expect figures(tab) == ["$500,000,000.00", "$450,000,000.00", "$50,000,000.00"]
+}
+
+test "the switch fails a company, and either control restores it" {
+  tab = open_tab("/")
+  inspect(tab, "Meridian Re")
+  for way_back in ["Mark as failed", "Restore Meridian Re"] {
+    tab.click("Mark as failed")
+    expect tab.texts(css("[data-company='6'] .summary")) == ["keeps $50M of $50M"]
+    tab.click(way_back)
+    expect not tab.is_checked("Mark as failed")
+    expect tab.texts(css("[data-company='6'] .summary")) == ["keeps $70M of $200M"]
+  }
+}
+
+test "keeping exactly its capital isn't too much, but a cent more is" {
+  tab = open_tab("/")
+  inspect(tab, "Meridian Re")
+  tab.click("Mark as failed")
+  inspect(tab, "Riverside Mutual")
+  enter_flood(tab, "225m")
+  expect tab.texts(css(".capital")) == ["That's within its capital of $90M."]
+  enter_flood(tab, "225,000,000.03")
+  expect tab.texts(css(".capital")) == ["That's $0.01 more than its capital of $90M."]
+  expect tab.is_visible("$50,000,000.01 of this fell back.")
+}
+
+test "a failure that the flood doesn't reach costs nothing" {
+  tab = open_tab("/")
+  tab.click("What if it can't pay?")
+  enter_flood(tab, "10m")
+  expect tab.has_text(css(".failures"), "No loss reaches it, so nothing falls back.")
+}

@@ -1,0 +1,35 @@
+import ../model
+import ../rules/contracts { CompanyId }
+import ../rules/market { policyholders }
+import ../rules/money
+import ../rules/solvency { overwhelmed, shortfall }
+import ../selection
+
+// One line that says how things stand, and offers the next thing to try.
+pub view Prompt() {
+  live worst = overwhelmed(model.market, model.outcome).first()
+  live insurers = model.market.companies.filter(it => it.id != policyholders)
+  live largest = @insurers.max_by(it => model.outcome.kept(it.id))
+
+  <div class="prompt" class.alarming={@worst is not none} tabindex="-1">
+    if @worst is some(company) {
+      excess = money.rounded(shortfall(company, model.outcome))
+      <p><b>{company.name}</b> " is left with {excess} more than its capital."</p>
+      <button class="danger" on.click={topple(company.id)}>"Let it fail"</button>
+    } else if not model.scenario.failed.is_empty() {
+      unpaid = money.rounded(model.outcome.payments.sum(it => it.unpaid()))
+      <p><b>{unpaid}</b> " falls back in all, and nobody left is known to be short of capital."</p>
+      <button on.click={model.restore_all()}>"Restore all"</button>
+    } else if @largest is some(company) and model.outcome.kept(company.id) > 0 {
+      <p>"Everyone pays, and no company keeps more than " <b>{company.name}</b> "."</p>
+      <button class="primary" on.click={topple(company.id)}>"What if it can't pay?"</button>
+    } else {
+      <p>"None of this flood reaches an insurer. Try a larger one."</p>
+    }
+  </div>
+}
+
+fn topple(id: CompanyId) {
+  model.set_failed(id, true)
+  selection.choose(id)
+}
