@@ -18,6 +18,8 @@
   :root { --ground: #0d1318; --silt: #d9a648; }
 }
 
+h1, h2, h3, p { margin: 0; }
+
 .panel {
   display: grid;
   grid-template-columns: minmax(0, 1fr);

@@ -9,6 +9,9 @@ pub var scenario = examples.river_valley()
 pub live market = @scenario.market() catch _ { panic("a scenario is checked before it's kept") }
 pub live outcome = settle(@market, @scenario.flood, @scenario.failed)
 
+// How the flood would settle if everyone paid.
+pub live expected = settle(@market, @scenario.flood, [])
+
 pub fn set_flood(flood: Cents) { @scenario.set_flood(flood) }
 
 pub fn slide_flood(flood: Cents) { @scenario.flood = flood }

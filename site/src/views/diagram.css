@@ -44,3 +44,10 @@
 .failed :is(.name, .summary) { fill: var(--destructive); }
 .failed .name { text-decoration: line-through; }
 .tank.failed .rim { stroke: var(--destructive); stroke-dasharray: 5 3; }
+
+.strand { fill: var(--water); opacity: 0.7; }
+.strand.doomed { fill: var(--breach); opacity: 0.55; }
+.swatch.thread { width: 1.4rem; height: 0.35rem; background: var(--water); opacity: 0.7; }
+.thread.doomed { background: var(--breach); }
+.stream, .tank { transition: opacity 0.2s; }
+.aside:not(:hover, :focus-visible) { opacity: 0.4; }

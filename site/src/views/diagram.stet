@@ -2,6 +2,7 @@
 import extra/zoomable { Zoomable }
 import ../drawing/layout { Stream, Tank, height_of, label_height, lay_out, tank_width }
 import ../model
+import ../rules/market { policyholders }
 import ../rules/money
 import ../selection
 import ../wording
@@ -32,16 +33,27 @@ pub view Diagram() {
     <li><span class="swatch passed"></span>"Passed on"</li>
     <li><span class="swatch kept"></span>"Kept"</li>
     <li><span class="swatch returned"></span>"Kept because a company failed"</li>
-    <li>"Choose a company to see its account."</li>
+    if selection.company is some(chosen) and chosen.id != policyholders {
+      <li>
+        <span class="swatch thread" class.doomed={model.has_failed(chosen.id)}></span>
+        "Bound for {chosen.name}"
+      </li>
+    } else {
+      <li>"Choose a company to see its account."</li>
+    }
   </ul>
 }
 
 view Ribbon(stream: Stream) {
   live payment = stream.payment
+  live strand = selection.strands?.get(@payment.contract.id)
   live currents = (stream.thickness / 16.0).ceil().to_int_clamped(0, 20)
 
   <g
     class="stream"
+    class.aside={
+      selection.company is some(chosen) and @strand is none and chosen.id != @payment.contract.buyer
+    }
     class.broken={model.has_failed(@payment.contract.seller)}
     data-contract={@payment.contract.id}
   >
@@ -54,6 +66,13 @@ view Ribbon(stream: Stream) {
       <path class="dry" d={stream.current(0.0)}/>
     } else {
       <path class="bed" d={stream.outline(max(stream.thickness, 1.0))}/>
+    }
+    if @strand is some(cents) and selection.company is some(chosen) {
+      <path
+        class="strand"
+        class.doomed={model.has_failed(chosen.id)}
+        d={stream.outline(height_of(cents, model.outcome))}
+      />
     }
     for line in 0..@currents {
       <path
@@ -80,6 +99,7 @@ view Vessel(tank: Tank) {
   <g
     class="tank"
     class.failed={@has_failed}
+    class.aside={selection.is_aside(tank.id)}
     class.chosen={selection.company?.id == tank.id}
     data-company={tank.id}
     transform="translate({tank.x} {tank.top})"

@@ -9,8 +9,11 @@ import ../rules/solvency { shortfall }
 import ../selection
 import ../wording
 import ./company_link { CompanyLink }
+import ./dependents { Dependents }
 
 pub view Inspector(company: Company) {
+  live has_failed = model.has_failed(company.id)
+
   <header>
     <h2 id="inspector" tabindex="-1">{company.name}</h2>
     <button class="ghost icon" aria-label="Back to the overview" on.click={selection.clear()}>
@@ -22,13 +25,19 @@ pub view Inspector(company: Company) {
       <input
         type="checkbox"
         role="switch"
-        checked={model.has_failed(company.id)}
+        checked={@has_failed}
         on.change={model.set_failed(company.id, checked)}
       />
       "Mark as failed"
     </label>
   }
-  <Account company={company}/>
+
+  // Once a company has failed, who relied on it matters more than its own account.
+  if not @has_failed { <Account company={company}/> }
+  if not selection.dependents.is_empty() {
+    <Dependents dependents={selection.dependents} has_failed={@has_failed}/>
+  }
+  if @has_failed { <Account company={company}/> }
 }
 
 view Account(company: Company) {

@@ -31,5 +31,5 @@ pub view Prompt() {
 
 fn topple(id: CompanyId) {
   model.set_failed(id, true)
-  selection.choose(id)
+  selection.show(id)
 }

@@ -1,0 +1,48 @@
+import test_tabs { css, open_tab }
+import ./reading { enter_flood, inspect }
+
+with test_tabs
+
+test "a failure reveals who was relying on it, through several intermediaries" {
+  tab = open_tab("/")
+  tab.click("What if it can't pay?")
+  expect tab.is_visible("Who was relying on it")
+  expect tab.texts(css(".dependents li > *")).chunks(3).map(it => it.join(" ")) == [
+    "Alpine Retro $130M directly",
+    "Northgate Re $62.5M through Alpine Retro, among other routes",
+    "Meridian Re $97.5M through Alpine Retro",
+    "Harbor Home $33.7M through Northgate Re → Alpine Retro, among other routes",
+    "Levee & County $52.1M through Northgate Re → Alpine Retro, among other routes",
+    "Riverside Mutual $74.3M through Meridian Re → Alpine Retro",
+    "Policyholders $160M through Riverside Mutual → Meridian Re → Alpine Retro, among other routes",
+  ]
+}
+
+test "the diagram picks out just the money that's bound for the chosen company" {
+  tab = open_tab("/")
+  inspect(tab, "Meridian Re")
+  expect tab.count(css(".strand")) == 4
+  expect tab.texts(css(".tank.aside .name")) == ["Harbor Home", "Northgate Re", "Atlas Fund"]
+
+  // All of Levee's slice gets there, but only a third of what the policyholders send to Levee.
+  for (contract, is_whole) in [(4, true), (1, false)] {
+    strand = tab.attribute(css("[data-contract='{contract}'] .strand"), "d")
+    expect (strand == tab.attribute(css("[data-contract='{contract}'] .bed"), "d")) == is_whole
+  }
+}
+
+test "a company that a small flood doesn't reach is still relied on" {
+  tab = open_tab("/")
+  enter_flood(tab, "1m")
+  inspect(tab, "Meridian Re")
+  expect tab.texts(css(".dependents li > span"))
+    == ["Levee & County", "$0", "Riverside Mutual", "$0", "Policyholders", "$0"]
+}
+
+test "reliance on a failed company still shows after its intermediary fails too" {
+  tab = open_tab("/")
+  tab.click("What if it can't pay?")
+  tab.click("Let it fail")
+  inspect(tab, "Atlas Fund")
+  expect tab.has_text(css(".dependents"), "$74.3M")
+}
