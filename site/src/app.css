@@ -11,7 +11,6 @@
   justify-content: space-between;
   gap: 0.75rem 2rem;
   padding: 1rem var(--gutter);
-  color-scheme: dark;
   color: white;
   background: var(--deep);
 }

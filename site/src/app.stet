@@ -1,4 +1,7 @@
 import icons { Icon }
+import widgets/shortcuts { Command, Listener }
+import widgets/tooltips { Tooltips }
+import ./model
 import ./selection
 import ./views/diagram { Diagram }
 import ./views/failures { Failures }
@@ -6,15 +9,37 @@ import ./views/flood { FloodControl }
 import ./views/inspector { Inspector }
 import ./views/prompt { Prompt }
 import ./views/resting { RestingPlaces }
+import ./views/toolbar { Toolbar }
+
+type Step = undo | redo
+
+const commands = [
+  Command { id: Step.undo, label: "Undo", keys: "mod+z" },
+  Command { id: Step.redo, label: "Redo", keys: "mod+shift+z" },
+]
 
 view Page() {
-  <div class="page">
-    <header class="masthead">
+  var keys = Listener()
+
+  <div
+    class="page"
+    on.keydown={match @keys.press(event, commands) else return {
+      :undo => model.undo()
+      :redo => model.redo()
+    }}
+  >
+    <header class="masthead dark">
       <hgroup>
         <h1><Icon name={icons.waves}/>"Follow the Flood Loss"</h1>
         <p>"Insurers pass a flood's cost on to other insurers. See where it finally rests."</p>
       </hgroup>
+      <Toolbar/>
       <FloodControl/>
+      if model.is_unreadable {
+        <p class="alert warning" role="alert">
+          "What this browser had saved couldn't be read, so here is the example."
+        </p>
+      }
     </header>
     <main>
       <section class="panel">
@@ -31,5 +56,6 @@ view Page() {
         }
       </aside>
     </main>
+    <Tooltips/>
   </div>
 }

@@ -1,23 +1,77 @@
 // The scenario that's open, all that follows from it, and the ways to change it.
+import storage
+import extra/undo { History }
 import ./examples
 import ./rules/contracts { CompanyId }
 import ./rules/money { Cents }
+import ./rules/scenario { Scenario }
 import ./rules/settlement { settle }
 
-pub var scenario = examples.river_valley()
+pub var history = History<Scenario>.new(max_steps: 200)
 
+// True while the newest step in the history is a drag of the slider that hasn't ended.
+var is_sliding = false
+
+// Undo would erase another tab's work, so the history ends where that begins.
+live saved = storage.slot(
+  "scenario",
+  examples.river_valley(),
+  from_text: read_saved,
+  on.outside_change: forget_history(),
+)
+
+pub live scenario = @saved.value
+pub live is_unreadable = @saved.is_unreadable
 pub live market = @scenario.market() catch _ { panic("a scenario is checked before it's kept") }
 pub live outcome = settle(@market, @scenario.flood, @scenario.failed)
 
 // How the flood would settle if everyone paid.
 pub live expected = settle(@market, @scenario.flood, [])
 
-pub fn set_flood(flood: Cents) { @scenario.set_flood(flood) }
-
-pub fn slide_flood(flood: Cents) { @scenario.flood = flood }
-
-pub fn set_failed(id: CompanyId, is_failed: Bool) { @scenario.set_failed(id, is_failed) }
-
-pub fn restore_all() { @scenario.failed.clear() }
-
 pub fn has_failed(id: CompanyId) -> Bool { @scenario.failed.has(id) }
+
+pub fn set_flood(flood: Cents) { change(it => it.set_flood(flood)) }
+
+// A whole drag is one step to undo.
+pub fn slide_flood(flood: Cents) {
+  if not @is_sliding { @history.record(@scenario) }
+  @is_sliding = true
+  @saved.set(Scenario { ..@scenario, flood })
+}
+
+pub fn end_slide() { @is_sliding = false }
+
+pub fn set_failed(id: CompanyId, is_failed: Bool) { change(it => it.set_failed(id, is_failed)) }
+
+pub fn restore_all() { change(it => it.failed.clear()) }
+
+pub fn undo() {
+  var earlier = copy @scenario
+  if @history.undo(edit earlier) { keep(earlier) }
+}
+
+pub fn redo() {
+  var later = copy @scenario
+  if @history.redo(edit later) { keep(later) }
+}
+
+// If the closure fails, nothing changes.
+fn change<E>(make_change: fn(edit Scenario) fails E) fails E {
+  var changed = copy @scenario
+  @history.change(edit changed, make_change)
+  keep(changed)
+}
+
+fn keep(next: Scenario) {
+  end_slide()
+  @saved.set(next)
+}
+
+fn forget_history() {
+  end_slide()
+  @history.clear()
+}
+
+fn read_saved(text: Str) -> Scenario? {
+  Scenario.read(text) catch _ { return none }
+}

@@ -1,18 +1,20 @@
 // Contracts, and what they owe on one company's loss.
+import json { Json }
 import ./money { Cents, Rate, whole }
 
 pub type CompanyId = Int
 
 // A percentage of a loss, up to a limit if there is one.
-pub data Share { rate: Rate, limit: Cents? = none }
+pub data Share is Json { rate: Rate, limit: Cents? = none }
 
 // The part of a loss that lies between two amounts.
-pub data Slice { from: Cents, to: Cents } where from < to
+pub data Slice is Json { from: Cents, to: Cents } where from < to
 
 pub type Terms = share(Share) | slice(Slice)
+pub Terms is Json { tag = :member("kind") }
 
 // The buyer passes part of its loss to the seller.
-pub data Contract { key id: Int, buyer: CompanyId, seller: CompanyId, terms: Terms }
+pub data Contract is Json { key id: Int, buyer: CompanyId, seller: CompanyId, terms: Terms }
 
 pub fn Terms.limit(self) -> Cents? {
   match self {

@@ -1,4 +1,5 @@
 // A set of companies and contracts that a loss can be followed through.
+import json { Json }
 import ./contracts { CompanyId, Contract, Cover }
 import ./money { Cents }
 import ./tiers { Circle, Tiers, chains_descend, climbs, is_circle, rank }
@@ -8,7 +9,7 @@ import ./tiers { Circle, Tiers, chains_descend, climbs, is_circle, rank }
 pub const policyholders: CompanyId = 0
 
 // `capital` is the most that the company could keep and stay in business, if that's known.
-pub data Company { key id: CompanyId, name: Text, capital: Cents? = none }
+pub data Company is Json { key id: CompanyId, name: Text, capital: Cents? = none }
 
 pub type Malformed = no_policyholders | repeated_id | unknown_company | policyholders_sell
 

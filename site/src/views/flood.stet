@@ -37,6 +37,7 @@ pub view FloodControl() {
         max={slider_steps}
         value={(@flood * slider_steps + @scale / 2) / @scale}
         on.input={model.slide_flood(@scale * value / slider_steps)}
+        on.change={model.end_slide()}
       />
       <div class="ticks" aria-hidden="true">
         for quarter in 0..=4 { <span>{money.rounded(@scale * quarter / 4)}</span> }

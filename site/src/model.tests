@@ -1,0 +1,67 @@
+import test_tabs { css, open_tab, role }
+import ./views/reading { enter_flood, total_kept }
+
+with test_tabs
+
+test "the flood and its failures outlast a reload" {
+  tab = open_tab("/")
+  tab.click("What if it can't pay?")
+  enter_flood(tab, "750m")
+  tab.reload()
+  expect tab.value("Flood loss") == "$750,000,000"
+  expect tab.texts(css(".tank.failed .name")) == ["Atlas Fund"]
+}
+
+test "changes are undone and redone, by button or by key" {
+  tab = open_tab("/")
+  expect tab.is_disabled("Undo") and tab.is_disabled("Redo")
+  enter_flood(tab, "600m")
+  tab.click("Let it fail")
+  tab.press("ctrl+z")
+  expect tab.count(css(".tank.failed")) == 0
+  tab.click("Undo")
+  expect tab.value("Flood loss") == "$500,000,000" and tab.is_disabled("Undo")
+  tab.click("Redo")
+  tab.press("ctrl+shift+z")
+  expect tab.value("Flood loss") == "$600,000,000" and tab.count(css(".tank.failed")) == 1
+}
+
+test "each drag of the slider is one step" {
+  tab = open_tab("/")
+  width = tab.bounding_box("Size of the flood").width
+  for end in [width - 1.0, 1.0] {
+    tab.point_at("Size of the flood", width / 3.0, 8.0)
+    tab.pointer_down()
+    tab.point_at("Size of the flood", end, 8.0)
+    tab.pointer_up()
+  }
+
+  expect tab.value("Flood loss") == "$0"
+  for flood in ["$1,000,000,000", "$500,000,000"] {
+    tab.click("Undo")
+    expect tab.value("Flood loss") == flood
+  }
+}
+
+test "two tabs share the scenario, and neither can undo the other's work" {
+  (first, second) = (open_tab("/"), open_tab("/"))
+  enter_flood(first, "600m")
+  second.click("Let it fail")
+  expect second.value("Flood loss") == "$600,000,000"
+  expect first.count(css(".tank.failed")) == 1 and first.is_disabled("Undo")
+}
+
+test "a saved scenario that breaks the rules isn't used" {
+  tab = open_tab("/")
+  tab.store(:local, "scenario", `{"flood":1,"scale":9,"companies":[]}`)
+  tab.reload()
+  expect tab.has_text(role(:alert), "couldn't be read")
+  expect total_kept(tab) == "$500,000,000.00"
+}
+
+test "the page still works when nothing can be saved" {
+  tab = open_tab("/")
+  tab.set_storage_full(true)
+  enter_flood(tab, "600m")
+  expect total_kept(tab) == "$600,000,000.00"
+}

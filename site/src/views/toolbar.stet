@@ -1,0 +1,25 @@
+import icons { Icon }
+import ../model
+
+pub view Toolbar() {
+  <div class="row" style.gap="0.25rem">
+    <button
+      class="ghost icon"
+      aria-label="Undo"
+      data-tip="Undo"
+      disabled={not model.history.can_undo()}
+      on.click={model.undo()}
+    >
+      <Icon name={icons.undo_2}/>
+    </button>
+    <button
+      class="ghost icon"
+      aria-label="Redo"
+      data-tip="Redo"
+      disabled={not model.history.can_redo()}
+      on.click={model.redo()}
+    >
+      <Icon name={icons.redo_2}/>
+    </button>
+  </div>
+}
