@@ -54,3 +54,5 @@ button.name:hover { text-decoration: underline; }
 .swatch.passed { background: var(--water); }
 .swatch.kept { background: var(--silt); }
 .swatch.returned { background: var(--breach); }
+
+form footer .remove { margin-inline-end: auto; color: var(--destructive); }

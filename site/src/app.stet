@@ -1,8 +1,11 @@
 import icons { Icon }
 import widgets/shortcuts { Command, Listener }
+import widgets/toasts { ToastList }
 import widgets/tooltips { Tooltips }
+import ./editing
 import ./model
 import ./selection
+import ./views/company_form { CompanyForm }
 import ./views/diagram { Diagram }
 import ./views/failures { Failures }
 import ./views/flood { FloodControl }
@@ -43,7 +46,12 @@ view Page() {
     </header>
     <main>
       <section class="panel">
-        <h2>"How the loss flows"</h2>
+        <header>
+          <h2>"How the loss flows"</h2>
+          <button on.click={editing.open(:company(none))}>
+            <Icon name={icons.plus}/>"Add company"
+          </button>
+        </header>
         <Prompt/>
         <Diagram/>
         <Failures/>
@@ -56,6 +64,11 @@ view Page() {
         }
       </aside>
     </main>
+    match editing.form {
+      some(:company(original)) => <CompanyForm key={original?.id} original={original}/>
+      none => {}
+    }
+    <ToastList/>
     <Tooltips/>
   </div>
 }

@@ -3,8 +3,9 @@ import storage
 import extra/undo { History }
 import ./examples
 import ./rules/contracts { CompanyId }
+import ./rules/market { Company }
 import ./rules/money { Cents }
-import ./rules/scenario { Scenario }
+import ./rules/scenario { Refusal, Scenario }
 import ./rules/settlement { settle }
 
 pub var history = History<Scenario>.new(max_steps: 200)
@@ -45,6 +46,12 @@ pub fn set_failed(id: CompanyId, is_failed: Bool) { change(it => it.set_failed(i
 
 pub fn restore_all() { change(it => it.failed.clear()) }
 
+pub fn put_company(company: Company, replacing: Company?) {
+  propose(it => it.put_company(company, replacing))
+}
+
+pub fn remove_company(company: Company) { propose(it => it.remove_company(company)) }
+
 pub fn undo() {
   var earlier = copy @scenario
   if @history.undo(edit earlier) { keep(earlier) }
@@ -53,6 +60,14 @@ pub fn undo() {
 pub fn redo() {
   var later = copy @scenario
   if @history.redo(edit later) { keep(later) }
+}
+
+// Makes a change only if the scenario would still keep every rule.
+fn propose(make_change: fn(edit Scenario) fails Refusal) {
+  change(it => {
+    make_change(edit it)
+    it.check()
+  })
 }
 
 // If the closure fails, nothing changes.

@@ -1,7 +1,8 @@
-// The phrases that the page uses for contracts.
+// The phrases that the page uses for contracts, and for the changes that it refuses.
 import ./rules/contracts { Contract }
 import ./rules/market { Market }
 import ./rules/money
+import ./rules/scenario { Refusal }
 
 pub fn terms(contract: Contract, market: Market) -> Text {
   match contract.terms {
@@ -21,4 +22,29 @@ pub fn terms_label(contract: Contract) -> Text {
     :share(share) => money.percent(share.rate)
     :slice(slice) => "{money.rounded(slice.from)}–{money.rounded(slice.to).replace("$", "")}"
   }
+}
+
+pub fn refusal(reason: Refusal, market: Market) -> Text {
+  match reason {
+    :circular(circle) => circular(circle.companies.map(id => market.name(id)))
+    :overlapping(overlap) => "Two slices can't cover the same dollars, and {slice_of(overlap.second, market)} overlaps {slice_of(overlap.first, market)}."
+    :too_much_shared(excess) => "{market.name(excess.buyer)} would pass on {money.percent(excess.rate)} in all, and can't pass on more than 100%."
+    :malformed(_) => "That names a company that isn't in this market."
+    :blank_name => "Give the company a name."
+    :name_taken(name) => "There's already a company called “{name}”."
+    :outdated => "This has been changed in another tab. Cancel, and open it again."
+  }
+}
+
+fn circular(names: [Text]) -> Text {
+  if names.size == 2 {
+    return "That's circular cover: {names[0]} can't cover itself."
+  }
+
+  "That's circular cover: {names[0]} covers {names[1..].join(", which covers ")}."
+}
+
+fn slice_of(contract: Contract, market: Market) -> Text {
+  :slice(slice) = contract.terms else panic("only slices overlap")
+  "{money.brief(slice.from)} to {money.brief(slice.to)} with {market.name(contract.seller)}"
 }

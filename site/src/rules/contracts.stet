@@ -16,6 +16,8 @@ pub Terms is Json { tag = :member("kind") }
 // The buyer passes part of its loss to the seller.
 pub data Contract is Json { key id: Int, buyer: CompanyId, seller: CompanyId, terms: Terms }
 
+pub fn Contract.involves(self, id: CompanyId) -> Bool { @buyer == id or @seller == id }
+
 pub fn Terms.limit(self) -> Cents? {
   match self {
     :share(share) => share.limit

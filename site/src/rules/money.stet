@@ -83,7 +83,7 @@ pub fn brief(cents: Int) -> Text {
   "${hundredths(cents / hundredth)}{unit.suffix}"
 }
 
-pub fn percent(rate: Rate) -> Text { "{hundredths(rate)}%" }
+pub fn percent(rate: Int) -> Text { "{hundredths(rate)}%" }
 
 fn hundredths(count: Int) -> Text {
   if count % 100 == 0 { return "{count / 100}" }

@@ -1,9 +1,10 @@
 // Everything that the modeler has entered.
 import json { Json }
 import unicode
-import ./contracts { CompanyId, Contract }
+import ./contracts { CompanyId, Contract, Overlap, TooMuchShared }
 import ./market { Company, Malformed, Market, is_among, policyholders }
 import ./money { Cents, max_cents }
+import ./tiers { Circle }
 
 pub data Scenario is Json {
   flood: Cents,
@@ -14,7 +15,14 @@ pub data Scenario is Json {
   failed: List<CompanyId> = [],
 } where 0 < scale and flood <= scale
 
-pub type BadName = blank | taken(Text)
+pub type Refusal =
+  | circular(Circle)
+  | overlapping(Overlap)
+  | too_much_shared(TooMuchShared)
+  | malformed(Malformed)
+  | blank_name
+  | name_taken(Text)
+  | outdated  // What's being edited has changed since it was read.
 
 pub fn Scenario.read(text: Str) -> Scenario {
   scenario = json.decode<Scenario>(text)
@@ -23,12 +31,23 @@ pub fn Scenario.read(text: Str) -> Scenario {
 }
 
 // Fails unless the page can show this scenario.
-fn Scenario.check(self) {
-  _ = @market()
+pub fn Scenario.check(self) {
+  _ = @market() catch reason {
+    fail match reason {
+      Circle(circle) => Refusal.circular(circle)
+      Overlap(overlap) => Refusal.overlapping(overlap)
+      TooMuchShared(excess) => Refusal.too_much_shared(excess)
+      Malformed(flaw) => Refusal.malformed(flaw)
+    }
+  }
+
   check_names(@companies)
-  if has_repeats(@contracts.map(it => it.id)) or has_repeats(@failed) { fail Malformed.repeated_id }
+  if has_repeats(@contracts.map(it => it.id)) or has_repeats(@failed) {
+    fail Refusal.malformed(:repeated_id)
+  }
+
   if @failed.any(id => id == policyholders or not is_among(id, @companies)) {
-    fail Malformed.unknown_company
+    fail Refusal.malformed(:unknown_company)
   }
 }
 
@@ -36,8 +55,8 @@ fn check_names(companies: [Company]) {
   var seen = Set<Text>()
   for company in companies {
     name = unicode.name_key(company.name)
-    if name.is_blank() { fail BadName.blank }
-    if seen.has(name) { fail BadName.taken(company.name) }
+    if name.is_blank() { fail Refusal.blank_name }
+    if seen.has(name) { fail Refusal.name_taken(company.name) }
     seen.add(name)
   }
 }
@@ -67,4 +86,28 @@ fn scale_for(flood: Cents) -> Cents {
 pub fn Scenario.set_failed(edit self, id: CompanyId, is_failed: Bool) {
   @failed.retain(it => it != id)
   if is_failed { @failed.push(id) }
+}
+
+pub fn Scenario.new_company_id(self) -> CompanyId { unused_id(@companies.map(it => it.id)) }
+
+pub fn Scenario.put_company(edit self, company: Company, replacing: Company?) {
+  put(edit @companies, company, replacing)
+}
+
+pub fn Scenario.remove_company(edit self, company: Company) {
+  _ = @companies.remove(@companies.find(company) else fail Refusal.outdated)
+  @contracts.retain(it => not it.involves(company.id))
+  @set_failed(company.id, false)
+}
+
+fn put<T: Equal + Copy>(edit items: List<T>, take item: T, replacing: T?) {
+  original = replacing else return items.push(item)
+  position = items.find(original) else fail Refusal.outdated
+  items[position] = item
+}
+
+fn unused_id(ids: [Int]) -> Int {
+  var id: Int = ids.size
+  while ids.has(id) { id += 1 }
+  id
 }

@@ -1,5 +1,3 @@
-import ./tiers { Circle }
-
 fn scale_after(flood: Cents) -> Cents {
   var scenario = Scenario { flood: 500_000, scale: 1_000_000, companies: [] }
   scenario.set_flood(flood)
@@ -21,12 +19,14 @@ const sound =
 
 test "saved text is held to every rule" {
   expect Scenario.read(sound).contracts.size == 2
-  expect Scenario.read(sound.replace(`"buyer":0`, `"buyer":1`)) fails Circle { .. }
-  expect Scenario.read(sound.replace(`"id":8`, `"id":7`)) fails Malformed.repeated_id
-  expect Scenario.read(sound.replace("[1]", "[1,1]")) fails Malformed.repeated_id
-  expect Scenario.read(sound.replace("[1]", each("[0]", "[2]"))) fails Malformed.unknown_company
-  expect Scenario.read(sound.replace(`"A"`, `"p"`)) fails BadName.taken("p")
-  expect Scenario.read(sound.replace(`"A"`, `" "`)) fails BadName.blank
+  expect Scenario.read(sound.replace(`"buyer":0`, `"buyer":1`)) fails Refusal.circular(_)
+  expect Scenario.read(sound.replace(`"id":8`, `"id":7`)) fails Refusal.malformed(:repeated_id)
+  expect Scenario.read(sound.replace("[1]", "[1,1]")) fails Refusal.malformed(:repeated_id)
+  expect Scenario.read(sound.replace("[1]", each("[0]", "[2]"))) fails Refusal.malformed(
+    :unknown_company
+  )
+  expect Scenario.read(sound.replace(`"A"`, `"p"`)) fails Refusal.name_taken("p")
+  expect Scenario.read(sound.replace(`"A"`, `" "`)) fails Refusal.blank_name
   expect Scenario.read(sound.replace(`"to":4`, `"to":1`)) fails json.Error { .. }
   expect Scenario.read(sound.replace(`"flood":5`, `"flood":-5`)) fails json.Error { .. }
 }

@@ -1,5 +1,6 @@
 // One company's side of the flood.
 import icons { Icon }
+import ../editing
 import ../model
 import ../rules/contracts { CompanyId }
 import ../rules/market { Company, policyholders }
@@ -16,6 +17,16 @@ pub view Inspector(company: Company) {
 
   <header>
     <h2 id="inspector" tabindex="-1">{company.name}</h2>
+    if company.id != policyholders {
+      <button
+        class="ghost icon"
+        aria-label="Edit {company.name}"
+        data-tip="Edit"
+        on.click={editing.open(:company(company))}
+      >
+        <Icon name={icons.pencil}/>
+      </button>
+    }
     <button class="ghost icon" aria-label="Back to the overview" on.click={selection.clear()}>
       <Icon name={icons.x}/>
     </button>

@@ -19,3 +19,9 @@ pub fn inspect(tab: BrowserTab, name: Str) { tab.click("Inspect {name}") }
 
 // What the inspected company receives, passes on and keeps.
 pub fn figures(tab: BrowserTab) -> List<Text> { tab.texts(css(".account .figure")) }
+
+pub fn add_company(tab: BrowserTab, name: Str) {
+  tab.click("Add company")
+  tab.type("Name", name)
+  tab.click("Save")
+}

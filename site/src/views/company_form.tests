@@ -1,0 +1,69 @@
+import test_tabs { css, open_tab, role }
+import ./reading { add_company, figures, inspect, resting, total_kept }
+
+with test_tabs
+
+test "a new company appears with nothing on its account" {
+  tab = open_tab("/")
+  add_company(tab, " Delta Re ")
+  expect tab.texts(css(".tank.chosen .name")) == ["Delta Re"]
+  expect figures(tab) == ["$0.00", "$0.00", "$0.00"]
+}
+
+test "mistakes are explained, and a canceled form is forgotten" {
+  tab = open_tab("/")
+  tab.click("Add company")
+  for (name, capital, problem) in [
+    (" ", "", "Give the company a name."),
+    ("atlas FUND", "", "There's already a company called “atlas FUND”."),
+    ("Delta Re", "plenty", "Give the capital as an amount, such as 80m, or leave it blank."),
+  ] {
+    tab.type("Name", name)
+    tab.type("Capital (optional)", capital)
+    tab.click("Save")
+    expect tab.texts(css("form .alert")) == [problem]
+  }
+
+  tab.click("Cancel")
+  expect tab.is_disabled("Undo")
+  tab.click("Add company")
+  expect tab.value("Name") == ""
+}
+
+test "a company that's renamed keeps its contracts" {
+  tab = open_tab("/")
+  inspect(tab, "Atlas Fund")
+  tab.click("Edit Atlas Fund")
+  expect tab.value("Capital (optional)") == "$200M"
+  tab.type("Name", "Titan")
+  tab.type("Capital (optional)", "150m")
+  tab.click("Save")
+  expect tab.texts(css(".prompt p")) == ["Titan is left with $10M more than its capital."]
+}
+
+test "removing a company takes its contracts and its failure too, until that's undone" {
+  tab = open_tab("/")
+  inspect(tab, "Alpine Retro")
+  tab.click("Mark as failed")
+  tab.click("Edit Alpine Retro")
+  tab.click("Remove")
+  expect tab.has_text(css(".toasts"), "Removed Alpine Retro and 3 contracts.")
+  expect resting(tab)[..2] == ["Meridian Re $210,000,000.00", "Northgate Re $100,000,000.00"]
+  expect total_kept(tab) == "$500,000,000.00" and tab.count(css(".failures li")) == 0
+  tab.click("Undo")
+  expect tab.count(css(".stream")) == 11 and tab.count(css(".failures li")) == 1
+}
+
+test "a form can't touch a company that another tab has changed since" {
+  (first, second) = (open_tab("/"), open_tab("/"))
+  for tab in [first, second] {
+    inspect(tab, "Atlas Fund")
+    tab.click("Edit Atlas Fund")
+  }
+
+  second.type("Name", "Titan")
+  second.click("Save")
+  first.click(each("Save", "Remove"))
+  expect first.has_text(css("form .alert"), "another tab")
+  expect first.texts(css("[data-company='7'] .name")) == ["Titan"]
+}
