@@ -6,6 +6,7 @@ import ./editing
 import ./model
 import ./selection
 import ./views/company_form { CompanyForm }
+import ./views/contract_form { ContractForm }
 import ./views/diagram { Diagram }
 import ./views/failures { Failures }
 import ./views/flood { FloodControl }
@@ -48,8 +49,11 @@ view Page() {
       <section class="panel">
         <header>
           <h2>"How the loss flows"</h2>
-          <button on.click={editing.open(:company(none))}>
+          <button on.click={editing.add_company()}>
             <Icon name={icons.plus}/>"Add company"
+          </button>
+          <button disabled={model.insurers.is_empty()} on.click={editing.add_contract()}>
+            <Icon name={icons.plus}/>"Add contract"
           </button>
         </header>
         <Prompt/>
@@ -66,6 +70,11 @@ view Page() {
     </main>
     match editing.form {
       some(:company(original)) => <CompanyForm key={original?.id} original={original}/>
+      some(:contract(start, original)) => <ContractForm
+        key={original?.id}
+        start={start}
+        original={original}
+      />
       none => {}
     }
     <ToastList/>

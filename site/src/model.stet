@@ -2,11 +2,11 @@
 import storage
 import extra/undo { History }
 import ./examples
-import ./rules/contracts { CompanyId }
-import ./rules/market { Company }
+import ./rules/contracts { CompanyId, Contract }
+import ./rules/market { Company, policyholders }
 import ./rules/money { Cents }
 import ./rules/scenario { Refusal, Scenario }
-import ./rules/settlement { settle }
+import ./rules/settlement { Settlement, settle }
 
 pub var history = History<Scenario>.new(max_steps: 200)
 
@@ -24,12 +24,20 @@ live saved = storage.slot(
 pub live scenario = @saved.value
 pub live is_unreadable = @saved.is_unreadable
 pub live market = @scenario.market() catch _ { panic("a scenario is checked before it's kept") }
+pub live insurers = @market.companies.filter(it => it.id != policyholders)
 pub live outcome = settle(@market, @scenario.flood, @scenario.failed)
 
 // How the flood would settle if everyone paid.
 pub live expected = settle(@market, @scenario.flood, [])
 
 pub fn has_failed(id: CompanyId) -> Bool { @scenario.failed.has(id) }
+
+// What `put_contract` would lead to.
+pub fn outcome_with(contract: Contract, replacing: Contract?) -> Settlement {
+  var trial = copy @scenario
+  trial.put_contract(contract, replacing)
+  settle(trial.market(), trial.flood, trial.failed)
+}
 
 pub fn set_flood(flood: Cents) { change(it => it.set_flood(flood)) }
 
@@ -51,6 +59,12 @@ pub fn put_company(company: Company, replacing: Company?) {
 }
 
 pub fn remove_company(company: Company) { propose(it => it.remove_company(company)) }
+
+pub fn put_contract(contract: Contract, replacing: Contract?) {
+  propose(it => it.put_contract(contract, replacing))
+}
+
+pub fn remove_contract(contract: Contract) { propose(it => it.remove_contract(contract)) }
 
 pub fn undo() {
   var earlier = copy @scenario

@@ -59,9 +59,9 @@ pub fn Market.of(companies: [Company], contracts: [Contract]) -> Market {
 
   claim if fails Circle(circle) { is_circle(circle.companies, contracts) }
 
+  check_parties(companies, contracts)
   tiers = rank(companies.map(it => it.id), contracts, policyholders)
   in_order = companies.sorted_by(it => tiers[it.id])
-  check_parties(in_order, contracts)
   var covers = Map<CompanyId, Cover>()
   for company in in_order { covers[company.id] = Cover.of(company.id, contracts) }
 

@@ -20,6 +20,7 @@ test "the parties have to make sense" {
   expect Market.of([], []) fails Malformed.no_policyholders
   expect Market.of([twin, twin], []) fails Malformed.repeated_id
   expect market_of([(1, 9, share(1))]) fails Malformed.unknown_company
+  expect market_of([(9, 9, share(1)), (9, 1, share(1))]) fails Malformed.unknown_company
   expect market_of([(9, 1, share(1))]) fails Malformed.unknown_company
   expect market_of([(1, 0, share(1))]) fails Malformed.policyholders_sell
 }

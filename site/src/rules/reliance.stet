@@ -31,7 +31,7 @@ pub fn reliance_on(target: CompanyId, market: Market, settlement: Settlement) ->
       .map(it => it.contract)
       .filter(it => reliance.strands.has(it.id))
     largest = leads.max_by(it => reliance.strands[it.id]) else continue
-    next = reliance.dependents.first_where(it => it.id == largest.seller)
+    next: read Dependent? = reliance.dependents.first_where(it => it.id == largest.seller)
     dependent = Dependent {
       id: company.id,
       amount: leads.sum(it => reliance.strands[it.id]),

@@ -32,15 +32,7 @@ pub fn Scenario.read(text: Str) -> Scenario {
 
 // Fails unless the page can show this scenario.
 pub fn Scenario.check(self) {
-  _ = @market() catch reason {
-    fail match reason {
-      Circle(circle) => Refusal.circular(circle)
-      Overlap(overlap) => Refusal.overlapping(overlap)
-      TooMuchShared(excess) => Refusal.too_much_shared(excess)
-      Malformed(flaw) => Refusal.malformed(flaw)
-    }
-  }
-
+  _ = @market()
   check_names(@companies)
   if has_repeats(@contracts.map(it => it.id)) or has_repeats(@failed) {
     fail Refusal.malformed(:repeated_id)
@@ -64,7 +56,16 @@ fn check_names(companies: [Company]) {
 fn has_repeats(ids: [Int]) -> Bool { Set.of(ids).size < ids.size }
 
 // Fails if the companies and contracts break one of the market's rules.
-pub fn Scenario.market(self) -> Market { Market.of(@companies, @contracts) }
+pub fn Scenario.market(self) -> Market {
+  Market.of(@companies, @contracts) catch reason {
+    fail match reason {
+      Circle(circle) => Refusal.circular(circle)
+      Overlap(overlap) => Refusal.overlapping(overlap)
+      TooMuchShared(excess) => Refusal.too_much_shared(excess)
+      Malformed(flaw) => Refusal.malformed(flaw)
+    }
+  }
+}
 
 // The scale changes only if the flood would be off its end, or lost at its start.
 pub fn Scenario.set_flood(edit self, flood: Cents) {
@@ -98,6 +99,16 @@ pub fn Scenario.remove_company(edit self, company: Company) {
   _ = @companies.remove(@companies.find(company) else fail Refusal.outdated)
   @contracts.retain(it => not it.involves(company.id))
   @set_failed(company.id, false)
+}
+
+pub fn Scenario.new_contract_id(self) -> Int { unused_id(@contracts.map(it => it.id)) }
+
+pub fn Scenario.put_contract(edit self, contract: Contract, replacing: Contract?) {
+  put(edit @contracts, contract, replacing)
+}
+
+pub fn Scenario.remove_contract(edit self, contract: Contract) {
+  _ = @contracts.remove(@contracts.find(contract) else fail Refusal.outdated)
 }
 
 fn put<T: Equal + Copy>(edit items: List<T>, take item: T, replacing: T?) {

@@ -1,5 +1,6 @@
 .diagram { display: block; width: 100%; background: var(--card); }
 
+.stream { cursor: pointer; }
 .bed { fill: var(--water); opacity: 0.3; transition: opacity 0.2s; }
 .stream:hover .bed { opacity: 0.5; }
 .dry { fill: none; stroke: var(--input); stroke-dasharray: 2 4; }

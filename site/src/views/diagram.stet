@@ -1,6 +1,7 @@
 // The flow diagram, in which the loss runs from left to right and settles as it goes.
 import extra/zoomable { Zoomable }
 import ../drawing/layout { Stream, Tank, height_of, label_height, lay_out, tank_width }
+import ../editing
 import ../model
 import ../rules/market { policyholders }
 import ../rules/money
@@ -39,11 +40,12 @@ pub view Diagram() {
         "Bound for {chosen.name}"
       </li>
     } else {
-      <li>"Choose a company to see its account."</li>
+      <li>"Choose a company to see its account, or a stream to edit its contract."</li>
     }
   </ul>
 }
 
+// A click on a stream is only a shortcut. The keyboard reaches its contract through an account.
 view Ribbon(stream: Stream) {
   live payment = stream.payment
   live strand = selection.strands?.get(@payment.contract.id)
@@ -56,6 +58,8 @@ view Ribbon(stream: Stream) {
     }
     class.broken={model.has_failed(@payment.contract.seller)}
     data-contract={@payment.contract.id}
+    role="presentation"
+    on.click={editing.change_contract(@payment.contract)}
   >
     <title>
       "{model.market.name(@payment.contract.buyer)} to {model.market.name(@payment.contract.seller)}: "

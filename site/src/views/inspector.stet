@@ -22,7 +22,7 @@ pub view Inspector(company: Company) {
         class="ghost icon"
         aria-label="Edit {company.name}"
         data-tip="Edit"
-        on.click={editing.open(:company(company))}
+        on.click={editing.change_company(company)}
       >
         <Icon name={icons.pencil}/>
       </button>
@@ -49,6 +49,12 @@ pub view Inspector(company: Company) {
     <Dependents dependents={selection.dependents} has_failed={@has_failed}/>
   }
   if @has_failed { <Account company={company}/> }
+  <div class="row">
+    <button on.click={editing.add_contract(buyer: company.id)}>"Buy cover"</button>
+    if company.id != policyholders {
+      <button on.click={editing.add_contract(seller: company.id)}>"Sell cover"</button>
+    }
+  </div>
 }
 
 view Account(company: Company) {
@@ -104,10 +110,18 @@ view Heading(label: Str, cents: Int) {
 }
 
 view Entry(direction: Str, other: CompanyId, payment: Payment) {
+  live terms = wording.terms(payment.contract, model.market)
+
   <li>
     <span>"{direction} " <CompanyLink id={other}/></span>
     <span class="amount">{money.exact(payment.paid)}</span>
-    <small class="muted">{wording.terms(payment.contract, model.market)}</small>
+    <button
+      class="link terms"
+      aria-label="Edit: {@terms}, with {model.market.name(other)}"
+      on.click={editing.change_contract(payment.contract)}
+    >
+      {@terms}
+    </button>
     if payment.unpaid() > 0 {
       <small class="unpaid danger">"{money.exact(payment.unpaid())} unpaid"</small>
     }

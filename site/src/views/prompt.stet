@@ -1,6 +1,5 @@
 import ../model
 import ../rules/contracts { CompanyId }
-import ../rules/market { policyholders }
 import ../rules/money
 import ../rules/solvency { overwhelmed, shortfall }
 import ../selection
@@ -8,8 +7,7 @@ import ../selection
 // One line that says how things stand, and offers the next thing to try.
 pub view Prompt() {
   live worst = overwhelmed(model.market, model.outcome).first()
-  live insurers = model.market.companies.filter(it => it.id != policyholders)
-  live largest = @insurers.max_by(it => model.outcome.kept(it.id))
+  live largest = model.insurers.max_by(it => model.outcome.kept(it.id))
 
   <div class="prompt" class.alarming={@worst is not none} tabindex="-1">
     if @worst is some(company) {

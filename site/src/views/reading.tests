@@ -25,3 +25,9 @@ pub fn add_company(tab: BrowserTab, name: Str) {
   tab.type("Name", name)
   tab.click("Save")
 }
+
+pub fn begin_contract(tab: BrowserTab, buyer: Str, seller: Str) {
+  tab.click("Add contract")
+  tab.type("Who buys the cover", buyer)
+  tab.type("Who sells it", seller)
+}

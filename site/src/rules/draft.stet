@@ -1,0 +1,61 @@
+// A contract as it's being typed.
+import ./contracts { CompanyId, Contract, Share, Slice, Terms }
+import ./money { Cents }
+
+pub type Kind = share | slice
+
+// It has the fields of both kinds, so that switching between them loses nothing.
+pub data ContractDraft {
+  buyer: CompanyId? = none,
+  seller: CompanyId? = none,
+  kind: Kind = :share,
+  rate: Text = "",
+  limit: Text = "",
+  from: Text = "",
+  to: Text = "",
+}
+
+pub data Unfinished { advice: Text }
+
+pub fn ContractDraft.of(contract: Contract) -> ContractDraft {
+  parties = ContractDraft { buyer: contract.buyer, seller: contract.seller }
+  match contract.terms {
+    :share(share) => ContractDraft {
+      ..parties,
+      rate: money.percent(share.rate),
+      limit: share.limit.map(it => money.brief(it)) else "",
+    }
+    :slice(slice) => ContractDraft {
+      ..parties,
+      kind: :slice,
+      from: money.brief(slice.from),
+      to: money.brief(slice.to),
+    }
+  }
+}
+
+pub fn ContractDraft.finish(self, id: Int) -> Contract {
+  buyer = @buyer else fail Unfinished { advice: "Choose who buys the cover." }
+  seller = @seller else fail Unfinished { advice: "Choose who sells the cover." }
+  Contract { id, buyer, seller, terms: if @kind == :share { @read_share() } else { @read_slice() } }
+}
+
+fn ContractDraft.read_share(self) -> Terms {
+  rate = money.read_rate(@rate)
+    else fail Unfinished { advice: "Give a percentage from 0.01 to 100, with up to two decimals." }
+  :share(Share { rate, limit: if @limit.is_blank() { none } else { amount(@limit, "the limit") } })
+}
+
+fn ContractDraft.read_slice(self) -> Terms {
+  (from, to) = (amount(@from, "the slice's start"), amount(@to, "the slice's end"))
+  if from >= to {
+    fail Unfinished { advice: "The slice has to end above where it starts." }
+  }
+
+  :slice(Slice { from, to })
+}
+
+fn amount(typed: Str, what: Str) -> Cents {
+  money.read(typed)
+    else fail Unfinished { advice: "Give {what} as an amount up to $1T, such as 50m." }
+}

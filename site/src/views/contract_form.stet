@@ -1,0 +1,114 @@
+import widgets/dialog { AlertDialog }
+import ../editing
+import ../model
+import ../rules/contracts { CompanyId, Contract }
+import ../rules/draft { ContractDraft }
+import ../rules/market { Company }
+import ../rules/money
+import ../wording
+
+type Verdict = unfinished(Text) | refused(Text) | sound(Text)
+
+// Adds a contract, or changes `original`. It says what the contract would do before it's saved.
+pub view ContractForm(start: ContractDraft, original: Contract?) {
+  var draft = start
+  var has_tried = false
+  live title = if original is none { "New contract" } else { "Edit contract" }
+  live id = original?.id else model.scenario.new_contract_id()
+  live verdict = judge(@draft, @id, original)
+
+  // Whatever stops these two is already in the verdict.
+  fn save() {
+    @has_tried = true
+    model.put_contract(@draft.finish(@id), original) catch _ { return }
+    editing.close()
+  }
+
+  fn remove(contract: Contract) {
+    model.remove_contract(contract) catch _ { return }
+    editing.close()
+  }
+
+  <AlertDialog aria-label={@title} on.close={editing.close()}>
+    <form on.submit={save()}>
+      <h2>{@title}</h2>
+      <div class="pair">
+        <Party
+          label="Who buys the cover"
+          among={model.market.companies}
+          chosen={edit @draft.buyer}
+        />
+        <Party label="Who sells it" among={model.insurers} chosen={edit @draft.seller}/>
+      </div>
+      <TermFields draft={edit @draft}/>
+      match @verdict {
+        :sound(forecast) => <p class="alert" role="status">{forecast}</p>
+        :unfinished(advice) if not @has_tried => <p class="alert muted">{advice}</p>
+        :unfinished(problem) | :refused(problem) => <p class="alert danger" role="alert">
+          {problem}
+        </p>
+      }
+      <footer>
+        if original is some(contract) {
+          <button type="button" class="ghost remove" on.click={remove(contract)}>"Remove"</button>
+        }
+        <button type="button" on.click={editing.close()}>"Cancel"</button>
+        <button class="primary">"Save"</button>
+      </footer>
+    </form>
+  </AlertDialog>
+}
+
+view Party(label: Str, among: [Company], edit chosen: CompanyId?) {
+  <label>
+    {label}
+    <select value={edit @chosen}>
+      <option value="">"Choose…"</option>
+      for company in among { <option value={company.id}>{company.name}</option> }
+    </select>
+  </label>
+}
+
+view TermFields(edit draft: ContractDraft) {
+  <div class="segmented" role="group" aria-label="What the seller takes">
+    <button type="button" aria-pressed={@draft.kind == :share} on.click={@draft.kind = :share}>
+      "A percentage"
+    </button>
+    <button type="button" aria-pressed={@draft.kind == :slice} on.click={@draft.kind = :slice}>
+      "A slice"
+    </button>
+  </div>
+  <div class="pair">
+    if @draft.kind == :share {
+      <Field label="Percentage" example="25%" text={edit @draft.rate}/>
+      <Field label="Limit (optional)" example="80m" text={edit @draft.limit}/>
+      <small class="muted">
+        "The seller pays this much of the buyer's loss, after any slices."
+      </small>
+    } else {
+      <Field label="From" example="50m" text={edit @draft.from}/>
+      <Field label="To" example="150m" text={edit @draft.to}/>
+      <small class="muted">"The seller pays the part of the buyer's loss between these."</small>
+    }
+  </div>
+}
+
+view Field(label: Str, example: Str, edit text: Text) {
+  <label>
+    {label} <input autocomplete="off" placeholder="such as {example}" value={edit @text}/>
+  </label>
+}
+
+fn judge(draft: ContractDraft, id: Int, original: Contract?) -> Verdict {
+  contract = draft.finish(id) catch gap { return :unfinished(gap.advice) }
+  trial = model.outcome_with(contract, original) catch refusal {
+    return :refused(wording.refusal(refusal, model.market))
+  }
+
+  owed = trial.payments.filter(it => it.contract.id == id).sum(it => it.owed)
+  loss = trial.received(contract.buyer)
+  (buyer, seller) = (model.market.name(contract.buyer), model.market.name(contract.seller))
+  :sound(
+    "In this flood {money.rounded(loss)} reaches {buyer}, and {seller} would owe {money.rounded(owed)} of it."
+  )
+}

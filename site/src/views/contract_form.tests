@@ -1,0 +1,96 @@
+import test_tabs { BrowserTab, css, open_tab }
+import ./reading { begin_contract, figures, inspect, resting }
+
+with test_tabs
+
+fn verdict(tab: BrowserTab) -> Text { tab.texts(css("form .alert")).join("") }
+
+fn enter_slice(tab: BrowserTab, from: Str, to: Str) {
+  tab.click("A slice")
+  tab.type("From", from)
+  tab.type("To", to)
+}
+
+test "a percentage is previewed, and then pays up to its limit" {
+  tab = open_tab("/")
+  begin_contract(tab, "Harbor Home", "Atlas Fund")
+  tab.type("Percentage", "50")
+  expect verdict(tab)
+    == "In this flood $100M reaches Harbor Home, and Atlas Fund would owe $15M of it."
+  tab.type("Limit (optional)", "12m")
+  tab.click("Save")
+  expect resting(tab)[0] == "Atlas Fund $172,000,000.00"
+  expect resting(tab)[7] == "Harbor Home $18,000,000.00"
+}
+
+test "circular cover is refused, and the circle is named" {
+  tab = open_tab("/")
+  begin_contract(tab, "Alpine Retro", "Riverside Mutual")
+  tab.type("Percentage", "10")
+  tab.click("Save")
+  expect verdict(tab)
+    == "That's circular cover: Riverside Mutual covers Alpine Retro, which covers Meridian Re, which covers Riverside Mutual."
+  tab.type("Who sells it", "Alpine Retro")
+  tab.click("Save")
+  expect verdict(tab) == "That's circular cover: Alpine Retro can't cover itself."
+  tab.press("escape")
+  expect tab.count(css(".stream")) == 11 and tab.is_disabled("Undo")
+}
+
+test "a dollar can't be covered twice" {
+  tab = open_tab("/")
+  begin_contract(tab, "Levee & County", "Atlas Fund")
+  tab.type("Percentage", "40.01")
+  tab.click("Save")
+  expect verdict(tab)
+    == "Levee & County would pass on 100.01% in all, and can't pass on more than 100%."
+  enter_slice(tab, "150m", "300m")
+  tab.click("Save")
+  expect verdict(tab)
+    .ends_with("$150M to $300M with Atlas Fund overlaps $100M to $200M with Meridian Re.")
+  tab.type("From", "200m")
+  tab.click("Save")
+  expect tab.count(css(".stream")) == 12
+}
+
+test "a half-filled form says what it lacks, and keeps what it has" {
+  tab = open_tab("/")
+  inspect(tab, "Harbor Home")
+  tab.click("Buy cover")
+  tab.click("Save")
+  expect verdict(tab) == "Choose who sells the cover."
+  tab.type("Who sells it", "Atlas Fund")
+  expect verdict(tab).starts_with("Give a percentage")
+  tab.type("Percentage", "5")
+  tab.type("Limit (optional)", "none")
+  expect verdict(tab).starts_with("Give the limit")
+  enter_slice(tab, "5m", "5m")
+  expect verdict(tab) == "The slice has to end above where it starts."
+  tab.click("A percentage")
+  expect tab.value("Percentage") == "5"
+  tab.click("Cancel")
+  tab.click("Sell cover")
+  expect verdict(tab) == "Choose who buys the cover." and tab.value("Percentage") == ""
+}
+
+test "a slice can be changed without overlapping its old self, and removed" {
+  tab = open_tab("/")
+  inspect(tab, "Harbor Home")
+  tab.click("Edit: Slice from $30M to $130M, with Northgate Re")
+  tab.type("To", "80m")
+  tab.click("Save")
+  expect figures(tab) == ["$100,000,000.00", "$50,000,000.00", "$50,000,000.00"]
+  tab.click("Edit: Slice from $30M to $80M, with Northgate Re")
+  tab.click("Remove")
+  expect figures(tab) == ["$100,000,000.00", "$0.00", "$100,000,000.00"]
+}
+
+test "two tabs can't each add half of a circle" {
+  (first, second) = (open_tab("/"), open_tab("/"))
+  begin_contract(first, "Meridian Re", "Northgate Re")
+  begin_contract(second, "Northgate Re", "Meridian Re")
+  for tab in [first, second] { tab.type("Percentage", "10") }
+  for tab in [first, second] { tab.click("Save") }
+  expect verdict(second).starts_with("That's circular cover")
+  expect first.count(css(".stream")) == 12
+}
