@@ -1,4 +1,5 @@
 import icons { Icon }
+import widgets/dialog { ConfirmDialog }
 import widgets/shortcuts { Command, Listener }
 import widgets/toasts { ToastList }
 import widgets/tooltips { Tooltips }
@@ -77,6 +78,7 @@ view Page() {
       />
       none => {}
     }
+    <ConfirmDialog/>
     <ToastList/>
     <Tooltips/>
   </div>

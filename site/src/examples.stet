@@ -4,6 +4,29 @@ import ./rules/market { Company, policyholders }
 import ./rules/money { million }
 import ./rules/scenario { Scenario }
 
+pub table Example | title: Str {
+  valley          | "A river valley"
+  tower           | "A tower of slices"
+  basket          | "All eggs in one basket"
+  empty           | "An empty market"
+}
+
+pub fn Example.scenario(self) -> Scenario {
+  match self {
+    :valley => river_valley()
+    :tower => tower()
+    :basket => one_basket()
+    :empty => blank()
+  }
+}
+
+// Whether some example has just these companies and contracts.
+pub fn has_market_of(scenario: Scenario) -> Bool {
+  Example.all
+    .map(it => it.scenario())
+    .any(it => it.companies == scenario.companies and it.contracts == scenario.contracts)
+}
+
 // If Atlas fails, each tier in turn is left with more than its capital.
 pub fn river_valley() -> Scenario {
   var it = blank()
@@ -28,7 +51,42 @@ pub fn river_valley() -> Scenario {
   it
 }
 
-pub fn blank() -> Scenario {
+fn tower() -> Scenario {
+  var it = Scenario { ..blank(), flood: 450 * million }
+  delta = company(edit it, "Delta Mutual", 200)
+  buy(edit it, policyholders, delta, slice(25, 1000))
+  for (name, from, to) in [
+    ("First Floor Re", 75, 175),
+    ("Second Floor Re", 175, 325),
+    ("Third Floor Re", 325, 525),
+    ("Rooftop Re", 525, 725),
+  ] {
+    seller = company(edit it, name, 250)
+    buy(edit it, delta, seller, slice(from, to))
+  }
+
+  it
+}
+
+// An insurer spreads its risk over three reinsurers, who have all gone to the same company.
+fn one_basket() -> Scenario {
+  var it = blank()
+  prudent = company(edit it, "Prudent Mutual", 180)
+  ash = company(edit it, "Ash Re", 70)
+  birch = company(edit it, "Birch Re", 90)
+  cedar = company(edit it, "Cedar Re", 120)
+  keystone = company(edit it, "Keystone Retro", 350)
+  buy(edit it, policyholders, prudent, share(100))
+  buy(edit it, prudent, ash, share(30))
+  buy(edit it, prudent, birch, share(30))
+  buy(edit it, prudent, cedar, share(20))
+  buy(edit it, ash, keystone, slice(30, 230))
+  buy(edit it, birch, keystone, share(80))
+  buy(edit it, cedar, keystone, slice(20, 170))
+  it
+}
+
+fn blank() -> Scenario {
   Scenario {
     flood: 500 * million,
     scale: 1000 * million,

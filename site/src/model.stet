@@ -66,6 +66,9 @@ pub fn put_contract(contract: Contract, replacing: Contract?) {
 
 pub fn remove_contract(contract: Contract) { propose(it => it.remove_contract(contract)) }
 
+// `next` has to be an example, or to come from `Scenario.read`.
+pub fn replace_scenario(next: Scenario) { change(it => it = next) }
+
 pub fn undo() {
   var earlier = copy @scenario
   if @history.undo(edit earlier) { keep(earlier) }

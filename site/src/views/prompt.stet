@@ -1,5 +1,7 @@
+import ../editing
 import ../model
 import ../rules/contracts { CompanyId }
+import ../rules/market { policyholders }
 import ../rules/money
 import ../rules/solvency { overwhelmed, shortfall }
 import ../selection
@@ -10,7 +12,18 @@ pub view Prompt() {
   live largest = model.insurers.max_by(it => model.outcome.kept(it.id))
 
   <div class="prompt" class.alarming={@worst is not none} tabindex="-1">
-    if @worst is some(company) {
+    if model.insurers.is_empty() {
+      <p>"There are no companies yet, so the whole flood rests with the policyholders."</p>
+      <button class="primary" on.click={editing.add_company()}>"Add an insurer"</button>
+    } else if model.outcome.claims_by(policyholders).is_empty() {
+      <p>"The flood falls first on the policyholders, and they have no cover yet."</p>
+      <button
+        class="primary"
+        on.click={editing.add_contract(buyer: policyholders, seller: model.insurers[0].id)}
+      >
+        "Insure them"
+      </button>
+    } else if @worst is some(company) {
       excess = money.rounded(shortfall(company, model.outcome))
       <p><b>{company.name}</b> " is left with {excess} more than its capital."</p>
       <button class="danger" on.click={topple(company.id)}>"Let it fail"</button>

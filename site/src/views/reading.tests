@@ -31,3 +31,8 @@ pub fn begin_contract(tab: BrowserTab, buyer: Str, seller: Str) {
   tab.type("Who buys the cover", buyer)
   tab.type("Who sells it", seller)
 }
+
+pub fn start_from(tab: BrowserTab, title: Str) {
+  tab.click("Start from")
+  tab.click(title)
+}

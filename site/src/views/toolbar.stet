@@ -1,8 +1,10 @@
 import icons { Icon }
 import ../model
+import ./scenario_menu { ScenarioMenu }
 
 pub view Toolbar() {
   <div class="row" style.gap="0.25rem">
+    <ScenarioMenu/>
     <button
       class="ghost icon"
       aria-label="Undo"

@@ -1,0 +1,76 @@
+// Ways to put another scenario on the page, and to take this one away as a file.
+import browser
+import icons { Icon }
+import json
+import uploads { FileButton }
+import widgets/dialog
+import widgets/menus { Menu, MenuItem }
+import widgets/toasts
+import ../examples { Example }
+import ../model
+import ../rules/scenario { Refusal, Scenario }
+import ../selection
+
+pub view ScenarioMenu() {
+  <Menu class="ghost">
+    view label() { "Start from" <Icon name={icons.chevron_down}/> }
+    for example in Example.all {
+      <MenuItem on.click={open_example(example)}>{example.title}</MenuItem>
+    }
+  </Menu>
+  <FileButton
+    class="ghost"
+    accept=".json"
+    multiple={false}
+    on.files={for file in value { open_file(file) }}
+  >
+    <Icon name={icons.folder_open}/>"Open"
+  </FileButton>
+  <button class="ghost" on.click={download()}><Icon name={icons.download}/>"Download"</button>
+}
+
+action open_example(example: Example) {
+  skip if running
+
+  await switch_to(example.scenario())
+}
+
+action open_file(file: File) {
+  queue if running
+
+  text = await Files.read_text(file) else ""
+  opened = Scenario.read(text) catch problem {
+    reason = if problem is Refusal(refusal) { flaw(refusal) } else { not_a_scenario }
+    return toasts.show("That file wasn't opened, because {reason}.", kind: :error)
+  }
+
+  await switch_to(opened)
+}
+
+// Undo would bring the old market back, but not after a reload, so work of her own gets a question.
+fn switch_to(next: Scenario) {
+  if not examples.has_market_of(model.scenario) {
+    detail =
+      "Your companies and contracts will be replaced. To keep them, cancel and download them first."
+    if not await dialog.confirm("Replace your market?", detail: detail, accept: "Replace") {
+      return
+    }
+  }
+
+  selection.clear()
+  model.replace_scenario(next)
+}
+
+fn download() {
+  Files.download(File([json.encode(model.scenario)], "flood-scenario.json"))
+}
+
+const not_a_scenario = "it isn't a flood scenario, or it's damaged"
+
+table flaw(refusal: Refusal) -> Str {
+  :circular(_)        => "its cover is circular"
+  :overlapping(_)     => "two of a company's slices overlap"
+  :too_much_shared(_) => "a company passes on more than 100%"
+  :name_taken(_)      => "two companies have the same name"
+  else                => not_a_scenario
+}

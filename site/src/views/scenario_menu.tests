@@ -1,0 +1,81 @@
+import test_tabs { BrowserTab, css, open_tab }
+import ./reading { add_company, enter_flood, figures, resting, start_from, total_kept }
+
+with test_tabs
+
+fn choose_file(tab: BrowserTab, text: Str) {
+  tab.add_file("chosen.json", "application/json", text.bytes)
+  tab.type(css("input[type=file]"), "chosen.json")
+}
+
+test "a tower fills from the bottom" {
+  tab = open_tab("/")
+  start_from(tab, "A tower of slices")
+  expect resting(tab) == [
+    "Second Floor Re $150,000,000.00",
+    "First Floor Re $100,000,000.00",
+    "Third Floor Re $100,000,000.00",
+    "Delta Mutual $75,000,000.00",
+    "Policyholders $25,000,000.00",
+    "Rooftop Re $0.00",
+  ]
+}
+
+test "three reinsurers turn out to be one" {
+  tab = open_tab("/")
+  start_from(tab, "All eggs in one basket")
+  tab.click("What if it can't pay?")
+  expect tab.texts(css(".failures p")) == [
+    "Keystone Retro can't pay. Its share falls back on Ash Re ($120M), Birch Re ($120M) and Cedar Re ($80M).",
+  ]
+}
+
+test "an empty market leads the way to a first contract" {
+  tab = open_tab("/")
+  start_from(tab, "An empty market")
+  expect resting(tab) == ["Policyholders $500,000,000.00"] and tab.is_disabled("Add contract")
+  tab.click("Add an insurer")
+  tab.type("Name", "First Mutual")
+  tab.press("enter")
+  tab.click("Insure them")
+  tab.type("Percentage", "70")
+  tab.press("enter")
+  expect figures(tab) == ["$350,000,000.00", "$0.00", "$350,000,000.00"]
+}
+
+test "her own work is only replaced if she agrees, and that can be undone" {
+  tab = open_tab("/")
+  add_company(tab, "Delta Re")
+  for (answer, tanks) in [("Cancel", 9), ("Replace", 1)] {
+    start_from(tab, "An empty market")
+    tab.click(answer)
+    expect tab.count(css(".tank")) == tanks
+  }
+
+  tab.click("Undo")
+  expect tab.count(css(".tank")) == 9
+}
+
+test "a download opens in another browser" {
+  tab = open_tab("/")
+  tab.click("What if it can't pay?")
+  enter_flood(tab, "123,456,789.01")
+  tab.click("Download")
+  other = open_tab("/", browser: "friend")
+  choose_file(other, tab.downloads()[0].text())
+  expect total_kept(other) == "$123,456,789.01"
+  expect other.texts(css(".tank.failed .name")) == ["Atlas Fund"]
+}
+
+test "a file can't get round the rules" {
+  tab = open_tab("/")
+  tab.click("Download")
+  choose_file(
+    tab,
+    tab.downloads()[0].text().replace(`"buyer":6,"seller":7`, `"buyer":6,"seller":1`),
+  )
+  expect tab.has_text(css(".toasts"), "because its cover is circular.")
+  choose_file(tab, "Dear diary")
+  expect tab.has_text(css(".toasts"), "it isn't a flood scenario")
+  expect tab.is_disabled("Undo")
+}
