@@ -28,6 +28,8 @@ main {
   padding: 0 var(--gutter) 3rem;
 }
 
+.books { grid-column: 1 / -1; }
+
 @media (max-width: 68rem) {
   main { grid-template-columns: minmax(0, 1fr); }
 }

@@ -6,6 +6,7 @@ import widgets/tooltips { Tooltips }
 import ./editing
 import ./model
 import ./selection
+import ./views/books { Books }
 import ./views/company_form { CompanyForm }
 import ./views/contract_form { ContractForm }
 import ./views/diagram { Diagram }
@@ -68,6 +69,7 @@ view Page() {
           <RestingPlaces/>
         }
       </aside>
+      <section class="panel books"><Books/></section>
     </main>
     match editing.form {
       some(:company(original)) => <CompanyForm key={original?.id} original={original}/>

@@ -1,0 +1,24 @@
+import widgets/tabs { Panel, Tabs }
+import ./company_table { CompanyTable }
+import ./contract_table { ContractTable }
+
+table Book  | title: Str {
+  companies | "Companies"
+  contracts | "Contracts"
+}
+
+// The tables that have every figure to the cent.
+pub view Books() {
+  var open = Book.companies
+
+  <h2>"To the cent"</h2>
+  <Tabs id="books" aria-label="Tables" items={Book.all} selected={@open} on.select={@open = value}>
+    view label(book) { {book.title} }
+  </Tabs>
+  <Panel id="books">
+    match @open {
+      :companies => <CompanyTable/>
+      :contracts => <ContractTable/>
+    }
+  </Panel>
+}

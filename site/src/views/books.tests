@@ -1,0 +1,46 @@
+import test_tabs { BrowserTab, css, open_tab, role }
+import ./reading { enter_flood, start_from }
+
+with test_tabs
+
+// Leaves out the cells that hold only a control.
+fn rows(tab: BrowserTab) -> List<Text> {
+  cells = tab.texts(css("tbody :is(td, th)"))
+  cells.chunks(tab.count(css("thead th"))).map(row => row.filter(it => it != "").join(" | "))
+}
+
+test "the companies' table compares a failure with everyone paying" {
+  tab = open_tab("/")
+  tab.click("Alpine Retro has failed")
+  expect rows(tab)[4..] == [
+    "Meridian Re | $210,000,000.00 | $0.00 | $210,000,000.00 | $60,000,000.00",
+    "Northgate Re | $130,000,000.00 | $30,000,000.00 | $100,000,000.00 | $50,000,000.00",
+    "Alpine Retro | $0.00 | $0.00 | $0.00 | $70,000,000.00",
+    "Atlas Fund | $30,000,000.00 | $0.00 | $30,000,000.00 | $160,000,000.00",
+  ]
+}
+
+test "the contracts' table shows each one stopping at its limit" {
+  tab = open_tab("/")
+  tab.click("Atlas Fund has failed")
+  enter_flood(tab, "2b")
+  tab.click(role(:tab, "Contracts"))
+  expect rows(tab)[5..10] == [
+    "Levee & County | Northgate Re | 60% of what the slices leave | None | $300,000,000.00 | $300,000,000.00 | Paying",
+    "Harbor Home | Northgate Re | Slice from $30M to $130M | $100M | $100,000,000.00 | $100,000,000.00 | At its limit",
+    "Meridian Re | Alpine Retro | Slice from $60M to $260M | $200M | $200,000,000.00 | $200,000,000.00 | At its limit",
+    "Northgate Re | Alpine Retro | 50% of what the slices leave, up to $80M | $80M | $80,000,000.00 | $80,000,000.00 | At its limit",
+    "Northgate Re | Atlas Fund | Slice from $100M to $160M | $60M | $60,000,000.00 | $0.00 | Seller failed",
+  ]
+  enter_flood(tab, "1m")
+  expect rows(tab)[6].ends_with("$0.00 | $0.00 | Owes nothing")
+  tab.click("Edit the contract from Harbor Home to Northgate Re")
+  expect tab.value("From") == "$30M"
+}
+
+test "the tables say when they're empty" {
+  tab = open_tab("/")
+  start_from(tab, "An empty market")
+  tab.click(role(:tab, "Contracts"))
+  expect tab.is_visible("There are no contracts yet.")
+}
