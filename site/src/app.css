@@ -23,13 +23,16 @@ h1 :global(svg) { color: var(--surf); }
 main {
   display: grid;
   grid-template-columns: minmax(0, 1fr) 23rem;
+  grid-template-rows: auto 1fr;
   align-items: start;
   gap: 1rem;
   padding: 0 var(--gutter) 3rem;
 }
 
+aside { grid-row: span 2; }
 .books { grid-column: 1 / -1; }
 
 @media (max-width: 68rem) {
-  main { grid-template-columns: minmax(0, 1fr); }
+  main { grid-template: none / minmax(0, 1fr); }
+  aside { grid-row: auto; }
 }

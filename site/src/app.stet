@@ -12,6 +12,7 @@ import ./views/contract_form { ContractForm }
 import ./views/diagram { Diagram }
 import ./views/failures { Failures }
 import ./views/flood { FloodControl }
+import ./views/growth { Growth }
 import ./views/inspector { Inspector }
 import ./views/prompt { Prompt }
 import ./views/resting { RestingPlaces }
@@ -69,6 +70,7 @@ view Page() {
           <RestingPlaces/>
         }
       </aside>
+      <section class="panel"><Growth/></section>
       <section class="panel books"><Books/></section>
     </main>
     match editing.form {
