@@ -1,10 +1,12 @@
 import widgets/tabs { Panel, Tabs }
 import ./company_table { CompanyTable }
 import ./contract_table { ContractTable }
+import ./weak_links { WeakLinks }
 
-table Book  | title: Str {
-  companies | "Companies"
-  contracts | "Contracts"
+table Book   | title: Str {
+  companies  | "Companies"
+  contracts  | "Contracts"
+  weak_links | "Weak links"
 }
 
 // The tables that have every figure to the cent.
@@ -19,6 +21,7 @@ pub view Books() {
     match @open {
       :companies => <CompanyTable/>
       :contracts => <ContractTable/>
+      :weak_links => <WeakLinks/>
     }
   </Panel>
 }

@@ -38,9 +38,30 @@ test "the contracts' table shows each one stopping at its limit" {
   expect tab.value("From") == "$30M"
 }
 
+test "the weak links are ranked one at a time, whoever is marked as failed" {
+  tab = open_tab("/")
+  tab.click("Harbor Home has failed")
+  tab.click(role(:tab, "Weak links"))
+  expect rows(tab) == [
+    "Meridian Re | $210,000,000.00 | 3 | Riverside Mutual, Levee & County",
+    "Riverside Mutual | $200,000,000.00 | 1 | Nobody",
+    "Alpine Retro | $200,000,000.00 | 6 | Meridian Re",
+    "Atlas Fund | $160,000,000.00 | 7 | Alpine Retro",
+    "Levee & County | $150,000,000.00 | 1 | Nobody",
+    "Northgate Re | $130,000,000.00 | 3 | Harbor Home, Levee & County",
+    "Harbor Home | $100,000,000.00 | 1 | Nobody",
+  ]
+
+  // This flood puts Atlas past its capital even if everyone pays, so Harbor isn't the cause.
+  enter_flood(tab, "2b")
+  expect rows(tab).has("Harbor Home | $400,000,000.00 | 1 | Nobody")
+}
+
 test "the tables say when they're empty" {
   tab = open_tab("/")
   start_from(tab, "An empty market")
   tab.click(role(:tab, "Contracts"))
   expect tab.is_visible("There are no contracts yet.")
+  tab.click(role(:tab, "Weak links"))
+  expect tab.is_visible("There are no companies yet.")
 }
