@@ -1,0 +1,85 @@
+import ../drawing/layout { Stream, Tank, height_of, label_height, tank_width }
+import ../model
+import ../rules/money
+import ../selection
+import ../wording
+
+// A band that's thinner than this has no room for its amount.
+const text_height = 13.0
+const longest_label = 17
+
+// A company in the diagram. It has a band for each contract that it bought, and one for the rest.
+pub view Vessel(tank: Tank, outflows: [Stream]) {
+  live name = model.market.name(tank.id)
+  live kept = model.outcome.kept(tank.id)
+  live silt = @kept - model.outcome.fell_back(tank.id)
+  live has_failed = model.has_failed(tank.id)
+  live summary = if @has_failed {
+    "can't pay {money.rounded(model.outcome.unpaid_by(tank.id))}"
+  } else {
+    "keeps {money.rounded(@kept)} of {money.rounded(model.outcome.received(tank.id))}"
+  }
+
+  <g
+    class="tank"
+    class.failed={@has_failed}
+    class.aside={selection.is_aside(tank.id)}
+    class.chosen={selection.company?.id == tank.id}
+    data-company={tank.id}
+    transform="translate({tank.x} {tank.top})"
+    role="button"
+    tabindex="0"
+    aria-label="Inspect {@name}"
+    on.click={selection.choose(tank.id)}
+    on.keydown.enter={selection.choose(tank.id)}
+    on.keydown.space.prevent={selection.choose(tank.id)}
+  >
+    <title>"{@name} {@summary}"</title>
+    <rect class="label" y={-label_height} width={tank_width} height={label_height}/>
+    <text class="name" x="9" y="-26">{shorten(@name)}</text>
+    <text class="summary" x="9" y="-10">{@summary}</text>
+    for stream in outflows key stream.payment.contract.id {
+      <Band
+        class={if stream.payment.unpaid() > 0 { "returned" } else { "passed" }}
+        top={stream.edge[0].y - tank.top}
+        cents={stream.payment.owed}
+        note={wording.terms_label(stream.payment.contract)}
+      />
+    }
+    <Band class="kept" top={tank.depth - height_of(@silt, model.outcome)} cents={@silt}/>
+    if @has_failed {
+      <rect width={tank_width} height={tank.depth} fill="url(#hatching)"/>
+    }
+    <rect
+      class="rim"
+      y={-label_height}
+      width={tank_width}
+      height={label_height + tank.depth}
+      rx="2"
+    />
+  </g>
+}
+
+view Band(top: F64, cents: Int, note: Str = "", ...g) {
+  live height = height_of(cents, model.outcome)
+
+  if cents > 0 {
+    <g ...>
+      <rect y={top} width={tank_width} height={@height}/>
+      if @height >= text_height {
+        if not note.is_empty() {
+          <text class="note" x="9" y={top + @height / 2.0}>{note}</text>
+        }
+        <text class="sum" x={tank_width - 7.0} y={top + @height / 2.0}>{money.rounded(cents)}</text>
+      }
+    </g>
+  }
+}
+
+fn shorten(name: Str) -> Text {
+  if name.char_count() <= longest_label {
+    name
+  } else {
+    "{name.first_bytes(longest_label - 1).trim()}…"
+  }
+}
