@@ -21,6 +21,7 @@
 h1, h2, h3, p { margin: 0; }
 
 .panel {
+  --background: var(--card);
   display: grid;
   grid-template-columns: minmax(0, 1fr);
   align-content: start;
@@ -49,8 +50,8 @@ button.name:hover { text-decoration: underline; }
   color: var(--muted-foreground);
 }
 
-.legend li { display: flex; align-items: center; gap: 0.4rem; margin: 0; }
-.swatch { width: 0.8rem; height: 0.8rem; border-radius: 2px; }
+.legend li { display: flex; align-items: center; gap: 0.4rem; margin: 0; overflow-wrap: anywhere; }
+.swatch { flex: none; width: 0.8rem; height: 0.8rem; border-radius: 2px; }
 .swatch.passed { background: var(--water); }
 .swatch.kept { background: var(--silt); }
 .swatch.returned { background: var(--breach); }

@@ -1,7 +1,8 @@
 .page {
   --gutter: max(clamp(0.75rem, 2vw, 1.5rem), (100% - 100rem) / 2);
+  --band: 14rem;
   min-height: 100dvh;
-  background: linear-gradient(var(--deep), var(--deep)) top / 100% 14rem no-repeat var(--ground);
+  background: linear-gradient(var(--deep), var(--deep)) top / 100% var(--band) no-repeat var(--ground);
 }
 
 .masthead {
@@ -10,7 +11,7 @@
   align-items: center;
   justify-content: space-between;
   gap: 0.75rem 2rem;
-  padding: 1rem var(--gutter);
+  padding: 1rem var(--gutter) 0;
   color: white;
   background: var(--deep);
 }
@@ -19,6 +20,14 @@ hgroup { display: flex; flex-flow: row wrap; align-items: center; gap: 0.1rem 1.
 hgroup p { margin: 0; color: var(--foam); }
 h1 { display: flex; align-items: center; gap: 0.6rem; font-size: 1.65rem; }
 h1 :global(svg) { color: var(--surf); }
+
+.flood-bar { padding: 0.6rem var(--gutter) 0.8rem; background: var(--deep); }
+
+/* Where there's room, the slider stays in reach of the charts and tables that it moves. */
+@media screen and (min-width: 48rem) and (min-height: 44rem) {
+  .flood-bar { position: sticky; top: 0; z-index: 10; }
+  main :global(*) { scroll-margin-top: 8rem; }
+}
 
 main {
   display: grid;
@@ -29,10 +38,14 @@ main {
   padding: 0 var(--gutter) 3rem;
 }
 
-aside { grid-row: span 2; }
+aside { display: grid; grid-row: span 2; gap: 1rem; }
+aside .panel { outline: none; }
+.guide { gap: 0.5rem; font-size: 0.85rem; }
 .books { grid-column: 1 / -1; }
 
 @media (max-width: 68rem) {
   main { grid-template: none / minmax(0, 1fr); }
-  aside { grid-row: auto; }
+  aside { display: contents; }
+  .guide { order: 1; }
+  .page { --band: 23rem; }
 }

@@ -13,6 +13,7 @@ import ./views/diagram { Diagram }
 import ./views/failures { Failures }
 import ./views/flood { FloodControl }
 import ./views/growth { Growth }
+import ./views/guide { Guide }
 import ./views/inspector { Inspector }
 import ./views/prompt { Prompt }
 import ./views/resting { RestingPlaces }
@@ -35,55 +36,71 @@ view Page() {
       :redo => model.redo()
     }}
   >
-    <header class="masthead dark">
-      <hgroup>
-        <h1><Icon name={icons.waves}/>"Follow the Flood Loss"</h1>
-        <p>"Insurers pass a flood's cost on to other insurers. See where it finally rests."</p>
-      </hgroup>
-      <Toolbar/>
-      <FloodControl/>
-      if model.is_unreadable {
-        <p class="alert warning" role="alert">
-          "What this browser had saved couldn't be read, so here is the example."
-        </p>
-      }
-    </header>
+    <Masthead/>
+    <section class="flood-bar dark" aria-label="The flood"><FloodControl/></section>
     <main>
-      <section class="panel">
-        <header>
-          <h2>"How the loss flows"</h2>
-          <button on.click={editing.add_company()}>
-            <Icon name={icons.plus}/>"Add company"
-          </button>
-          <button disabled={model.insurers.is_empty()} on.click={editing.add_contract()}>
-            <Icon name={icons.plus}/>"Add contract"
-          </button>
-        </header>
-        <Prompt/>
-        <Diagram/>
-        <Failures/>
-      </section>
-      <aside class="panel">
-        if selection.company is some(company) {
-          <Inspector company={company}/>
-        } else {
-          <RestingPlaces/>
-        }
-      </aside>
+      <section class="panel"><Flows/></section>
+      <Sidebar/>
       <section class="panel"><Growth/></section>
       <section class="panel books"><Books/></section>
     </main>
-    match editing.form {
-      some(:company(original)) => <CompanyForm key={original?.id} original={original}/>
-      some(:contract(start, original)) => <ContractForm
-        key={original?.id}
-        start={start}
-        original={original}
-      />
-      none => {}
-    }
+    <OpenForm/>
     <ConfirmDialog/>
     <ToastList/>
     <Tooltips/>
   </div>
+}
+
+view Masthead() {
+  <header class="masthead dark">
+    <hgroup>
+      <h1><Icon name={icons.waves}/>"Follow the Flood Loss"</h1>
+      <p>"Insurers pass a flood's cost on to other insurers. See where it finally rests."</p>
+    </hgroup>
+    <Toolbar/>
+    if model.is_unreadable {
+      <p class="alert warning" role="alert">
+        "What this browser had saved couldn't be read, so here is the example."
+      </p>
+    }
+  </header>
+}
+
+view Flows() {
+  <header>
+    <h2>"How the loss flows"</h2>
+    <div class="row">
+      <button on.click={editing.add_company()}><Icon name={icons.plus}/>"Add company"</button>
+      <button disabled={model.insurers.is_empty()} on.click={editing.add_contract()}>
+        <Icon name={icons.plus}/>"Add contract"
+      </button>
+    </div>
+  </header>
+  <Prompt/>
+  <Diagram/>
+  <Failures/>
+}
+
+view Sidebar() {
+  <aside>
+    // This takes the focus when an account is closed.
+    <section class="panel" tabindex="-1">
+      if selection.company is some(company) {
+        <Inspector company={company}/>
+      } else {
+        <RestingPlaces/>
+      }
+    </section>
+    <section class="panel guide"><Guide/></section>
+  </aside>
+}
+
+view OpenForm() {
+  match editing.form {
+    some(:company(original)) => <CompanyForm key={original?.id} original={original}/>
+    some(:contract(start, original)) => {
+      <ContractForm key={original?.id} start={start} original={original}/>
+    }
+    none => {}
+  }
 }

@@ -56,10 +56,10 @@ fn tower() -> Scenario {
   delta = company(edit it, "Delta Mutual", 200)
   buy(edit it, policyholders, delta, slice(25, 1000))
   for (name, from, to) in [
-    ("First Floor Re", 75, 175),
-    ("Second Floor Re", 175, 325),
-    ("Third Floor Re", 325, 525),
     ("Rooftop Re", 525, 725),
+    ("Third Floor Re", 325, 525),
+    ("Second Floor Re", 175, 325),
+    ("First Floor Re", 75, 175),
   ] {
     seller = company(edit it, name, 250)
     buy(edit it, delta, seller, slice(from, to))

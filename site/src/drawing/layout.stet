@@ -67,7 +67,7 @@ fn depth(slot: Slot, settlement: Settlement) -> F64 {
 
 // Finds the top left corner of each slot's money. A column's spare room is shared among its slots.
 fn place(slots: [List<Slot>], settlement: Settlement, width: F64, height: F64) -> Map<Slot, Point> {
-  pitch = (width - tank_width - 2.0 * margin) / F64(max(slots.size - 1, 1))
+  pitch = (width - tank_width - 2.0 * margin) / F64(max(slots.size - 1, 2))
   var corners = Map<Slot, Point>()
   for tier, column in slots {
     used = column.sum(slot => headroom(slot) + spacing(slot) + depth(slot, settlement))

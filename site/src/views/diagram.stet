@@ -2,7 +2,6 @@
 import extra/zoomable { Zoomable }
 import ../drawing/layout { lay_out }
 import ../model
-import ../rules/market { policyholders }
 import ../selection
 import ./ribbon { Ribbon }
 import ./vessel { Vessel }
@@ -10,7 +9,7 @@ import ./vessel { Vessel }
 live layout = lay_out(model.market, model.outcome)
 
 pub view Diagram() {
-  <Zoomable label="How the loss flows" most={4.0}>
+  <Zoomable class="picture" label="How the loss flows">
     <svg class="diagram" viewBox="0 0 {@layout.width} {@layout.height}">
       <pattern
         id="hatching"
@@ -34,7 +33,7 @@ pub view Diagram() {
     <li><span class="swatch passed"></span>"Passed on"</li>
     <li><span class="swatch kept"></span>"Kept"</li>
     <li><span class="swatch returned"></span>"Kept because a company failed"</li>
-    if selection.company is some(chosen) and chosen.id != policyholders {
+    if selection.company is some(chosen) and not selection.dependents.is_empty() {
       <li>
         <span class="swatch thread" class.doomed={model.has_failed(chosen.id)}></span>
         "Bound for {chosen.name}"

@@ -15,6 +15,7 @@ test "a failed company's share falls back on those who bought its cover" {
   expect tab.texts(css("[data-company='6'] .returned .sum")) == ["$130M"]
   expect tab.texts(css("[data-company='6'] .kept .sum")) == ["$70M"]
   expect tab.count(css(".stream.broken")) == 2
+  expect tab.texts(css(".tank:has(.warning-flag) .name")) == ["Alpine Retro"]
 
   tab.click("Back to the overview")
   expect resting(tab)[..2] == ["Alpine Retro $200,000,000.00", "Northgate Re $80,000,000.00"]

@@ -1,5 +1,4 @@
-header { flex-wrap: nowrap; }
-h2 { outline: none; }
+#inspector { flex-basis: 0; outline: none; }
 
 h3 {
   display: flex;

@@ -32,7 +32,8 @@ pub view Prompt() {
       <p><b>{unpaid}</b> " falls back in all, and nobody left is known to be short of capital."</p>
       <button on.click={model.restore_all()}>"Restore all"</button>
     } else if @largest is some(company) and model.outcome.kept(company.id) > 0 {
-      <p>"Everyone pays, and no company keeps more than " <b>{company.name}</b> "."</p>
+      kept = money.rounded(model.outcome.kept(company.id))
+      <p>"Everyone pays, and " <b>{company.name}</b> " is left holding {kept}."</p>
       <button class="primary" on.click={topple(company.id)}>"What if it can't pay?"</button>
     } else {
       <p>"None of this flood reaches an insurer. Try a larger one."</p>

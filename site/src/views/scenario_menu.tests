@@ -13,8 +13,8 @@ test "a tower fills from the bottom" {
   start_from(tab, "A tower of slices")
   expect resting(tab) == [
     "Second Floor Re $150,000,000.00",
-    "First Floor Re $100,000,000.00",
     "Third Floor Re $100,000,000.00",
+    "First Floor Re $100,000,000.00",
     "Delta Mutual $75,000,000.00",
     "Policyholders $25,000,000.00",
     "Rooftop Re $0.00",

@@ -3,7 +3,7 @@ import ../model
 import ./scenario_menu { ScenarioMenu }
 
 pub view Toolbar() {
-  <div class="row" style.gap="0.25rem">
+  <div class="row toolbar">
     <ScenarioMenu/>
     <button
       class="ghost icon"

@@ -1,12 +1,12 @@
 import ../drawing/layout { Stream, Tank, height_of, label_height, tank_width }
 import ../model
 import ../rules/money
+import ../rules/solvency { shortfall }
 import ../selection
 import ../wording
 
 // A band that's thinner than this has no room for its amount.
 const text_height = 13.0
-const longest_label = 17
 
 // A company in the diagram. It has a band for each contract that it bought, and one for the rest.
 pub view Vessel(tank: Tank, outflows: [Stream]) {
@@ -14,6 +14,8 @@ pub view Vessel(tank: Tank, outflows: [Stream]) {
   live kept = model.outcome.kept(tank.id)
   live silt = @kept - model.outcome.fell_back(tank.id)
   live has_failed = model.has_failed(tank.id)
+  live is_overwhelmed =
+    model.market.company(tank.id) is some(company) and shortfall(company, model.outcome) > 0
   live summary = if @has_failed {
     "can't pay {money.rounded(model.outcome.unpaid_by(tank.id))}"
   } else {
@@ -36,8 +38,16 @@ pub view Vessel(tank: Tank, outflows: [Stream]) {
   >
     <title>"{@name} {@summary}"</title>
     <rect class="label" y={-label_height} width={tank_width} height={label_height}/>
-    <text class="name" x="9" y="-26">{shorten(@name)}</text>
-    <text class="summary" x="9" y="-10">{@summary}</text>
+    // SVG's own text can't end in an ellipsis.
+    <foreignObject
+      x="9"
+      y={5.0 - label_height}
+      width={tank_width - 12.0}
+      height={label_height - 5.0}
+    >
+      <p class="name">{@name}</p>
+      <p class="summary">{@summary}</p>
+    </foreignObject>
     for stream in outflows key stream.payment.contract.id {
       <Band
         class={if stream.payment.unpaid() > 0 { "returned" } else { "passed" }}
@@ -57,6 +67,12 @@ pub view Vessel(tank: Tank, outflows: [Stream]) {
       height={label_height + tank.depth}
       rx="2"
     />
+    if @is_overwhelmed {
+      <g class="warning-flag" transform="translate({tank_width - 48.0} {-label_height - 2.0})">
+        <rect x="-43" y="-8" width="86" height="15" rx="7.5"/>
+        <text y="3">"out of capital"</text>
+      </g>
+    }
   </g>
 }
 
@@ -73,13 +89,5 @@ view Band(top: F64, cents: Int, note: Str = "", ...g) {
         <text class="sum" x={tank_width - 7.0} y={top + @height / 2.0}>{money.rounded(cents)}</text>
       }
     </g>
-  }
-}
-
-fn shorten(name: Str) -> Text {
-  if name.char_count() <= longest_label {
-    name
-  } else {
-    "{name.first_bytes(longest_label - 1).trim()}…"
   }
 }
