@@ -1,4 +1,9 @@
+import json
 import test_tabs { css, open_tab, role }
+import ./rules/fixtures { Deal, contracts_of, share, slice }
+import ./rules/market { Company }
+import ./rules/money { million }
+import ./rules/scenario { Scenario }
 import ./views/reading { add_company, enter_flood, total_kept }
 
 with test_tabs
@@ -22,4 +27,33 @@ test "whatever is clicked and typed, what's kept adds up to the flood" {
   tab.reload()
   expect total_kept(tab).replace(".00", "") == tab.value("Flood loss")
   expect tab.count(css(".masthead .alert")) == 0
+}
+
+// Sixty companies in six tiers, with 150 contracts, some of which skip a tier.
+fn large_market() -> Scenario {
+  var deals = List<Deal>()
+  for id in 1..=50 {
+    if id <= 10 { deals.push((0, id, share(999))) }
+    if id <= 40 { deals.push((id, id + 20, share(1111))) }
+    deals.push((id, id + 10, share(3333)))
+    deals.push((id, (id + 9) / 10 * 10 + id * 7 % 10 + 1, slice(3 * million, 30 * million)))
+  }
+
+  Scenario {
+    flood: 500 * million,
+    scale: 1000 * million,
+    companies: List.filled_by(61, id => Company { id, name: "Company {id}" }),
+    contracts: contracts_of(deals),
+  }
+}
+
+test "a large market can be explored, and adds up" {
+  set_time_limit(120s)
+  tab = open_tab("/")
+  tab.store(:local, "scenario", json.encode(large_market()))
+  tab.press_in("Inspect Company 55", "enter")
+  tab.click("Mark as failed")
+  for position in 101..=120 { tab.type("Size of the flood", "{position}") }
+  tab.click("Back to the overview")
+  expect total_kept(tab) == "$600,000,000.00" and tab.count(css(".stream")) == 150
 }
