@@ -43,9 +43,10 @@ pub fn set_flood(flood: Cents) { change(it => it.set_flood(flood)) }
 
 // A whole drag is one step to undo.
 pub fn slide_flood(flood: Cents) {
+  @saved.read_again()
   if not @is_sliding { @history.record(@scenario) }
   @is_sliding = true
-  @saved.set(Scenario { ..@scenario, flood })
+  @saved.set(Scenario { ..@scenario, flood, scale: max(flood, @scenario.scale) })
 }
 
 pub fn end_slide() { @is_sliding = false }
@@ -70,12 +71,12 @@ pub fn remove_contract(contract: Contract) { propose(it => it.remove_contract(co
 pub fn replace_scenario(next: Scenario) { change(it => it = next) }
 
 pub fn undo() {
-  var earlier = copy @scenario
+  var earlier = newest()
   if @history.undo(edit earlier) { keep(earlier) }
 }
 
 pub fn redo() {
-  var later = copy @scenario
+  var later = newest()
   if @history.redo(edit later) { keep(later) }
 }
 
@@ -89,9 +90,15 @@ fn propose(make_change: fn(edit Scenario) fails Refusal) {
 
 // If the closure fails, nothing changes.
 fn change<E>(make_change: fn(edit Scenario) fails E) fails E {
-  var changed = copy @scenario
+  var changed = newest()
   @history.change(edit changed, make_change)
   keep(changed)
+}
+
+// A tab that was asleep may not have heard of another tab's changes yet.
+fn newest() -> Scenario {
+  @saved.read_again()
+  @scenario
 }
 
 fn keep(next: Scenario) {

@@ -1,5 +1,5 @@
 import test_tabs { css, open_tab, role }
-import ./views/reading { enter_flood, total_kept }
+import ./views/reading { enter_flood, resting, total_kept }
 
 with test_tabs
 
@@ -49,6 +49,16 @@ test "two tabs share the scenario, and neither can undo the other's work" {
   second.click("Let it fail")
   expect second.value("Flood loss") == "$600,000,000"
   expect first.count(css(".tank.failed")) == 1 and first.is_disabled("Undo")
+}
+
+test "a tab that missed another's change doesn't overwrite it" {
+  tab = open_tab("/")
+  enter_flood(tab, "400m")
+  text = tab.stored(:local, "scenario") else panic("the flood was saved")
+  tab.store(:local, "scenario", text.replace("Atlas Fund", "Titan"), is_heard: false)
+  if each(true, false) { enter_flood(tab, "500m") } else { tab.type("Size of the flood", "100") }
+  tab.reload()
+  expect resting(tab)[0] == "Titan $160,000,000.00"
 }
 
 test "a saved scenario that breaks the rules isn't used" {
