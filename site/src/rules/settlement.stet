@@ -60,6 +60,11 @@ pub fn settle(market: Market, flood: Cents, failed: [CompanyId]) -> Settlement {
   // A failed seller pays nothing, and any other pays in full.
   claim every payment in result.payments { is_honored_unless_failed(payment, failed) }
 
+  // No part of the loss goes to a company that can't pay.
+  claim every id in failed {
+    id == policyholders or loss_of(id, flood, result.payments) == 0
+  }
+
   // Each contract is claimed on once, for what it promises on all that its buyer receives.
   claim every company in market.companies {
     follows_terms(
