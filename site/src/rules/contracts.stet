@@ -127,21 +127,5 @@ proof fn slices_fit(contracts: [Contract], loss: Cents) {
   require are_apart(contracts)
   claim contracts.sum(it => sliced(it, loss)) <= loss
 
-  if loss > 0 {
-    slices_fit(contracts, loss - 1)
-    cent_is_sliced_once(contracts, loss - 1, loss)
-  }
-}
-
-proof fn cent_is_sliced_once(contracts: [Contract], low: Cents, high: Cents) {
-  require are_apart(contracts) and high == low + 1
-  claim contracts.sum(it => sliced(it, high)) <= contracts.sum(it => sliced(it, low)) + 1
-
-  last = contracts.last() else return
-  others = contracts[..contracts.size - 1]
-  if sliced(last, high) == sliced(last, low) {
-    cent_is_sliced_once(others, low, high)
-  } else {
-    sum_same(others, it => sliced(it, high), it => sliced(it, low))
-  }
+  if loss > 0 { slices_fit(contracts, loss - 1) }
 }

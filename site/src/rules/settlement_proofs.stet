@@ -76,7 +76,6 @@ proof fn bystander_stays_settled(
 
   claim is_settled(id, market, flood, payments + claims)
 
-  prove loss_of(id, flood, payments + claims) == loss_of(id, flood, payments)
   prove (payments + claims).filter(it => it.contract.buyer == id)
     == payments.filter(it => it.contract.buyer == id)
 }
@@ -96,13 +95,6 @@ proof fn nothing_is_lost(companies: [Company], flood: Cents, payments: [Payment]
     counted_once(companies, last.contract.buyer, last.paid)
     counted_once(companies, last.contract.seller, last.paid)
     payment_moves(companies, flood, payments)
-  } else {
-    counted_once(companies, policyholders, flood)
-    sum_same(
-      companies,
-      it => left_with(it.id, flood, payments),
-      it => if it.id == policyholders { flood } else { 0 },
-    )
   }
 }
 

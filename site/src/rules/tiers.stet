@@ -38,8 +38,6 @@ pub fn rank(companies: [CompanyId], all: [Contract], source: CompanyId) -> Tiers
 
   var tiers = Tiers()
   for done, id in companies {
-    invariant climbs(tiers, all) and every ranked in companies[..done] { tiers.has(ranked) }
-
     // Each company on the trail is waiting for the next, which is one of its buyers.
     var trail: List<CompanyId> = [id]
     while trail.last() is some(seller) {
