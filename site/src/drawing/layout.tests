@@ -14,6 +14,21 @@ test "tanks and streams are drawn to the flood's scale, and stack without a gap"
   expect is_near(second.edge[1].y, layout.tanks[2].top)
 }
 
+test "streams arrive one below another, and don't cross needlessly" {
+  market = market_of([
+    (0, 1, share(6000)),
+    (0, 2, share(4000)),
+    (1, 4, share(10_000)),
+    (2, 3, share(10_000)),
+    (3, 5, share(10_000)),
+    (4, 5, share(10_000)),
+  ])
+  layout = lay_out(market, settle(market, 1000, []))
+  expect layout.tanks[4].top < layout.tanks[3].top
+  expect is_near(layout.streams[5].edge[1].y, layout.tanks[5].top)
+  expect is_near(layout.streams[4].edge[1].y, layout.tanks[5].top + 180.0)
+}
+
 test "a band runs down the middle of its stream" {
   market = market_of([(0, 1, share(5000))])
   edge: List<Point> = [Point { x: 0.0, y: 0.0 }, Point { x: 8.0, y: 2.0 }]

@@ -12,6 +12,7 @@ fn rows(tab: BrowserTab) -> List<Text> {
 test "the companies' table compares a failure with everyone paying" {
   tab = open_tab("/")
   tab.click("Alpine Retro has failed")
+  expect tab.is_checked("Alpine Retro has failed")
   expect rows(tab)[4..] == [
     "Meridian Re | $210,000,000.00 | $0.00 | $210,000,000.00 | $60,000,000.00",
     "Northgate Re | $130,000,000.00 | $30,000,000.00 | $100,000,000.00 | $50,000,000.00",

@@ -57,8 +57,9 @@ test "a half-filled form says what it lacks, and keeps what it has" {
   tab = open_tab("/")
   inspect(tab, "Harbor Home")
   tab.click("Buy cover")
+  expect tab.count(css("form [role=alert]")) == 0
   tab.click("Save")
-  expect verdict(tab) == "Choose who sells the cover."
+  expect tab.texts(css("form [role=alert]")) == ["Choose who sells the cover."]
   tab.type("Who sells it", "Atlas Fund")
   expect verdict(tab).starts_with("Give a percentage")
   tab.type("Percentage", "5")

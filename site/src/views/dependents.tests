@@ -1,4 +1,4 @@
-import test_tabs { css, open_tab }
+import test_tabs { BrowserTab, css, open_tab }
 import ./reading { enter_flood, inspect }
 
 with test_tabs
@@ -25,10 +25,8 @@ test "the diagram picks out just the money that's bound for the chosen company" 
   expect tab.texts(css(".tank.aside .name")) == ["Harbor Home", "Northgate Re", "Atlas Fund"]
 
   // All of Levee's slice gets there, but only a third of what the policyholders send to Levee.
-  for (contract, is_whole) in [(4, true), (1, false)] {
-    strand = tab.attribute(css("[data-contract='{contract}'] .strand"), "d")
-    expect (strand == tab.attribute(css("[data-contract='{contract}'] .bed"), "d")) == is_whole
-  }
+  expect path(tab, 4, "strand") == path(tab, 4, "bed")
+  expect path(tab, 1, "strand") != path(tab, 1, "bed")
 }
 
 test "a company that a small flood doesn't reach is still relied on" {
@@ -45,4 +43,19 @@ test "reliance on a failed company still shows after its intermediary fails too"
   tab.click("Let it fail")
   inspect(tab, "Atlas Fund")
   expect tab.has_text(css(".dependents"), "$74.3M")
+}
+
+fn path(tab: BrowserTab, contract: Int, part: Str) -> Text? {
+  tab.attribute(css("[data-contract='{contract}'] .{part}"), "d")
+}
+
+test "strands to a failed company are red, and allow for failures further upstream" {
+  tab = open_tab("/")
+  for name in ["Alpine Retro", "Riverside Mutual"] { tab.click("{name} has failed") }
+  enter_flood(tab, "1b")
+  inspect(tab, "Alpine Retro")
+  expect tab.count(css(".strand.doomed")) == 9
+
+  // Without Riverside, Meridian claims $40M from Alpine and not $200M.
+  expect path(tab, 7, "strand") == path(tab, 7, "bed")
 }

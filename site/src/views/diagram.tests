@@ -24,6 +24,8 @@ test "bands are as deep as their part of the flood" {
   tab = open_tab("/")
   silt = css("[data-company='6'] .kept rect")
   expect (tab.attribute(silt, "y"), tab.attribute(silt, "height")) == (some("78"), some("42"))
+  water = css("[data-company='6'] .passed rect")
+  expect (tab.attribute(water, "y"), tab.attribute(water, "height")) == (some("0"), some("78"))
 }
 
 test "a contract that the flood doesn't reach is drawn dry" {
@@ -31,4 +33,13 @@ test "a contract that the flood doesn't reach is drawn dry" {
   expect (tab.count(css(".stream .bed")), tab.count(css(".stream .dry"))) == (11, 0)
   enter_flood(tab, "50m")
   expect (tab.count(css(".stream .bed")), tab.count(css(".stream .dry"))) == (5, 6)
+}
+
+test "a stream names its parties and its amount, and opens its contract" {
+  tab = open_tab("/")
+  tab.click("Atlas Fund has failed")
+  stream = css("[data-contract='10']")
+  expect tab.attribute(stream, "data-tip") == "Alpine Retro to Atlas Fund: $130,000,000.00 unpaid"
+  tab.click(stream)
+  expect tab.value("From") == "$70M" and tab.value("To") == "$270M"
 }

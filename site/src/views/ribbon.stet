@@ -2,6 +2,7 @@ import ../drawing/layout { Stream, height_of }
 import ../editing
 import ../model
 import ../rules/money
+import ../rules/settlement { Payment }
 import ../selection
 
 // A click on a stream is only a shortcut. The keyboard reaches its contract through an account.
@@ -17,14 +18,10 @@ pub view Ribbon(stream: Stream) {
     }
     class.broken={model.has_failed(@payment.contract.seller)}
     data-contract={@payment.contract.id}
+    data-tip={describe(@payment)}
     role="presentation"
     on.click={editing.change_contract(@payment.contract)}
   >
-    <title>
-      "{model.market.name(@payment.contract.buyer)} to {model.market.name(@payment.contract.seller)}: "
-      {money.exact(@payment.owed)}
-      if @payment.unpaid() > 0 { " unpaid" }
-    </title>
     if @payment.owed == 0 {
       <path class="dry" d={stream.current(0.0)}/>
     } else {
@@ -45,4 +42,11 @@ pub view Ribbon(stream: Stream) {
       />
     }
   </g>
+}
+
+fn describe(payment: Payment) -> Text {
+  buyer = model.market.name(payment.contract.buyer)
+  seller = model.market.name(payment.contract.seller)
+  state = if payment.unpaid() > 0 { " unpaid" } else { "" }
+  "{buyer} to {seller}: {money.exact(payment.owed)}{state}"
 }

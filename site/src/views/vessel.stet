@@ -29,6 +29,7 @@ pub view Vessel(tank: Tank, outflows: [Stream]) {
     class.chosen={selection.company?.id == tank.id}
     data-company={tank.id}
     transform="translate({tank.x} {tank.top})"
+    data-tip="{@name} {@summary}"
     role="button"
     tabindex="0"
     aria-label="Inspect {@name}"
@@ -36,7 +37,6 @@ pub view Vessel(tank: Tank, outflows: [Stream]) {
     on.keydown.enter={selection.choose(tank.id)}
     on.keydown.space.prevent={selection.choose(tank.id)}
   >
-    <title>"{@name} {@summary}"</title>
     <rect class="label" y={-label_height} width={tank_width} height={label_height}/>
     // SVG's own text can't end in an ellipsis.
     <foreignObject
