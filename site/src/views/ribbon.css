@@ -3,6 +3,7 @@
 .stream:hover .bed { opacity: 0.5; }
 .dry { fill: none; stroke: var(--input); stroke-dasharray: 2 4; }
 
+/* The current comes to rest after a while, so that an idle page costs no battery. */
 .current {
   fill: none;
   stroke: white;
@@ -11,15 +12,16 @@
   stroke-dasharray: 9 31;
   opacity: 0.7;
   pointer-events: none;
-  animation: run 1.6s linear infinite;
+  animation: run 1.6s linear 12;
 }
 
 @keyframes run { to { stroke-dashoffset: -40; } }
-@media (prefers-reduced-motion: reduce) { .current { animation: none; } }
+@keyframes ebb { to { stroke-dashoffset: 40; } }
+@media (prefers-reduced-motion: reduce) { .current { animation-play-state: paused; } }
 
 /* The current runs backward from a company that can't pay. */
 .broken .bed { fill: var(--breach); }
-.broken .current { animation-direction: reverse; }
+.broken .current { animation-name: ebb; }
 
 .strand { fill: var(--water); opacity: 0.7; }
 .strand.doomed { fill: var(--breach); opacity: 0.55; }
