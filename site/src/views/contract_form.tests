@@ -23,6 +23,38 @@ test "a percentage is previewed, and then pays up to its limit" {
   expect resting(tab)[7] == "Harbor Home $18,000,000.00"
 }
 
+test "the preview says what a failed seller would owe, though it would pay nothing" {
+  tab = open_tab("/")
+  tab.click("Atlas Fund has failed")
+  begin_contract(tab, "Harbor Home", "Atlas Fund")
+  tab.type("Percentage", "50")
+  expect verdict(tab)
+    == "In this flood $100M reaches Harbor Home, and Atlas Fund would owe $15M of it."
+}
+
+test "the preview allows for a failure upstream of the buyer" {
+  tab = open_tab("/")
+  tab.click("Harbor Home has failed")
+  begin_contract(tab, "Northgate Re", "Meridian Re")
+  tab.type("Percentage", "25")
+
+  // Northgate gets Levee's $60M, but not Harbor's $70M.
+  expect verdict(tab)
+    == "In this flood $60M reaches Northgate Re, and Meridian Re would owe $15M of it."
+}
+
+test "the preview of a change leaves out the old terms, and the pair's other contracts" {
+  tab = open_tab("/")
+  begin_contract(tab, "Harbor Home", "Northgate Re")
+  tab.type("Percentage", "50")
+  tab.click("Save")
+  inspect(tab, "Harbor Home")
+  tab.click("Edit: Slice from $30M to $130M, with Northgate Re")
+  tab.type("To", "70m")
+  expect verdict(tab)
+    == "In this flood $100M reaches Harbor Home, and Northgate Re would owe $40M of it."
+}
+
 test "circular cover is refused, and the circle is named" {
   tab = open_tab("/")
   begin_contract(tab, "Alpine Retro", "Riverside Mutual")

@@ -1,5 +1,5 @@
 import test_tabs { css, open_tab }
-import ./reading { enter_flood, figures, inspect, resting, total_kept }
+import ./reading { begin_contract, enter_flood, figures, inspect, resting, total_kept }
 
 with test_tabs
 
@@ -74,4 +74,31 @@ test "a failure that the flood doesn't reach costs nothing" {
   tab.click("What if it can't pay?")
   enter_flood(tab, "10m")
   expect tab.has_text(css(".failures"), "No loss reaches it, so nothing falls back.")
+}
+
+test "a buyer with two contracts from a failed seller is told of both" {
+  tab = open_tab("/")
+  begin_contract(tab, "Alpine Retro", "Atlas Fund")
+  tab.type("Percentage", "10")
+  tab.click("Save")
+  tab.click("Atlas Fund has failed")
+
+  // Alpine's slice is owed $130M, and its percentage a tenth of the $70M that's left.
+  expect tab.texts(css(".failures p")) == [
+    "Atlas Fund can't pay. Its share falls back on Northgate Re ($30M) and Alpine Retro ($137M).",
+  ]
+  expect tab.texts(css(".tank.failed .summary")) == ["can't pay $167M"]
+  inspect(tab, "Alpine Retro")
+  expect tab.is_visible("$137,000,000.00 of this fell back.")
+}
+
+test "two failed sellers each answer for their own part of what falls back on one buyer" {
+  tab = open_tab("/")
+  for name in ["Meridian Re", "Northgate Re"] { tab.click("{name} has failed") }
+  expect tab.texts(css(".failures p")) == [
+    "Meridian Re can't pay. Its share falls back on Riverside Mutual ($160M) and Levee & County ($50M).",
+    "Northgate Re can't pay. Its share falls back on Levee & County ($60M) and Harbor Home ($70M).",
+  ]
+  inspect(tab, "Levee & County")
+  expect tab.is_visible("$110,000,000.00 of this fell back.")
 }
