@@ -50,6 +50,9 @@ fn paid_to(buyer: CompanyId, payments: [Payment]) -> Int {
 }
 
 pub fn settle(market: Market, flood: Cents, failed: [CompanyId]) -> Settlement {
+  claim never panics
+  claim terminates
+
   // The amounts that are kept add up to the flood, and none is negative.
   claim market.companies.sum(it => left_with(it.id, flood, result.payments)) == flood
   claim every company in market.companies { left_with(company.id, flood, result.payments) >= 0 }
@@ -90,6 +93,7 @@ pub fn settle(market: Market, flood: Cents, failed: [CompanyId]) -> Settlement {
       is_settled(done.id, market, flood, settlement.payments)
     }
 
+    proof loss_is_within_flood(market, turn, flood, settlement.payments)
     claims = claim_on(market.covers[company.id], settlement.received(company.id), failed)
     proof turn_settles(market, turn, flood, settlement.payments, claims)
     settlement.payments.append(claims)

@@ -8,6 +8,29 @@ spec fn is_settled(id: CompanyId, market: Market, flood: Int, payments: [Payment
     and follows_terms(claims, cover, loss_of(id, flood, payments))
 }
 
+// A company holds all its loss until its turn. Nobody holds less than nothing, and what they hold
+// adds up to the flood, so that loss can't be more than the flood.
+proof fn loss_is_within_flood(market: Market, turn: Int, flood: Cents, payments: [Payment]) {
+  require 0 <= turn < market.companies.size
+  require every payment in payments {
+    is_among(payment.contract.buyer, market.companies[..turn])
+      and is_among(payment.contract.seller, market.companies)
+  }
+
+  require every done in market.companies[..turn] { left_with(done.id, flood, payments) >= 0 }
+  claim loss_of(market.companies[turn].id, flood, payments) <= flood
+
+  nothing_is_lost(market.companies, flood, payments)
+  prove every at in turn..market.companies.size {
+    left_with(market.companies[at].id, flood, payments)
+      == loss_of(market.companies[at].id, flood, payments)
+  } by {
+    prove every payment in payments { payment.contract.buyer != market.companies[at].id }
+  }
+
+  prove every company in market.companies { left_with(company.id, flood, payments) >= 0 }
+}
+
 // A company's claims settle it, and leave the companies before it as they were.
 proof fn turn_settles(
   market: Market,
