@@ -9,29 +9,78 @@ pub data Payment { contract: Contract, owed: Cents, paid: Cents }
 
 pub fn Payment.unpaid(self) -> Int { @owed - @paid }
 
-pub data Settlement { flood: Cents, payments: List<Payment> }
+// Only `settle` makes one, so every settlement on the page keeps these claims.
+pub type Settlement {
+  pub readonly flood: Cents,
+  pub readonly companies: List<Company>,
+  pub readonly payments: List<Payment>,
+}
+  claim are_distinct(@companies) and is_among(policyholders, @companies)
+  claim every payment in @payments {
+    payment.paid <= payment.owed
+      and is_among(payment.contract.buyer, @companies)
+      and is_among(payment.contract.seller, @companies)
+  }
+  // Nobody is owed more than reaches it, and no more than the flood reaches anyone.
+  claim every id: CompanyId {
+    owed_to(id, @payments) <= loss_of(id, @flood, @payments) <= @flood
+  }
 
 // The loss that comes to a company, from the flood itself or from the contracts that it pays on.
 pub fn Settlement.received(self, id: CompanyId) -> Int {
   claim result == loss_of(id, @flood, @payments)
+  claim never panics
 
-  from_flood = if id == policyholders { @flood } else { 0 }
-  from_flood + paid_by(id, @payments)
+  prove loss_of(id, @flood, @payments) <= @flood
+  arrived_at(id, @flood, @payments)
 }
 
-pub fn Settlement.passed_on(self, id: CompanyId) -> Int { paid_to(id, @payments) }
+pub fn Settlement.passed_on(self, id: CompanyId) -> Int {
+  claim result == loss_of(id, @flood, @payments) - left_with(id, @flood, @payments)
+  claim never panics
+
+  proof denied_is_kept(self, id)
+  @payments.sum(it => if it.contract.buyer == id { it.paid } else { 0 })
+}
 
 pub fn Settlement.kept(self, id: CompanyId) -> Int {
   claim result == left_with(id, @flood, @payments)
+  claim never panics
 
   @received(id) - @passed_on(id)
 }
 
 // The part of what a company keeps that its failed sellers should have paid.
-pub fn Settlement.fell_back(self, id: CompanyId) -> Int { @claims_by(id).sum(it => it.unpaid()) }
+pub fn Settlement.fell_back(self, id: CompanyId) -> Int {
+  claim result == denied_to(id, @payments)
+  claim 0 <= result <= left_with(id, @flood, @payments)
+  claim never panics
+
+  proof denied_is_kept(self, id)
+  @claims_by(id).sum(it => it.unpaid())
+}
 
 // What a failed company owes and can't pay.
-pub fn Settlement.unpaid_by(self, id: CompanyId) -> Int { @claims_on(id).sum(it => it.unpaid()) }
+pub fn Settlement.unpaid_by(self, id: CompanyId) -> Int {
+  claim result == denied_by(id, @payments)
+  claim never panics
+
+  proof all_that_is_unpaid_falls_back(self)
+  prove denied_by(id, @payments) <= @payments.sum(it => it.owed - it.paid)
+  @payments.sum(it => if it.contract.seller == id { it.unpaid() } else { 0 })
+}
+
+// What all the failed companies together can't pay.
+pub fn Settlement.unpaid(self) -> Int {
+  claim result == @companies.sum(it => denied_by(it.id, @payments))
+
+  // Just that much falls back, so no cent of it is dropped or counted twice.
+  claim result == @companies.sum(it => denied_to(it.id, @payments))
+  claim never panics
+
+  proof all_that_is_unpaid_falls_back(self)
+  @payments.sum(it => it.unpaid())
+}
 
 pub fn Settlement.claims_by(self, buyer: CompanyId) -> List<Payment> {
   @payments.filter(it => it.contract.buyer == buyer)
@@ -41,17 +90,15 @@ pub fn Settlement.claims_on(self, seller: CompanyId) -> List<Payment> {
   @payments.filter(it => it.contract.seller == seller)
 }
 
-fn paid_by(seller: CompanyId, payments: [Payment]) -> Int {
-  payments.sum(it => if it.contract.seller == seller { it.paid } else { 0 })
-}
-
-fn paid_to(buyer: CompanyId, payments: [Payment]) -> Int {
-  payments.sum(it => if it.contract.buyer == buyer { it.paid } else { 0 })
+fn arrived_at(id: CompanyId, flood: Cents, payments: [Payment]) -> Int {
+  from_flood = if id == policyholders { flood } else { 0 }
+  from_flood + payments.sum(it => if it.contract.seller == id { it.paid } else { 0 })
 }
 
 pub fn settle(market: Market, flood: Cents, failed: [CompanyId]) -> Settlement {
   claim never panics
   claim terminates
+  claim result.flood == flood and result.companies == market.companies
 
   // The amounts that are kept add up to the flood, and none is negative.
   claim market.companies.sum(it => left_with(it.id, flood, result.payments)) == flood
@@ -68,6 +115,16 @@ pub fn settle(market: Market, flood: Cents, failed: [CompanyId]) -> Settlement {
     id == policyholders or loss_of(id, flood, result.payments) == 0
   }
 
+  // What falls back on a company is all that its failed sellers owe it, and nothing else.
+  claim every id: CompanyId {
+    denied_to(id, result.payments)
+      == result.payments.sum(it => if it.contract.buyer == id and failed.has(it.contract.seller) {
+        it.owed
+      } else {
+        0
+      })
+  }
+
   // Each contract is claimed on once, for what it promises on all that its buyer receives.
   claim every company in market.companies {
     follows_terms(
@@ -77,12 +134,11 @@ pub fn settle(market: Market, flood: Cents, failed: [CompanyId]) -> Settlement {
     )
   }
 
-  var settlement = Settlement { flood, payments: [] }
+  var payments = List<Payment>()
 
   // Buyers come first, so all of a company's loss has arrived by its turn.
   for turn, company in market.companies {
-    invariant settlement.flood == flood
-    invariant every payment in settlement.payments {
+    invariant every payment in payments {
       is_within_limit(payment)
         and is_honored_unless_failed(payment, failed)
         and is_among(payment.contract.buyer, market.companies[..turn])
@@ -90,21 +146,21 @@ pub fn settle(market: Market, flood: Cents, failed: [CompanyId]) -> Settlement {
     }
 
     invariant every done in market.companies[..turn] {
-      is_settled(done.id, market, flood, settlement.payments)
+      is_settled(done.id, market, flood, payments)
     }
 
-    proof loss_is_within_flood(market, turn, flood, settlement.payments)
-    claims = claim_on(market.covers[company.id], settlement.received(company.id), failed)
-    proof turn_settles(market, turn, flood, settlement.payments, claims)
-    settlement.payments.append(claims)
+    proof loss_is_within_flood(market, turn, flood, payments)
+    claims = claim_on(market.covers[company.id], arrived_at(company.id, flood, payments), failed)
+    proof turn_settles(market, turn, flood, payments, claims)
+    payments.append(claims)
   }
 
-  proof nothing_is_lost(market.companies, flood, settlement.payments)
-  settlement
+  proof nothing_is_lost(market.companies, flood, payments)
+  Settlement { flood, companies: market.companies, payments }
 }
 
 fn claim_on(cover: Cover, loss: Cents, failed: [CompanyId]) -> List<Payment> {
-  claim follows_terms(result, cover, loss) and result.sum(it => it.paid) <= loss
+  claim follows_terms(result, cover, loss) and result.sum(it => it.owed) <= loss
   claim every payment in result {
     is_within_limit(payment) and is_honored_unless_failed(payment, failed)
   }
@@ -112,7 +168,7 @@ fn claim_on(cover: Cover, loss: Cents, failed: [CompanyId]) -> List<Payment> {
   amounts = cover.owed(loss)
   var payments = List<Payment>()
   for at, contract in cover.contracts {
-    invariant payments.sum(it => it.paid) <= amounts[..at].sum()
+    invariant payments.sum(it => it.owed) == amounts[..at].sum()
 
     owed = amounts[at]
     payments.push(Payment {
@@ -133,6 +189,18 @@ pub spec fn loss_of(id: CompanyId, flood: Int, payments: [Payment]) -> Int {
 pub spec fn left_with(id: CompanyId, flood: Int, payments: [Payment]) -> Int {
   loss_of(id, flood, payments)
     - payments.sum(it => if it.contract.buyer == id { it.paid } else { 0 })
+}
+
+pub spec fn owed_to(buyer: CompanyId, payments: [Payment]) -> Int {
+  payments.sum(it => if it.contract.buyer == buyer { it.owed } else { 0 })
+}
+
+pub spec fn denied_to(buyer: CompanyId, payments: [Payment]) -> Int {
+  payments.sum(it => if it.contract.buyer == buyer { it.owed - it.paid } else { 0 })
+}
+
+pub spec fn denied_by(seller: CompanyId, payments: [Payment]) -> Int {
+  payments.sum(it => if it.contract.seller == seller { it.owed - it.paid } else { 0 })
 }
 
 pub spec fn is_within_limit(payment: Payment) -> Bool {

@@ -23,6 +23,24 @@ test "a failed company's share falls back on its buyer" {
   expect List.filled_by(4, id => settlement.fell_back(id)) == [0, 0, 300, 0]
 }
 
+test "what falls back is added up over contracts, sellers and buyers" {
+  market = market_of([
+    (0, 1, share(5000)),
+    (0, 2, share(1000)),
+    (1, 2, slice(400, 430)),
+    (1, 2, slice(430, 900)),
+    (1, 3, share(1000)),
+    (1, 4, share(2000)),
+  ])
+  settlement = settle(market, 1000, [2, 3])
+  expect List.filled_by(5, id => settlement.fell_back(id)) == [100, 140, 0, 0, 0]
+  expect List.filled_by(5, id => settlement.unpaid_by(id)) == [0, 0, 200, 40, 0]
+  expect settlement.unpaid() == 240
+
+  // The percentage that's still good doesn't pick up any of it.
+  expect (settlement.kept(1), settlement.kept(4)) == (420, 80)
+}
+
 test "a failed company has nothing to claim from its own cover" {
   expect kept(down_the_chain(1000, [2])) == [200, 800, 0, 0]
   expect kept(down_the_chain(1000, [2, 3])) == [200, 800, 0, 0]

@@ -1,9 +1,10 @@
 part of settlement
 
-// A company has claimed on all its cover, and has passed on no more than it received.
+// A company has claimed on all its cover, and is owed no more than it received.
 spec fn is_settled(id: CompanyId, market: Market, flood: Int, payments: [Payment]) -> Bool {
   claims = payments.filter(it => it.contract.buyer == id)
   left_with(id, flood, payments) >= 0
+    and owed_to(id, payments) <= loss_of(id, flood, payments) <= flood
     and market.covers.get(id) is some(cover)
     and follows_terms(claims, cover, loss_of(id, flood, payments))
 }
@@ -46,7 +47,8 @@ proof fn turn_settles(
   require every payment in payments { is_among(payment.contract.buyer, market.companies[..turn]) }
   require every done in market.companies[..turn] { is_settled(done.id, market, flood, payments) }
   require follows_terms(claims, market.covers[id], loss_of(id, flood, payments))
-  require claims.sum(it => it.paid) <= loss_of(id, flood, payments)
+  require claims.sum(it => it.owed) <= loss_of(id, flood, payments) <= flood
+  require every payment in claims { payment.paid <= payment.owed }
 
   claim every done in market.companies[..turn + 1] {
     is_settled(done.id, market, flood, payments + claims)
@@ -78,7 +80,8 @@ proof fn own_claims_settle(
 
   require market.covers.get(id) is some(cover)
     and follows_terms(claims, cover, loss_of(id, flood, payments))
-  require claims.sum(it => it.paid) <= loss_of(id, flood, payments)
+  require claims.sum(it => it.owed) <= loss_of(id, flood, payments) <= flood
+  require every payment in claims { payment.paid <= payment.owed }
   claim is_settled(id, market, flood, payments + claims)
 
   prove loss_of(id, flood, payments + claims) == loss_of(id, flood, payments)
@@ -139,9 +142,70 @@ proof fn payment_moves(companies: [Company], flood: Cents, payments: [Payment]) 
   }
 }
 
-proof fn counted_once(companies: [Company], id: CompanyId, amount: Cents) {
+proof fn counted_once(companies: [Company], id: CompanyId, amount: Int) {
   require are_distinct(companies)
   claim given_to(companies, id, amount) == if is_among(id, companies) { amount } else { 0 }
 
   if companies.size > 0 { counted_once(companies[..companies.size - 1], id, amount) }
+}
+
+// A company keeps all that it's denied, on top of whatever its cover doesn't owe.
+proof fn denied_is_kept(settlement: Settlement, id: CompanyId) {
+  spec payments = settlement.payments
+  claim 0 <= denied_to(id, payments) <= left_with(id, settlement.flood, payments)
+
+  prove left_with(id, settlement.flood, payments)
+    == loss_of(id, settlement.flood, payments) - owed_to(id, payments) + denied_to(id, payments)
+}
+
+proof fn all_that_is_unpaid_falls_back(settlement: Settlement) {
+  spec companies = settlement.companies
+  spec payments = settlement.payments
+  spec unpaid = payments.sum(it => it.owed - it.paid)
+  claim companies.sum(it => denied_to(it.id, payments)) == unpaid
+  claim companies.sum(it => denied_by(it.id, payments)) == unpaid
+  claim unpaid <= settlement.flood
+
+  denied_once(companies, payments)
+  nothing_is_lost(companies, settlement.flood, payments)
+  prove every company in companies {
+    denied_to(company.id, payments) <= left_with(company.id, settlement.flood, payments)
+  } by {
+    denied_is_kept(settlement, company.id)
+  }
+}
+
+// Each payment has just one buyer and one seller among the companies.
+proof fn denied_once(companies: [Company], payments: [Payment]) {
+  require are_distinct(companies)
+  require every payment in payments {
+    is_among(payment.contract.buyer, companies) and is_among(payment.contract.seller, companies)
+  }
+
+  claim companies.sum(it => denied_to(it.id, payments)) == payments.sum(it => it.owed - it.paid)
+  claim companies.sum(it => denied_by(it.id, payments)) == payments.sum(it => it.owed - it.paid)
+
+  prove every payment in payments {
+    unpaid = payment.owed - payment.paid
+    given_to(companies, payment.contract.buyer, unpaid) == unpaid
+      and given_to(companies, payment.contract.seller, unpaid) == unpaid
+  } by {
+    counted_once(companies, payment.contract.buyer, payment.owed - payment.paid)
+    counted_once(companies, payment.contract.seller, payment.owed - payment.paid)
+  }
+
+  sum_by_rows_or_columns(
+    companies,
+    payments,
+    (company, it) => if it.contract.buyer == company.id { it.owed - it.paid } else { 0 },
+    it => denied_to(it.id, payments),
+    it => it.owed - it.paid,
+  )
+  sum_by_rows_or_columns(
+    companies,
+    payments,
+    (company, it) => if it.contract.seller == company.id { it.owed - it.paid } else { 0 },
+    it => denied_by(it.id, payments),
+    it => it.owed - it.paid,
+  )
 }

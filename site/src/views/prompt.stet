@@ -28,7 +28,7 @@ pub view Prompt() {
       <p><b>{company.name}</b> " is left with {excess} more than its capital."</p>
       <button class="danger" on.click={topple(company.id)}>"Let it fail"</button>
     } else if not model.scenario.failed.is_empty() {
-      unpaid = money.rounded(model.outcome.payments.sum(it => it.unpaid()))
+      unpaid = money.rounded(model.outcome.unpaid())
       <p><b>{unpaid}</b> " falls back in all, and nobody left is known to be short of capital."</p>
       <button on.click={model.restore_all()}>"Restore all"</button>
     } else if @largest is some(company) and model.outcome.kept(company.id) > 0 {
