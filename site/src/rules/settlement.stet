@@ -82,6 +82,30 @@ pub fn Settlement.unpaid(self) -> Int {
   @payments.sum(it => it.unpaid())
 }
 
+pub data Fallback { buyer: Company, amount: Int }
+
+// The buyers that one seller's share falls back on.
+pub fn Settlement.fallout(self, seller: CompanyId) -> List<Fallback> {
+  spec claims = @payments.filter(it => it.contract.seller == seller)
+  claim result.map(it => it.buyer) == @companies.filter(it => denied_to(it.id, claims) > 0)
+  claim every fallback in result { fallback.amount == denied_to(fallback.buyer.id, claims) }
+
+  // Between them, the buyers are told of every cent that it doesn't pay.
+  claim result.sum(it => it.amount) == denied_by(seller, @payments)
+
+  unmet = @claims_on(seller)
+  var fallbacks = List<Fallback>()
+  for at, buyer in @companies {
+    invariant fallbacks.sum(it => it.amount) == @companies[..at].sum(it => denied_to(it.id, claims))
+
+    amount = unmet.sum(it => if it.contract.buyer == buyer.id { it.unpaid() } else { 0 })
+    if amount > 0 { fallbacks.push(Fallback { buyer, amount }) }
+  }
+
+  proof denied_once(@companies, claims)
+  fallbacks
+}
+
 pub fn Settlement.claims_by(self, buyer: CompanyId) -> List<Payment> {
   @payments.filter(it => it.contract.buyer == buyer)
 }

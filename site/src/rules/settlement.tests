@@ -36,6 +36,9 @@ test "what falls back is added up over contracts, sellers and buyers" {
   expect List.filled_by(5, id => settlement.fell_back(id)) == [100, 140, 0, 0, 0]
   expect List.filled_by(5, id => settlement.unpaid_by(id)) == [0, 0, 200, 40, 0]
   expect settlement.unpaid() == 240
+  expect settlement.fallout(2).map(it => (it.buyer.id, it.amount)) == [(0, 100), (1, 100)]
+  expect settlement.fallout(3).map(it => (it.buyer.id, it.amount)) == [(1, 40)]
+  expect settlement.fallout(4).is_empty()
 
   // The percentage that's still good doesn't pick up any of it.
   expect (settlement.kept(1), settlement.kept(4)) == (420, 80)

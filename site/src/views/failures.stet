@@ -22,13 +22,8 @@ pub view Failures() {
 }
 
 fn fallout(failed: CompanyId) -> Text {
-  claims = model.outcome.claims_on(failed)
-  var shares = List<Text>()
-  for buyer in model.market.companies {
-    unpaid = claims.filter(it => it.contract.buyer == buyer.id).sum(it => it.unpaid())
-    if unpaid > 0 { shares.push("{buyer.name} ({money.rounded(unpaid)})") }
-  }
-
+  var shares =
+    model.outcome.fallout(failed).map(it => "{it.buyer.name} ({money.rounded(it.amount)})")
   last = shares.pop() else return "No loss reaches it, so nothing falls back."
   others = if shares.is_empty() { "" } else { "{shares.join(", ")} and " }
   "Its share falls back on {others}{last}."
