@@ -37,10 +37,24 @@ pub fn sliced(contract: Contract, loss: Cents) -> Cents {
 }
 
 fn overlap(a: Contract, b: Contract) -> Bool {
+  claim result == any cent: Int { covers_cent(a, cent) and covers_cent(b, cent) }
+
+  // If they share any cent, they share the one where the later of them starts.
+  prove if a.terms is :slice(one)
+      and b.terms is :slice(other)
+      and one.from < other.to
+      and other.from < one.to {
+    covers_cent(a, max(one.from, other.from)) and covers_cent(b, max(one.from, other.from))
+  }
+
   a.terms is :slice(one)
     and b.terms is :slice(other)
     and one.from < other.to
     and other.from < one.to
+}
+
+spec fn covers_cent(contract: Contract, cent: Int) -> Bool {
+  contract.terms is :slice(slice) and slice.from <= cent < slice.to
 }
 
 // Two slices would pay for the same dollars.
@@ -60,10 +74,15 @@ pub spec fn are_apart(contracts: [Contract]) -> Bool {
   }
 }
 
+// A buyer's slices don't overlap, and its percentages come to 100% at most.
+pub spec fn has_sound_cover(buyer: CompanyId, all: [Contract]) -> Bool {
+  own = all.filter(it => it.buyer == buyer)
+  are_apart(own) and own.sum(it => if it.terms is :share(share) { share.rate } else { 0 }) <= 10_000
+}
+
 pub fn Cover.of(buyer: CompanyId, all: [Contract]) -> Cover {
-  spec own = all.filter(it => it.buyer == buyer)
-  claim succeeds == (are_apart(own) and own.sum(rate_of) <= whole)
-  claim if succeeds { result.contracts == own }
+  claim succeeds == has_sound_cover(buyer, all)
+  claim if succeeds { result.contracts == all.filter(it => it.buyer == buyer) }
 
   contracts = all.filter(it => it.buyer == buyer)
   for at, second in contracts {

@@ -1,6 +1,6 @@
 // A set of companies and contracts that a loss can be followed through.
 import json { Json }
-import ./contracts { CompanyId, Contract, Cover }
+import ./contracts { CompanyId, Contract, Cover, has_sound_cover }
 import ./money { Cents }
 import ./tiers { Circle, Tiers, chains_descend, climbs, is_circle, rank }
 
@@ -52,7 +52,24 @@ pub fn are_distinct(companies: [Company]) -> Bool {
   true
 }
 
+pub spec fn is_sound_market(companies: [Company], contracts: [Contract]) -> Bool {
+  has_sound_parties(companies, contracts)
+    and (every company in companies { has_sound_cover(company.id, contracts) })
+    and every chain: List<CompanyId> { not is_circle(chain, contracts) }
+}
+
+pub spec fn has_sound_parties(companies: [Company], contracts: [Contract]) -> Bool {
+  are_distinct(companies) and is_among(policyholders, companies) and every contract in contracts {
+    is_among(contract.buyer, companies)
+      and is_among(contract.seller, companies)
+      and contract.seller != policyholders
+  }
+}
+
 pub fn Market.of(companies: [Company], contracts: [Contract]) -> Market {
+  claim never panics
+  claim terminates
+  claim succeeds == is_sound_market(companies, contracts)
   claim if succeeds {
     is_permutation(result.companies, companies) and result.contracts == contracts
   }
@@ -65,7 +82,12 @@ pub fn Market.of(companies: [Company], contracts: [Contract]) -> Market {
   var covers = Map<CompanyId, Cover>()
   for company in in_order { covers[company.id] = Cover.of(company.id, contracts) }
 
-  Market { companies: in_order, contracts, tiers, covers }
+  market = Market { companies: in_order, contracts, tiers, covers }
+  prove every chain: List<CompanyId> { not is_circle(chain, contracts) } by {
+    cover_is_never_circular(market, chain)
+  }
+
+  market
 }
 
 fn check_parties(companies: [Company], contracts: [Contract]) {

@@ -1,5 +1,5 @@
 import ./contracts { Overlap }
-import ./fixtures { market_of, share, slice }
+import ./fixtures { Deal, contracts_of, market_of, share, slice }
 
 test "buyers are listed before their sellers" {
   market = market_of([(2, 1, share(1)), (0, 5, share(1)), (5, 2, share(1))])
@@ -23,4 +23,29 @@ test "the parties have to make sense" {
   expect market_of([(9, 9, share(1)), (9, 1, share(1))]) fails Malformed.unknown_company
   expect market_of([(9, 1, share(1))]) fails Malformed.unknown_company
   expect market_of([(1, 0, share(1))]) fails Malformed.policyholders_sell
+}
+
+// There are 543 ways to join four points with arrows so that none lead round in a circle.
+test "of all the ways to link four companies, just those with no circle are accepted" {
+  var accepted = 0
+  for links in 0..4096 {
+    var deals = List<Deal>()
+    for link in 0..12 {
+      buyer = link / 3 + 1
+      if (links >> link) % 2 == 1 { deals.push((buyer, (buyer + link % 3) % 4 + 1, share(1))) }
+    }
+
+    _ = market_of(deals) catch Circle(_) { continue }
+    accepted += 1
+  }
+
+  expect accepted == 543
+}
+
+test "a chain of 300 companies is accepted, until its ends are joined" {
+  companies = List.filled_by(301, at => Company { id: 300 - at, name: "" })
+  var deals: List<Deal> = List.filled_by(300, id => (id, id + 1, share(10_000)))
+  expect Market.of(companies, contracts_of(deals)).companies == companies.reversed()
+  deals.push((300, 1, share(1)))
+  expect Market.of(companies, contracts_of(deals)) fails Circle { .. }
 }

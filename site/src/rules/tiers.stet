@@ -30,6 +30,9 @@ pub spec fn climbs(tiers: Tiers, all: [Contract]) -> Bool {
 
 // `source` is where the loss begins. It alone can be in tier 0.
 pub fn rank(companies: [CompanyId], all: [Contract], source: CompanyId) -> Tiers {
+  proved require every contract in all { companies.has(contract.buyer) }
+  claim never panics
+  claim terminates
   claim if succeeds {
     climbs(result, all) and every id in companies { result.has(id) }
   }
@@ -38,11 +41,21 @@ pub fn rank(companies: [CompanyId], all: [Contract], source: CompanyId) -> Tiers
 
   var tiers = Tiers()
   for done, id in companies {
+    invariant every _, tier in tiers { 0 <= tier <= tiers.size }
+
+    if tiers.has(id) { continue }
+
     // Each company on the trail is waiting for the next, which is one of its buyers.
     var trail: List<CompanyId> = [id]
     while trail.last() is some(seller) {
       invariant climbs(tiers, all) and every ranked in companies[..done] { tiers.has(ranked) }
       invariant is_chain(trail, all) and (tiers.has(id) or trail.first() == id)
+      invariant every _, tier in tiers { 0 <= tier <= tiers.size }
+      invariant trail.all_distinct(it => it) and trail.size <= companies.size
+      invariant every waiting in trail { companies.has(waiting) and not tiers.has(waiting) }
+
+      // Each pass either ranks a company, or puts a new one on the trail.
+      decreases (companies.count(it => not tiers.has(it)), companies.size - trail.size)
 
       if all.first_where(it => it.seller == seller and not tiers.has(it.buyer)) is some(unranked) {
         if trail.find(unranked.buyer) is some(start) {
@@ -50,12 +63,10 @@ pub fn rank(companies: [CompanyId], all: [Contract], source: CompanyId) -> Tiers
         }
 
         trail.push(unranked.buyer)
+        proof pigeonhole(trail, it => it, companies)
       } else {
         lowest = if seller == source { 0 } else { 1 }
-        if not tiers.has(seller) {
-          tiers[seller] = max(lowest, above_buyers(seller, all, tiers))
-        }
-
+        tiers[seller] = max(lowest, above_buyers(seller, all, tiers))
         _ = trail.pop()
       }
     }
@@ -65,6 +76,9 @@ pub fn rank(companies: [CompanyId], all: [Contract], source: CompanyId) -> Tiers
 }
 
 fn above_buyers(seller: CompanyId, all: [Contract], tiers: Tiers) -> Int {
+  proved require every _, tier in tiers { tier <= tiers.size }
+  claim never panics
+  claim 0 <= result <= tiers.size + 1
   claim every contract in all {
     if contract.seller == seller and tiers.get(contract.buyer) is some(below) { below < result }
   }
