@@ -1,4 +1,5 @@
 // Markets to start from. The companies are made up.
+import ./rules/checked { Checked }
 import ./rules/contracts { CompanyId, Contract, Share, Slice, Terms }
 import ./rules/market { Company, policyholders }
 import ./rules/money { million }
@@ -11,7 +12,11 @@ pub table Example | title: Str {
   empty           | "An empty market"
 }
 
-pub fn Example.scenario(self) -> Scenario {
+pub fn Example.checked(self) -> Checked {
+  Checked.of(@scenario()) catch _ { panic("every example keeps the rules") }
+}
+
+fn Example.scenario(self) -> Scenario {
   match self {
     :valley => river_valley()
     :tower => tower()
@@ -28,7 +33,7 @@ pub fn has_market_of(scenario: Scenario) -> Bool {
 }
 
 // If Atlas fails, each tier in turn is left with more than its capital.
-pub fn river_valley() -> Scenario {
+fn river_valley() -> Scenario {
   var it = blank()
   riverside = company(edit it, "Riverside Mutual", 90)
   levee = company(edit it, "Levee & County", 80)

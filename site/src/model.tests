@@ -12,6 +12,18 @@ test "the flood and its failures outlast a reload" {
   expect tab.texts(css(".tank.failed .name")) == ["Atlas Fund"]
 }
 
+test "what an earlier version saved is read, and saved again in the same form" {
+  text =
+    `{"flood":500,"scale":900,"companies":[{"id":0,"name":"P"},{"id":1,"name":"A","capital":3}],`
+      + `"contracts":[{"id":7,"buyer":0,"seller":1,"terms":{"kind":"slice","from":1,"to":4}},`
+      + `{"id":8,"buyer":0,"seller":1,"terms":{"kind":"share","rate":50,"limit":2}}],"failed":[1]}`
+  tab = open_tab("/")
+  tab.store(:local, "scenario", text)
+  tab.reload()
+  enter_flood(tab, "6")
+  expect tab.stored(:local, "scenario") == text.replace("500", "600")
+}
+
 test "changes are undone and redone, by button or by key" {
   tab = open_tab("/")
   expect tab.is_disabled("Undo") and tab.is_disabled("Redo")
@@ -59,6 +71,16 @@ test "a tab that missed another's change doesn't overwrite it" {
   if each(true, false) { enter_flood(tab, "500m") } else { tab.type("Size of the flood", "100") }
   tab.reload()
   expect resting(tab)[0] == "Titan $160,000,000.00"
+}
+
+test "failing a company that another tab has just removed doesn't spoil what's saved" {
+  tab = open_tab("/")
+  own = `{"flood":700,"scale":900,"companies":[{"id":0,"name":"Town"}]}`
+  tab.store(:local, "scenario", own, is_heard: false)
+  tab.click("Atlas Fund has failed")
+  expect resting(tab) == ["Town $7.00"]
+  tab.reload()
+  expect resting(tab) == ["Town $7.00"]
 }
 
 test "a saved scenario that breaks the rules isn't used" {

@@ -1,8 +1,7 @@
 // Everything that the modeler has entered.
 import json { Json }
-import unicode
 import ./contracts { CompanyId, Contract, Overlap, TooMuchShared }
-import ./market { Company, Malformed, Market, is_among, policyholders }
+import ./market { Company, Malformed }
 import ./money { Cents, max_cents }
 import ./tiers { Circle }
 
@@ -24,49 +23,6 @@ pub type Refusal =
   | name_taken(Text)
   | outdated  // What's being edited has changed since it was read.
 
-pub fn Scenario.read(text: Str) -> Scenario {
-  scenario = json.decode<Scenario>(text)
-  scenario.check()
-  scenario
-}
-
-// Fails unless the page can show this scenario.
-pub fn Scenario.check(self) {
-  _ = @market()
-  check_names(@companies)
-  if has_repeats(@contracts.map(it => it.id)) or has_repeats(@failed) {
-    fail Refusal.malformed(:repeated_id)
-  }
-
-  if @failed.any(id => id == policyholders or not is_among(id, @companies)) {
-    fail Refusal.malformed(:unknown_company)
-  }
-}
-
-fn check_names(companies: [Company]) {
-  var seen = Set<Text>()
-  for company in companies {
-    name = unicode.name_key(company.name)
-    if name.is_blank() { fail Refusal.blank_name }
-    if seen.has(name) { fail Refusal.name_taken(company.name) }
-    seen.add(name)
-  }
-}
-
-fn has_repeats(ids: [Int]) -> Bool { Set.of(ids).size < ids.size }
-
-// Fails if the companies and contracts break one of the market's rules.
-pub fn Scenario.market(self) -> Market {
-  Market.of(@companies, @contracts) catch reason {
-    fail match reason {
-      Circle(circle) => Refusal.circular(circle)
-      Overlap(overlap) => Refusal.overlapping(overlap)
-      TooMuchShared(excess) => Refusal.too_much_shared(excess)
-      Malformed(flaw) => Refusal.malformed(flaw)
-    }
-  }
-}
-
 // The scale changes only if the flood would be off its end, or lost at its start.
 pub fn Scenario.set_flood(edit self, flood: Cents) {
   is_in_view = flood == 0 or @scale / 20 <= flood <= @scale
@@ -84,11 +40,6 @@ fn scale_for(flood: Cents) -> Cents {
   max_cents
 }
 
-pub fn Scenario.set_failed(edit self, id: CompanyId, is_failed: Bool) {
-  @failed.retain(it => it != id)
-  if is_failed { @failed.push(id) }
-}
-
 pub fn Scenario.new_company_id(self) -> CompanyId { unused_id(@companies.map(it => it.id)) }
 
 pub fn Scenario.put_company(edit self, company: Company, replacing: Company?) {
@@ -98,7 +49,7 @@ pub fn Scenario.put_company(edit self, company: Company, replacing: Company?) {
 pub fn Scenario.remove_company(edit self, company: Company) {
   _ = @companies.remove(@companies.find(company) else fail Refusal.outdated)
   @contracts.retain(it => not it.involves(company.id))
-  @set_failed(company.id, false)
+  @failed.retain(it => it != company.id)
 }
 
 pub fn Scenario.new_contract_id(self) -> Int { unused_id(@contracts.map(it => it.id)) }

@@ -8,7 +8,8 @@ import widgets/menus { Menu, MenuItem }
 import widgets/toasts
 import ../examples { Example }
 import ../model
-import ../rules/scenario { Refusal, Scenario }
+import ../rules/checked { Checked }
+import ../rules/scenario { Refusal }
 import ../selection
 
 pub view ScenarioMenu() {
@@ -32,14 +33,14 @@ pub view ScenarioMenu() {
 action open_example(example: Example) {
   skip if running
 
-  await switch_to(example.scenario())
+  await switch_to(example.checked())
 }
 
 action open_file(file: File) {
   queue if running
 
   text = await Files.read_text(file) else ""
-  opened = Scenario.read(text) catch problem {
+  opened = Checked.read(text) catch problem {
     reason = if problem is Refusal(refusal) { flaw(refusal) } else { not_a_scenario }
     return toasts.show("That file wasn't opened, because {reason}.", kind: :error)
   }
@@ -48,7 +49,7 @@ action open_file(file: File) {
 }
 
 // Undo would bring the old market back, but not after a reload, so work of her own gets a question.
-fn switch_to(next: Scenario) {
+fn switch_to(next: Checked) {
   if not examples.has_market_of(model.scenario) {
     detail =
       "Your companies and contracts will be replaced. To keep them, cancel and download them first."
