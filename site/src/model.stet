@@ -4,10 +4,11 @@ import extra/undo { History }
 import ./examples
 import ./rules/checked { Checked }
 import ./rules/contracts { CompanyId, Contract }
+import ./rules/forecast { Forecast, forecast }
 import ./rules/market { Company, policyholders }
 import ./rules/money { Cents }
 import ./rules/scenario { Refusal, Scenario }
-import ./rules/settlement { Settlement, settle }
+import ./rules/settlement { settle }
 
 pub var history = History<Checked>.new(max_steps: 200)
 
@@ -22,7 +23,7 @@ pub live scenario = @saved.value.scenario
 pub live is_unreadable = @saved.is_unreadable
 pub live market = @saved.value.market
 pub live insurers = @market.companies.filter(it => it.id != policyholders)
-pub live outcome = settle(@market, @scenario.flood, @scenario.failed)
+pub live outcome = @saved.value.outcome()
 
 // How the flood would settle if everyone paid.
 pub live expected = settle(@market, @scenario.flood, [])
@@ -30,10 +31,10 @@ pub live expected = settle(@market, @scenario.flood, [])
 pub fn has_failed(id: CompanyId) -> Bool { @scenario.failed.has(id) }
 
 // What `put_contract` would lead to.
-pub fn outcome_with(contract: Contract, replacing: Contract?) -> Settlement {
+pub fn forecast_with(contract: Contract, replacing: Contract?) -> Forecast {
   var trial = copy @scenario
   trial.put_contract(contract, replacing)
-  settle(Checked.of(trial).market, trial.flood, trial.failed)
+  forecast(Checked.of(trial), contract)
 }
 
 pub fn set_flood(flood: Cents) { change(it => it.set_flood(flood)) }

@@ -5,6 +5,7 @@ import ./contracts { CompanyId, Overlap, TooMuchShared }
 import ./market { Company, Malformed, Market, is_among, is_sound_market, policyholders }
 import ./money { Cents }
 import ./scenario { Refusal, Scenario }
+import ./settlement { Settlement, settle }
 import ./tiers { Circle }
 
 // Only this file can make or change one.
@@ -61,6 +62,8 @@ pub fn Checked.of(take scenario: Scenario) -> Checked {
 }
 
 pub fn Checked.read(text: Str) -> Checked { Checked.of(json.decode<Scenario>(text)) }
+
+pub fn Checked.outcome(self) -> Settlement { settle(@market, @scenario.flood, @scenario.failed) }
 
 fn check_names(companies: [Company]) {
   claim succeeds == has_sound_names(companies)

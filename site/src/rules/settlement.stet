@@ -158,6 +158,10 @@ pub fn settle(market: Market, flood: Cents, failed: [CompanyId]) -> Settlement {
     )
   }
 
+  // No contract is left out, and nothing is paid without one.
+  claim every contract in market.contracts { result.payments.any(it => it.contract == contract) }
+  claim every payment in result.payments { is_as_promised(payment, market, flood, result.payments) }
+
   var payments = List<Payment>()
 
   // Buyers come first, so all of a company's loss has arrived by its turn.
@@ -180,6 +184,7 @@ pub fn settle(market: Market, flood: Cents, failed: [CompanyId]) -> Settlement {
   }
 
   proof nothing_is_lost(market.companies, flood, payments)
+  proof contracts_are_settled(market, flood, payments)
   Settlement { flood, companies: market.companies, payments }
 }
 
@@ -243,4 +248,11 @@ pub spec fn follows_terms(claims: [Payment], cover: Cover, loss: Int) -> Bool {
     claims[at].contract == contract
       and claims[at].owed == promised(contract.terms, loss, cover.contracts)
   }
+}
+
+pub spec fn is_as_promised(payment: Payment, market: Market, flood: Int, all: [Payment]) -> Bool {
+  contract = payment.contract
+  cover = market.contracts.filter(it => it.buyer == contract.buyer)
+  market.contracts.has(contract)
+    and payment.owed == promised(contract.terms, loss_of(contract.buyer, flood, all), cover)
 }

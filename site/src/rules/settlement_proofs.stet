@@ -106,6 +106,36 @@ proof fn bystander_stays_settled(
     == payments.filter(it => it.contract.buyer == id)
 }
 
+// Every contract has a buyer, so once each company is settled, each contract is too.
+proof fn contracts_are_settled(market: Market, flood: Cents, payments: [Payment]) {
+  require every payment in payments { is_among(payment.contract.buyer, market.companies) }
+  require every company in market.companies { is_settled(company.id, market, flood, payments) }
+  claim every contract in market.contracts { payments.any(it => it.contract == contract) } by {
+    buyer_is_settled(contract.buyer, market, flood, payments)
+  }
+
+  claim every payment in payments { is_as_promised(payment, market, flood, payments) } by {
+    buyer_is_settled(payment.contract.buyer, market, flood, payments)
+  }
+}
+
+proof fn buyer_is_settled(id: CompanyId, market: Market, flood: Cents, payments: [Payment]) {
+  require is_among(id, market.companies) and is_settled(id, market, flood, payments)
+  claim every contract in market.contracts {
+    if contract.buyer == id { payments.any(it => it.contract == contract) }
+  }
+
+  claim every payment in payments {
+    if payment.contract.buyer == id { is_as_promised(payment, market, flood, payments) }
+  }
+
+  spec own = market.contracts.filter(it => it.buyer == id)
+  spec claims = payments.filter(it => it.contract.buyer == id)
+  prove market.covers[id].contracts == own
+  prove every contract in own { claims.any(it => it.contract == contract) }
+  prove every payment in claims { is_as_promised(payment, market, flood, payments) }
+}
+
 // Each payment takes from one company just what it gives to another.
 proof fn nothing_is_lost(companies: [Company], flood: Cents, payments: [Payment]) {
   require are_distinct(companies) and is_among(policyholders, companies)

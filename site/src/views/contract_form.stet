@@ -101,14 +101,11 @@ view Field(label: Str, example: Str, edit text: Text) {
 
 fn judge(draft: ContractDraft, id: Int, original: Contract?) -> Verdict {
   contract = draft.finish(id) catch gap { return :unfinished(gap.advice) }
-  trial = model.outcome_with(contract, original) catch refusal {
+  forecast = model.forecast_with(contract, original) catch refusal {
     return :refused(wording.refusal(refusal, model.market))
   }
 
-  owed = trial.payments.filter(it => it.contract.id == id).sum(it => it.owed)
-  loss = trial.received(contract.buyer)
+  (loss, owed) = (money.rounded(forecast.loss), money.rounded(forecast.owed))
   (buyer, seller) = (model.market.name(contract.buyer), model.market.name(contract.seller))
-  :sound(
-    "In this flood {money.rounded(loss)} reaches {buyer}, and {seller} would owe {money.rounded(owed)} of it."
-  )
+  :sound("In this flood {loss} reaches {buyer}, and {seller} would owe {owed} of it.")
 }
