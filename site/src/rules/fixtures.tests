@@ -1,4 +1,5 @@
 // Short ways to write a market in a test.
+import random
 import ./contracts { CompanyId, Contract, Share, Slice, Terms }
 import ./market { Company, Market }
 import ./money { Cents, Rate }
@@ -43,4 +44,40 @@ pub fn market_from(offers: [Offer]) -> Market {
   }
 
   market_of(deals)
+}
+
+pub data Disaster { market: Market, flood: Cents, failed: List<CompanyId> }
+
+// Up to 16 companies, and a flood of any size from cents to a trillion dollars. Each buys its cover
+// from the next few, on terms that suit the flood, so routes are long, and split and join again.
+// Neither ids nor the order of the lists follow the money.
+pub fn disaster_from(seed: u32) -> Disaster {
+  var dice = random.new(seed)
+  flood = dice.below(10.pow(1 + dice.below(14)) + 1)
+  var insurers: List<Int> = List.filled_by(3 + dice.below(13), at => 7 * at - 20)
+  dice.shuffle(edit insurers)
+  ids = [0] + insurers
+
+  var deals = List<Deal>()
+  for at, buyer in ids[..ids.size - 1] {
+    var unshared = 10_000, floor = 0
+    for _ in 0..1 + dice.below(3) {
+      seller = ids[at + 1 + dice.below(min(4, ids.size - at - 1))]
+      if unshared > 0 and dice.below(3) > 0 {
+        rate = unshared - dice.below(unshared)
+        unshared -= rate
+        deals.push((buyer, seller, share(rate, limit: if dice.below(4) == 0 { dice.below(flood / 2 + 1) } else { none })))
+      } else {
+        from = floor + dice.below(flood / 100 + 1)
+        floor = from + 1 + dice.below(flood / 4 + 1)
+        deals.push((buyer, seller, slice(from, floor)))
+      }
+    }
+  }
+
+  var companies = ids.map(id => Company { id, name: "Company {id}" })
+  dice.shuffle(edit companies)
+  dice.shuffle(edit deals)
+  failed = insurers.filter(_ => dice.below(10) == 0)
+  Disaster { market: Market.of(companies, contracts_of(deals)), flood, failed }
 }

@@ -1,5 +1,6 @@
-import ./fixtures { Offer, Party, Small, market_from, market_of, share, slice }
+import ./fixtures { Offer, Party, Small, disaster_from, market_from, market_of, share, slice }
 import ./settlement { settle }
+import ./money
 
 test "reliance is shared out in proportion, through every intermediary" {
   market = market_of([
@@ -47,4 +48,76 @@ test "everyone with a route is found, and no cent is invented" (
   for payment in settlement.payments {
     expect 0 <= (reliance.strands.get(payment.contract.id) else 0) <= payment.paid
   }
+}
+
+test "the largest flood is traced to the cent" {
+  market = market_of([
+    (0, 1, share(3333)),
+    (0, 2, share(6667)),
+    (1, 3, share(10_000)),
+    (2, 3, share(10_000)),
+    (3, 4, slice(1, money.max_cents)),
+  ])
+
+  // All but a cent gets there. Company 1's exact part ends in .6667 of a cent, so it rounds up.
+  reliance = reliance_on(4, market, settle(market, money.max_cents, []))
+  expect reliance.dependents.map(it => (it.id, it.amount)) == [
+    (3, 99_999_999_999_999), (2, 66_669_999_999_999), (1, 33_330_000_000_000),
+    (0, 99_999_999_999_999),
+  ]
+}
+
+test "two contracts with one seller are one route, and both count" {
+  market = market_of([(0, 1, share(1000)), (0, 1, slice(900, 1000))])
+  expect reliance_on(1, market, settle(market, 1000, [])).dependents
+    == [Dependent { id: 0, amount: 190, through: [], has_other_routes: false }]
+}
+
+// This model works forward, and doesn't round: the part of a company's loss that gets to `target`.
+fn model_part(id: CompanyId, target: CompanyId, settlement: Settlement) -> F64 {
+  if id == target { return 1.0 }
+  paying = settlement.payments.filter(it => it.contract.buyer == id and it.paid > 0)
+  paying.sum(
+    it => F64(it.paid) / F64(settlement.received(id))
+      * model_part(it.contract.seller, target, settlement)
+  )
+}
+
+test "matches a slow model, in deep markets with any flood and failures" (seed: u32) {
+  disaster = disaster_from(seed)
+  market = disaster.market
+  settlement = settle(market, disaster.flood, disaster.failed)
+  for target in market.companies.map(it => it.id) {
+    reliance = reliance_on(target, market, settlement)
+    linked = market.companies
+      .map(it => it.id)
+      .filter(id => id != target and count_routes(id, target, market) > 0)
+    expect reliance.dependents.map(it => it.id) == linked.reversed()
+    for dependent in reliance.dependents {
+      expect dependent.has_other_routes == (count_routes(dependent.id, target, market) > 1)
+
+      // Each strand is rounded once, by less than a cent.
+      exact = F64(settlement.received(dependent.id)) * model_part(dependent.id, target, settlement)
+      expect (F64(dependent.amount) - exact).abs() < F64(reliance.strands.size)
+      if dependent.id == 0 { expect dependent.amount == settlement.received(target) }
+
+      route = [dependent.id] + dependent.through + [target]
+      for step in 1..route.size {
+        leads =
+          market.contracts.filter(it => it.buyer == route[step - 1] and reliance.strands.has(it.id))
+        largest = leads.map(it => reliance.strands[it.id]).max()
+        expect leads.any(it => it.seller == route[step] and reliance.strands[it.id] == largest)
+      }
+    }
+  }
+}
+
+test "the generated markets carry large sums down long routes" {
+  deep = List.filled_by(50, seed => disaster_from(u32(seed))).count(it => {
+    last = it.market.companies[it.market.companies.size - 1]
+    reliance = reliance_on(last.id, it.market, settle(it.market, it.flood, it.failed))
+    reliance.dependents.any(far => far.through.size >= 4 and far.amount > money.million)
+  })
+
+  expect deep >= 5
 }
