@@ -8,13 +8,12 @@ var chosen: CompanyId? = none
 
 pub live company = model.market.companies.first_where(it => it.id == @chosen)
 
-pub live dependents =
-  @company.map(it => reliance_on(it.id, model.market, model.expected).dependents) else []
+pub live dependents = @company.map(it => reliance_on(it.id, model.expected).dependents) else []
 
 // The diagram shows the flood as it stands, so its strands allow for every other failure.
 pub live strands = @company.map(target => {
   others = model.scenario.failed.filter(id => id != target.id)
-  reliance_on(target.id, model.market, settle(model.market, model.scenario.flood, others)).strands
+  reliance_on(target.id, settle(model.market, model.scenario.flood, others)).strands
 })
 
 pub fn show(id: CompanyId) { @chosen = id }

@@ -2,7 +2,9 @@
 import json { Json }
 import unicode
 import ./contracts { CompanyId, Overlap, TooMuchShared }
-import ./market { Company, Malformed, Market, is_among, is_sound_market, policyholders }
+import ./market {
+  Company, Malformed, Market, has_repeats, is_among, is_sound_market, policyholders,
+}
 import ./money { Cents }
 import ./scenario { Refusal, Scenario }
 import ./settlement { Settlement, settle }
@@ -26,7 +28,6 @@ pub Checked is StandIn {
 pub spec fn is_sound(scenario: Scenario) -> Bool {
   is_sound_market(scenario.companies, scenario.contracts)
     and has_sound_names(scenario.companies)
-    and scenario.contracts.all_distinct(it => it.id)
     and scenario.failed.all_distinct(id => id)
     and every id in scenario.failed { id != policyholders and is_among(id, scenario.companies) }
 }
@@ -50,9 +51,7 @@ pub fn Checked.of(take scenario: Scenario) -> Checked {
   }
 
   check_names(scenario.companies)
-  if has_repeats(scenario.contracts.map(it => it.id)) or has_repeats(scenario.failed) {
-    fail Refusal.malformed(:repeated_id)
-  }
+  if has_repeats(scenario.failed) { fail Refusal.malformed(:repeated_id) }
 
   if not scenario.failed.all(id => can_fail(id, scenario.companies)) {
     fail Refusal.malformed(:unknown_company)
@@ -81,8 +80,6 @@ fn check_names(companies: [Company]) {
     seen.add(name)
   }
 }
-
-fn has_repeats(ids: [Int]) -> Bool { Set.of(ids).size < ids.size }
 
 fn can_fail(id: CompanyId, companies: [Company]) -> Bool {
   id != policyholders and is_among(id, companies)

@@ -66,7 +66,13 @@ pub fn disaster_from(seed: u32) -> Disaster {
       if unshared > 0 and dice.below(3) > 0 {
         rate = unshared - dice.below(unshared)
         unshared -= rate
-        deals.push((buyer, seller, share(rate, limit: if dice.below(4) == 0 { dice.below(flood / 2 + 1) } else { none })))
+        deals.push(
+          (
+            buyer,
+            seller,
+            share(rate, limit: if dice.below(4) == 0 { dice.below(flood / 2 + 1) } else { none }),
+          )
+        )
       } else {
         from = floor + dice.below(flood / 100 + 1)
         floor = from + 1 + dice.below(flood / 4 + 1)

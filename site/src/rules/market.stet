@@ -21,6 +21,7 @@ pub type Market {
   pub readonly covers: Map<CompanyId, Cover>,
 }
   claim are_distinct(@companies) and is_among(policyholders, @companies)
+  claim @contracts.all_distinct(it => it.id)
   claim every contract in @contracts {
     is_among(contract.buyer, @companies)
       and is_among(contract.seller, @companies)
@@ -52,8 +53,11 @@ pub fn are_distinct(companies: [Company]) -> Bool {
   true
 }
 
+pub fn has_repeats(ids: [Int]) -> Bool { Set.of(ids).size < ids.size }
+
 pub spec fn is_sound_market(companies: [Company], contracts: [Contract]) -> Bool {
   has_sound_parties(companies, contracts)
+    and contracts.all_distinct(it => it.id)
     and (every company in companies { has_sound_cover(company.id, contracts) })
     and every chain: List<CompanyId> { not is_circle(chain, contracts) }
 }
@@ -77,6 +81,7 @@ pub fn Market.of(companies: [Company], contracts: [Contract]) -> Market {
   claim if fails Circle(circle) { is_circle(circle.companies, contracts) }
 
   check_parties(companies, contracts)
+  if has_repeats(contracts.map(it => it.id)) { fail Malformed.repeated_id }
   tiers = rank(companies.map(it => it.id), contracts, policyholders)
   in_order = companies.sorted_by(it => tiers[it.id])
   var covers = Map<CompanyId, Cover>()

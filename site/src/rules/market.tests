@@ -15,6 +15,11 @@ test "slices only overlap if one company bought both" {
   expect market_of([(1, 2, slice(0, 9)), (1, 3, slice(0, 9))]) fails Overlap { .. }
 }
 
+test "two contracts can't share an id" {
+  twins = contracts_of([(0, 1, share(1))]) + contracts_of([(1, 2, share(1))])
+  expect Market.of(market_of([]).companies, twins) fails Malformed.repeated_id
+}
+
 test "the parties have to make sense" {
   twin = Company { id: 0, name: "Twin" }
   expect Market.of([], []) fails Malformed.no_policyholders

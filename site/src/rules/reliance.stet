@@ -1,6 +1,5 @@
 // Traces the money that reaches one company back upstream, to everyone who relies on it.
 import ./contracts { CompanyId }
-import ./market { Market }
 import ./settlement { Payment, Settlement }
 
 type Dollars = Decimal(2)
@@ -21,12 +20,12 @@ pub data Reliance {
   strands: Map<Int, Int>,
 }
 
-pub fn reliance_on(target: CompanyId, market: Market, settlement: Settlement) -> Reliance {
+pub fn reliance_on(target: CompanyId, settlement: Settlement) -> Reliance {
   var reliance = Reliance { dependents: [], strands: Map() }
   reliance.spread(settlement.received(target), settlement.claims_on(target))
 
   // Sellers come first, so all of a company's strands are known by its turn.
-  for company in reverse market.companies {
+  for company in reverse settlement.companies {
     leads = settlement.claims_by(company.id)
       .map(it => it.contract)
       .filter(it => reliance.strands.has(it.id))

@@ -1,6 +1,7 @@
 import ./fixtures { Offer, Party, Small, disaster_from, market_from, market_of, share, slice }
 import ./settlement { settle }
 import ./money
+import ./market
 
 test "reliance is shared out in proportion, through every intermediary" {
   market = market_of([
@@ -11,7 +12,7 @@ test "reliance is shared out in proportion, through every intermediary" {
     (3, 4, slice(200, 900)),
     (4, 5, share(4000)),
   ])
-  expect reliance_on(5, market, settle(market, 1000, [])).dependents == [
+  expect reliance_on(5, settle(market, 1000, [])).dependents == [
     Dependent { id: 4, amount: 80, through: [], has_other_routes: false },
     Dependent { id: 3, amount: 80, through: [4], has_other_routes: false },
     Dependent { id: 2, amount: 20, through: [3, 4], has_other_routes: false },
@@ -20,7 +21,7 @@ test "reliance is shared out in proportion, through every intermediary" {
   ]
 }
 
-fn count_routes(from: CompanyId, to: CompanyId, market: Market) -> Int {
+fn count_routes(from: CompanyId, to: CompanyId, market: market.Market) -> Int {
   if from == to { return 1 }
   sellers = market.companies.filter(
     seller => market.contracts.any(it => it.buyer == from and it.seller == seller.id)
@@ -36,7 +37,7 @@ test "everyone with a route is found, and no cent is invented" (
   insurance = Offer { buyer: 0, seller: 1, rate: 9000, from: 0, limit: none }
   market = market_from([insurance] + offers)
   settlement = settle(market, flood, [])
-  reliance = reliance_on(target, market, settlement)
+  reliance = reliance_on(target, settlement)
   for company in market.companies.filter(it => it.id != target) {
     routes = count_routes(company.id, target, market)
     found = reliance.dependents.first_where(it => it.id == company.id)
@@ -60,7 +61,7 @@ test "the largest flood is traced to the cent" {
   ])
 
   // All but a cent gets there. Company 1's exact part ends in .6667 of a cent, so it rounds up.
-  reliance = reliance_on(4, market, settle(market, money.max_cents, []))
+  reliance = reliance_on(4, settle(market, money.max_cents, []))
   expect reliance.dependents.map(it => (it.id, it.amount)) == [
     (3, 99_999_999_999_999), (2, 66_669_999_999_999), (1, 33_330_000_000_000),
     (0, 99_999_999_999_999),
@@ -69,7 +70,7 @@ test "the largest flood is traced to the cent" {
 
 test "two contracts with one seller are one route, and both count" {
   market = market_of([(0, 1, share(1000)), (0, 1, slice(900, 1000))])
-  expect reliance_on(1, market, settle(market, 1000, [])).dependents
+  expect reliance_on(1, settle(market, 1000, [])).dependents
     == [Dependent { id: 0, amount: 190, through: [], has_other_routes: false }]
 }
 
@@ -88,7 +89,7 @@ test "matches a slow model, in deep markets with any flood and failures" (seed: 
   market = disaster.market
   settlement = settle(market, disaster.flood, disaster.failed)
   for target in market.companies.map(it => it.id) {
-    reliance = reliance_on(target, market, settlement)
+    reliance = reliance_on(target, settlement)
     linked = market.companies
       .map(it => it.id)
       .filter(id => id != target and count_routes(id, target, market) > 0)
@@ -115,7 +116,7 @@ test "matches a slow model, in deep markets with any flood and failures" (seed: 
 test "the generated markets carry large sums down long routes" {
   deep = List.filled_by(50, seed => disaster_from(u32(seed))).count(it => {
     last = it.market.companies[it.market.companies.size - 1]
-    reliance = reliance_on(last.id, it.market, settle(it.market, it.flood, it.failed))
+    reliance = reliance_on(last.id, settle(it.market, it.flood, it.failed))
     reliance.dependents.any(far => far.through.size >= 4 and far.amount > money.million)
   })
 

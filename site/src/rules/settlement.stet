@@ -20,7 +20,10 @@ pub type Settlement {
     payment.paid <= payment.owed
       and is_among(payment.contract.buyer, @companies)
       and is_among(payment.contract.seller, @companies)
+      and payment.contract.seller != policyholders
   }
+  claim @payments.all_distinct(it => it.contract.id)
+  claim are_buyers_first(@companies, @payments)
   // Nobody is owed more than reaches it, and no more than the flood reaches anyone.
   claim every id: CompanyId {
     owed_to(id, @payments) <= loss_of(id, @flood, @payments) <= @flood
@@ -57,7 +60,7 @@ pub fn Settlement.fell_back(self, id: CompanyId) -> Int {
   claim never panics
 
   proof denied_is_kept(self, id)
-  @claims_by(id).sum(it => it.unpaid())
+  @payments.sum(it => if it.contract.buyer == id { it.unpaid() } else { 0 })
 }
 
 // What a failed company owes and can't pay.
@@ -171,20 +174,25 @@ pub fn settle(market: Market, flood: Cents, failed: [CompanyId]) -> Settlement {
         and is_honored_unless_failed(payment, failed)
         and is_among(payment.contract.buyer, market.companies[..turn])
         and is_among(payment.contract.seller, market.companies)
+        and market.contracts.has(payment.contract)
     }
 
     invariant every done in market.companies[..turn] {
       is_settled(done.id, market, flood, payments)
     }
 
+    invariant payments.all_distinct(it => it.contract.id)
+
     proof loss_is_within_flood(market, turn, flood, payments)
     claims = claim_on(market.covers[company.id], arrived_at(company.id, flood, payments), failed)
     proof turn_settles(market, turn, flood, payments, claims)
+    proof claims_are_new(market, turn, payments, claims)
     payments.append(claims)
   }
 
   proof nothing_is_lost(market.companies, flood, payments)
   proof contracts_are_settled(market, flood, payments)
+  proof buyers_come_first(market, payments)
   Settlement { flood, companies: market.companies, payments }
 }
 
@@ -255,4 +263,14 @@ pub spec fn is_as_promised(payment: Payment, market: Market, flood: Int, all: [P
   cover = market.contracts.filter(it => it.buyer == contract.buyer)
   market.contracts.has(contract)
     and payment.owed == promised(contract.terms, loss_of(contract.buyer, flood, all), cover)
+}
+
+pub spec fn are_buyers_first(companies: [Company], payments: [Payment]) -> Bool {
+  every payment in payments {
+    every from, buyer in companies {
+      every to, seller in companies {
+        if payment.contract.buyer == buyer.id and payment.contract.seller == seller.id { from < to }
+      }
+    }
+  }
 }

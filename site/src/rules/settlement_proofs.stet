@@ -106,6 +106,37 @@ proof fn bystander_stays_settled(
     == payments.filter(it => it.contract.buyer == id)
 }
 
+// A company claims on its own contracts, which nobody has claimed on yet.
+proof fn claims_are_new(market: Market, turn: Int, payments: [Payment], claims: [Payment]) {
+  require 0 <= turn < market.companies.size
+  require payments.all_distinct(it => it.contract.id)
+  require every payment in payments {
+    is_among(payment.contract.buyer, market.companies[..turn])
+      and market.contracts.has(payment.contract)
+  }
+
+  spec own = market.covers[market.companies[turn].id].contracts
+
+  require claims.size == own.size and every at, contract in own { claims[at].contract == contract }
+
+  claim (payments + claims).all_distinct(it => it.contract.id)
+  claim every payment in claims { market.contracts.has(payment.contract) }
+
+  prove own.all_distinct(it => it.id)
+  prove every payment in claims {
+    payment.contract.buyer == market.companies[turn].id and market.contracts.has(payment.contract)
+  }
+
+  prove every earlier in payments {
+    every later in claims { earlier.contract.id != later.contract.id }
+  }
+}
+
+proof fn buyers_come_first(market: Market, payments: [Payment]) {
+  require every payment in payments { market.contracts.has(payment.contract) }
+  claim are_buyers_first(market.companies, payments)
+}
+
 // Every contract has a buyer, so once each company is settled, each contract is too.
 proof fn contracts_are_settled(market: Market, flood: Cents, payments: [Payment]) {
   require every payment in payments { is_among(payment.contract.buyer, market.companies) }

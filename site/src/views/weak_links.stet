@@ -21,7 +21,7 @@ pub data Trial is fields.Fields {
 fn trial_of(company: Company) -> Trial {
   without = settle(model.market, model.scenario.flood, [company.id])
   victims = overwhelmed(model.market, without).filter(it => shortfall(it, model.expected) == 0)
-  reliance = reliance_on(company.id, model.market, model.expected)
+  reliance = reliance_on(company.id, model.expected)
   Trial {
     id: company.id,
     name: company.name,
