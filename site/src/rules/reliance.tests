@@ -1,4 +1,5 @@
 import ./fixtures { Offer, Party, Small, disaster_from, market_from, market_of, share, slice }
+import ./market { Market }
 import ./settlement { settle }
 import ./money
 import ./market
