@@ -185,7 +185,7 @@ proof fn nothing_is_lost(companies: [Company], flood: Cents, payments: [Payment]
   }
 }
 
-spec fn given_to(companies: [Company], id: CompanyId, amount: Int) -> Int {
+pub spec fn given_to(companies: [Company], id: CompanyId, amount: Int) -> Int {
   companies.sum(it => if it.id == id { amount } else { 0 })
 }
 
@@ -203,7 +203,7 @@ proof fn payment_moves(companies: [Company], flood: Cents, payments: [Payment]) 
   }
 }
 
-proof fn counted_once(companies: [Company], id: CompanyId, amount: Int) {
+pub proof fn counted_once(companies: [Company], id: CompanyId, amount: Int) {
   require are_distinct(companies)
   claim given_to(companies, id, amount) == if is_among(id, companies) { amount } else { 0 }
 
@@ -246,27 +246,37 @@ proof fn denied_once(companies: [Company], payments: [Payment]) {
   claim companies.sum(it => denied_to(it.id, payments)) == payments.sum(it => it.owed - it.paid)
   claim companies.sum(it => denied_by(it.id, payments)) == payments.sum(it => it.owed - it.paid)
 
+  adds_up_by(companies, payments, it => it.contract.buyer, it => it.owed - it.paid)
+  adds_up_by(companies, payments, it => it.contract.seller, it => it.owed - it.paid)
+}
+
+// A sum over the payments can be added up company by company.
+pub proof fn adds_up_by(
+  companies: [Company],
+  payments: [Payment],
+  party: fn(Payment) -> CompanyId,
+  amount: fn(Payment) -> Int,
+) {
+  require are_distinct(companies)
+    and every payment in payments { is_among(party(payment), companies) }
+  claim payments.sum(amount)
+    == companies.sum(company => payments.sum(it => if party(it) == company.id {
+      amount(it)
+    } else {
+      0
+    }))
+
   prove every payment in payments {
-    unpaid = payment.owed - payment.paid
-    given_to(companies, payment.contract.buyer, unpaid) == unpaid
-      and given_to(companies, payment.contract.seller, unpaid) == unpaid
+    given_to(companies, party(payment), amount(payment)) == amount(payment)
   } by {
-    counted_once(companies, payment.contract.buyer, payment.owed - payment.paid)
-    counted_once(companies, payment.contract.seller, payment.owed - payment.paid)
+    counted_once(companies, party(payment), amount(payment))
   }
 
   sum_by_rows_or_columns(
     companies,
     payments,
-    (company, it) => if it.contract.buyer == company.id { it.owed - it.paid } else { 0 },
-    it => denied_to(it.id, payments),
-    it => it.owed - it.paid,
-  )
-  sum_by_rows_or_columns(
-    companies,
-    payments,
-    (company, it) => if it.contract.seller == company.id { it.owed - it.paid } else { 0 },
-    it => denied_by(it.id, payments),
-    it => it.owed - it.paid,
+    (company, it) => if party(it) == company.id { amount(it) } else { 0 },
+    company => payments.sum(it => if party(it) == company.id { amount(it) } else { 0 }),
+    amount,
   )
 }
