@@ -40,25 +40,46 @@ fn scale_for(flood: Cents) -> Cents {
   max_cents
 }
 
-pub fn Scenario.new_company_id(self) -> CompanyId { unused_id(@companies.map(it => it.id)) }
+pub fn Scenario.new_company_id(self) -> CompanyId {
+  claim every company in @companies { company.id != result }
+
+  unused_id(@companies.map(it => it.id))
+}
 
 pub fn Scenario.put_company(edit self, company: Company, replacing: Company?) {
   put(edit @companies, company, replacing)
 }
 
 pub fn Scenario.remove_company(edit self, company: Company) {
+  claim succeeds == (old @companies).has(company)
+
+  // Its contracts and its failure go with it, and nobody else's do.
+  claim if succeeds {
+    is_permutation(@companies + [company], old @companies)
+      and @contracts
+        == (old @contracts).filter(it => it.buyer != company.id and it.seller != company.id)
+      and @failed == (old @failed).filter(id => id != company.id)
+  }
+
   _ = @companies.remove(@companies.find(company) else fail Refusal.outdated)
   @contracts.retain(it => not it.involves(company.id))
   @failed.retain(it => it != company.id)
 }
 
-pub fn Scenario.new_contract_id(self) -> Int { unused_id(@contracts.map(it => it.id)) }
+pub fn Scenario.new_contract_id(self) -> Int {
+  claim every contract in @contracts { contract.id != result }
+
+  unused_id(@contracts.map(it => it.id))
+}
 
 pub fn Scenario.put_contract(edit self, contract: Contract, replacing: Contract?) {
   put(edit @contracts, contract, replacing)
 }
 
 pub fn Scenario.remove_contract(edit self, contract: Contract) {
+  claim succeeds == (old @contracts).has(contract)
+  claim if succeeds { is_permutation(@contracts + [contract], old @contracts) }
+
   _ = @contracts.remove(@contracts.find(contract) else fail Refusal.outdated)
 }
 

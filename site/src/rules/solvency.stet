@@ -1,16 +1,29 @@
 // Compares what companies keep with their capital. That only warns, and never changes a payment.
 import ./market { Company, Market }
-import ./settlement { Settlement }
+import ./settlement { Settlement, left_with }
 
 // How much more than its capital a company keeps, or 0 if it copes or its capital isn't known.
 pub fn shortfall(company: Company, settlement: Settlement) -> Int {
+  claim result == excess_of(company, settlement)
+  claim never panics
+
   capital = company.capital else return 0
   max(settlement.kept(company.id) - capital, 0)
 }
 
 // The companies that keep more than their capital, worst first.
 pub fn overwhelmed(market: Market, settlement: Settlement) -> List<Company> {
+  claim is_permutation(result, market.companies.filter(it => excess_of(it, settlement) > 0))
+  claim every at in 1..result.size {
+    excess_of(result[at - 1], settlement) >= excess_of(result[at], settlement)
+  }
+
   market.companies
     .filter(it => shortfall(it, settlement) > 0)
     .sorted_by(it => -shortfall(it, settlement))
+}
+
+pub spec fn excess_of(company: Company, settlement: Settlement) -> Int {
+  kept = left_with(company.id, settlement.flood, settlement.payments)
+  if company.capital is some(capital) and kept > capital { kept - capital } else { 0 }
 }
