@@ -1,7 +1,9 @@
 import test_tabs { css, open_tab, role }
-import ./views/reading { enter_flood, resting, total_kept }
+import ./views/reading { enter_flood, resting, start_from, total_kept }
 
 with test_tabs
+
+const small_town = `{"flood":700,"scale":900,"companies":[{"id":0,"name":"Town"}]}`
 
 test "the flood and its failures outlast a reload" {
   tab = open_tab("/")
@@ -36,6 +38,15 @@ test "changes are undone and redone, by button or by key" {
   tab.click("Redo")
   tab.press("ctrl+shift+z")
   expect tab.value("Flood loss") == "$600,000,000" and tab.count(css(".tank.failed")) == 1
+}
+
+test "just the last 200 changes can be undone" {
+  set_time_limit(120s)
+  tab = open_tab("/")
+  start_from(tab, "An empty market")
+  for dollars in 1000..=1200 { enter_flood(tab, "{dollars}") }
+  for _ in 0..200 { tab.click("Undo") }
+  expect tab.value("Flood loss") == "$1,000" and tab.is_disabled("Undo")
 }
 
 test "each drag of the slider is one step" {
@@ -73,10 +84,19 @@ test "a tab that missed another's change doesn't overwrite it" {
   expect resting(tab)[0] == "Titan $160,000,000.00"
 }
 
+test "a tab that missed another's change can't undo or redo over it" {
+  tab = open_tab("/")
+  for flood in ["400m", "300m"] { enter_flood(tab, flood) }
+  tab.click("Undo")
+  tab.store(:local, "scenario", small_town, is_heard: false)
+  tab.click(each("Undo", "Redo"))
+  tab.reload()
+  expect resting(tab) == ["Town $7.00"]
+}
+
 test "failing a company that another tab has just removed doesn't spoil what's saved" {
   tab = open_tab("/")
-  own = `{"flood":700,"scale":900,"companies":[{"id":0,"name":"Town"}]}`
-  tab.store(:local, "scenario", own, is_heard: false)
+  tab.store(:local, "scenario", small_town, is_heard: false)
   tab.click("Atlas Fund has failed")
   expect resting(tab) == ["Town $7.00"]
   tab.reload()

@@ -67,3 +67,37 @@ test "a form can't touch a company that another tab has changed since" {
   expect first.has_text(css("form .alert"), "another tab")
   expect first.texts(css("[data-company='7'] .name")) == ["Titan"]
 }
+
+test "opening a company and saving it doesn't round its capital" {
+  tab = open_tab("/")
+  inspect(tab, "Atlas Fund")
+  tab.click("Edit Atlas Fund")
+  tab.type("Capital (optional)", "234,567,890.12")
+  tab.click("Save")
+  tab.click("Edit Atlas Fund")
+  tab.click("Save")
+  expect tab.texts(css(".capital")) == ["That's within its capital of $234,567,890.12."]
+}
+
+test "a company can be added after another is removed, and inherits nothing" {
+  tab = open_tab("/")
+  inspect(tab, "Harbor Home")
+  tab.click("Edit Harbor Home")
+  tab.click("Remove")
+  add_company(tab, "Delta Re")
+  expect tab.texts(css("#inspector")) == ["Delta Re"]
+  expect figures(tab) == ["$0.00", "$0.00", "$0.00"]
+}
+
+test "a tab that missed another's new company says so, and then keeps both" {
+  tab = open_tab("/")
+  add_company(tab, "Delta Re")
+  with_delta = tab.stored(:local, "scenario") else panic("the company was saved")
+  tab.click("Undo")
+  tab.store(:local, "scenario", with_delta, is_heard: false)
+  add_company(tab, "Estuary Re")
+  expect tab.texts(css("form .alert")) == ["Another tab has just changed this market. Save again."]
+  tab.click("Save")
+  expect tab.texts(css(":is([data-company='8'], [data-company='9']) .name"))
+    == ["Delta Re", "Estuary Re"]
+}

@@ -127,3 +127,17 @@ test "two tabs can't each add half of a circle" {
   expect verdict(second).starts_with("That's circular cover")
   expect first.count(css(".stream")) == 12
 }
+
+test "a form can't touch a contract that another tab has changed since" {
+  (first, second) = (open_tab("/"), open_tab("/"))
+  for tab in [first, second] {
+    inspect(tab, "Harbor Home")
+    tab.click("Edit: Slice from $30M to $130M, with Northgate Re")
+  }
+
+  second.type("To", "80m")
+  second.click("Save")
+  first.click(each("Save", "Remove"))
+  expect verdict(first) == "This has been changed in another tab. Cancel, and open it again."
+  expect figures(second) == ["$100,000,000.00", "$50,000,000.00", "$50,000,000.00"]
+}

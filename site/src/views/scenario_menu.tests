@@ -1,5 +1,7 @@
 import test_tabs { BrowserTab, css, open_tab }
-import ./reading { add_company, enter_flood, figures, resting, start_from, total_kept }
+import ./reading {
+  add_company, begin_contract, enter_flood, figures, resting, start_from, total_kept,
+}
 
 with test_tabs
 
@@ -56,6 +58,16 @@ test "her own work is only replaced if she agrees, and that can be undone" {
   expect tab.count(css(".tank")) == 9
 }
 
+test "a contract of her own counts as her work, even between an example's companies" {
+  tab = open_tab("/")
+  begin_contract(tab, "Harbor Home", "Atlas Fund")
+  tab.type("Percentage", "5")
+  tab.click("Save")
+  start_from(tab, "An empty market")
+  tab.click("Cancel")
+  expect tab.count(css(".stream")) == 12
+}
+
 test "a download opens in another browser" {
   tab = open_tab("/")
   tab.click("What if it can't pay?")
@@ -78,4 +90,16 @@ test "a file can't get round the rules" {
   choose_file(tab, "Dear diary")
   expect tab.has_text(css(".toasts"), "it isn't a flood scenario")
   expect tab.is_disabled("Undo")
+}
+
+test "a file that's refused is told which rule it breaks" {
+  tab = open_tab("/")
+  tab.click("Download")
+  (sound, flawed, reason) = each(
+    (`"buyer":2,"seller":4`, `"buyer":1,"seller":4`, "two of a company's slices overlap"),
+    (`"rate":4000`, `"rate":5001`, "a company passes on more than 100%"),
+    ("Atlas Fund", "harbor home", "two companies have the same name"),
+  )
+  choose_file(tab, tab.downloads()[0].text().replace(sound, flawed))
+  expect tab.has_text(css(".toasts"), "because {reason}.") and tab.is_disabled("Undo")
 }
