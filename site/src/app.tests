@@ -57,3 +57,19 @@ test "a large market can be explored, and adds up" {
   tab.click("Back to the overview")
   expect total_kept(tab) == "$600,000,000.00" and tab.count(css(".stream")) == 150
 }
+
+test "every row of a large market's tables can be reached" {
+  set_time_limit(120s)
+  tab = open_tab("/")
+  tab.store(:local, "scenario", json.encode(large_market()))
+  for (book, rows) in [("Companies", 61), ("Contracts", 150), ("Weak links", 60)] {
+    tab.click(role(:tab, book))
+    var seen: Int = tab.count(css("tbody tr"))
+    for _ in 1..rows.ceil_div(25) {
+      tab.click("Next page")
+      seen += tab.count(css("tbody tr"))
+    }
+
+    expect seen == rows
+  }
+}

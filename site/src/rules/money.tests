@@ -31,6 +31,7 @@ test "amounts are written in full or in short" {
   expect brief(1_250_000_001) == "$12,500,000.01"
   expect rounded(99_999) == "$999.99"
   expect rounded(123_556_700) == "$1.24M"
+  expect (rounded(123_499), rounded(123_500)) == ("$1.23K", "$1.24K")
   expect rounded(99_960_000_000) == "$1B"
   expect percent(705) == "7.05%"
 }

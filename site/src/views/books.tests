@@ -19,6 +19,7 @@ test "the companies' table compares a failure with everyone paying" {
     "Alpine Retro | $0.00 | $0.00 | $0.00 | $70,000,000.00",
     "Atlas Fund | $30,000,000.00 | $0.00 | $30,000,000.00 | $160,000,000.00",
   ]
+  expect tab.texts(css("tbody b.danger")) == ["$210,000,000.00", "$100,000,000.00"]
 }
 
 test "the contracts' table shows each one stopping at its limit" {
@@ -37,6 +38,22 @@ test "the contracts' table shows each one stopping at its limit" {
   expect rows(tab)[6].ends_with("$0.00 | $0.00 | Owes nothing")
   tab.click("Edit the contract from Harbor Home to Northgate Re")
   expect tab.value("From") == "$30M"
+}
+
+test "a contract's terms and limit are never rounded, and a cent short isn't at its limit" {
+  tab = open_tab("/")
+  tab.click(role(:tab, "Contracts"))
+  tab.click("Edit the contract from Harbor Home to Northgate Re")
+  tab.type("From", "30,000,000.02")
+  tab.type("To", "100,000,000.01")
+  tab.click("Save")
+  tab.click("Edit the contract from Northgate Re to Alpine Retro")
+  tab.type("Limit (optional)", "49,999,999.99")
+  tab.click("Save")
+  expect rows(tab)[6]
+    == "Harbor Home | Northgate Re | Slice from $30,000,000.02 to $100,000,000.01 | $69,999,999.99 | $69,999,999.98 | $69,999,999.98 | Paying"
+  expect rows(tab)[8]
+    == "Northgate Re | Alpine Retro | 50% of what the slices leave, up to $49,999,999.99 | $49,999,999.99 | $49,999,999.99 | $49,999,999.99 | At its limit"
 }
 
 test "the weak links are ranked one at a time, whoever is marked as failed" {

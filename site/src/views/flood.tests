@@ -41,6 +41,19 @@ test "the smallest and largest floods add up" {
   }
 }
 
+// Its cents times a rate are more than a JavaScript number holds exactly.
+test "nearly the largest flood is shared out to the cent in the browser too" {
+  tab = open_tab("/")
+  enter_flood(tab, "999,999,999,999.99")
+  expect resting(tab)[..5] == [
+    "Riverside Mutual $399,819,999,999.99",
+    "Harbor Home $199,899,999,999.99",
+    "Northgate Re $179,899,999,999.99",
+    "Levee & County $119,960,000,000.00",
+    "Policyholders $100,000,000,000.02",
+  ]
+}
+
 test "the slider sets the flood, and its scale holds still" {
   tab = open_tab("/")
   tab.type("Size of the flood", "1")

@@ -33,4 +33,5 @@ test "a chart draws what's kept, what fell back, the capital and this flood" {
   expect on_first_chart(tab, ".level", "y1") == "57.4"
   expect on_first_chart(tab, "circle", "cx") == "50"
   expect on_first_chart(tab, "circle", "cy") == "52.5"
+  expect tab.texts(css("[data-chart='2'] figcaption")) == ["Failed, so it keeps nothing"]
 }

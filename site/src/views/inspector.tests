@@ -21,6 +21,15 @@ test "a company's account shows what it receives, passes on and keeps" {
   ]
 }
 
+test "an account's lines show what's really paid, when one of its sellers has failed" {
+  tab = open_tab("/")
+  tab.click("Atlas Fund has failed")
+  inspect(tab, "Northgate Re")
+  expect figures(tab) == ["$130,000,000.00", "$50,000,000.00", "$80,000,000.00"]
+  expect tab.texts(css(".outgoing :is(.amount, .unpaid)"))
+    == ["$50,000,000.00", "$0.00", "$30,000,000.00 unpaid"]
+}
+
 test "the money can be followed from account to account" {
   tab = open_tab("/")
   tab.click(css(".resting .name", text: "Policyholders"))
