@@ -60,12 +60,6 @@ pub fn reliance_on(target: CompanyId, settlement: Settlement) -> Reliance {
     invariant marks_the_way(strands, target, dependents, payments)
     invariant are_found_from(turn, target, dependents, settlement)
     invariant dependents.all_distinct(it => it.id)
-    invariant every dependent in dependents {
-      is_route([dependent.id] + dependent.through, target, payments)
-    }
-
-    invariant are_within_payments(strands, payments)
-      and is_spread(received, target, strands, settlement)
     invariant every dependent in dependents { is_traced(dependent, strands, settlement) }
 
     if as_dependent(company.id, strands, dependents, settlement) is some(dependent) {

@@ -54,11 +54,6 @@ proof fn route_extends(
   require every next in found { is_route([next.id] + next.through, target, payments) }
   require follows_a_strand(dependent, strands, found, payments)
   claim is_route([dependent.id] + dependent.through, target, payments)
-
-  prove if not dependent.through.is_empty() {
-    is_route(dependent.through, target, payments)
-      and buys_from(dependent.id, dependent.through[0], payments)
-  }
 }
 
 proof fn turn_finds(
@@ -78,8 +73,8 @@ proof fn turn_finds(
   claim dependent.id != target and not is_listed(dependent.id, found)
   claim are_found_from(turn, target, found + [dependent], settlement)
 
+  // Its strand leads to a later company, so the target is later too, and isn't this one.
   prove is_among(target, settlement.companies[turn + 1..])
-  prove not is_among(dependent.id, settlement.companies[turn + 1..])
 }
 
 proof fn nobody_is_missed(target: CompanyId, found: [Dependent], settlement: Settlement) {
@@ -117,8 +112,6 @@ proof fn traced_is_within_loss(id: CompanyId, strands: Strands, settlement: Sett
     <= traced_from(id, strands, payments)
     <= loss_of(id, settlement.flood, payments)
     <= settlement.flood
-
-  prove traced_from(id, strands, payments) <= owed_to(id, payments)
 }
 
 proof fn parts_are_spread(
@@ -176,15 +169,11 @@ proof fn turn_traces(
   claim is_spread(received, target, after, settlement)
   claim every other in found + [dependent] { is_traced(other, after, settlement) }
 
-  prove traced_to(target, after, payments) == traced_to(target, before, payments)
   prove every other in found + [dependent] {
     traced_from(other.id, after, payments) == traced_from(other.id, before, payments)
-  } by {
-    prove not buys_from(other.id, dependent.id, payments)
   }
 
   prove every other in found { is_spread(other.amount, other.id, after, settlement) } by {
-    prove other.id != dependent.id
     prove traced_to(other.id, after, payments) == traced_to(other.id, before, payments)
   }
 }
@@ -219,10 +208,8 @@ proof fn all_is_traced_back(
       prove is_listed(company.id, found)
         or company.id == target
         or traced_to(company.id, strands, payments) == 0
-      prove traced_to(policyholders, strands, payments) == 0
     }
 
-    prove is_among(target, companies) or received == 0
     ends_balance(target, received, sent, strands, settlement)
   }
 }
@@ -250,6 +237,8 @@ proof fn ends_balance(
       + given_to(companies, target, received)
     == companies.sum(it => traced_to(it.id, strands, payments))
       + given_to(companies, policyholders, sent)
+
+  // Each end is just one of the companies.
   counted_once(companies, target, received)
   counted_once(companies, policyholders, sent)
   prove companies.sum(it => traced_from(it.id, strands, payments))

@@ -28,8 +28,6 @@ proof fn loss_is_within_flood(market: Market, turn: Int, flood: Cents, payments:
   } by {
     prove every payment in payments { payment.contract.buyer != market.companies[at].id }
   }
-
-  prove every company in market.companies { left_with(company.id, flood, payments) >= 0 }
 }
 
 // A company's claims settle it, and leave the companies before it as they were.
@@ -101,9 +99,6 @@ proof fn bystander_stays_settled(
   }
 
   claim is_settled(id, market, flood, payments + claims)
-
-  prove (payments + claims).filter(it => it.contract.buyer == id)
-    == payments.filter(it => it.contract.buyer == id)
 }
 
 // A company claims on its own contracts, which nobody has claimed on yet.
@@ -123,13 +118,6 @@ proof fn claims_are_new(market: Market, turn: Int, payments: [Payment], claims: 
   claim every payment in claims { market.contracts.has(payment.contract) }
 
   prove own.all_distinct(it => it.id)
-  prove every payment in claims {
-    payment.contract.buyer == market.companies[turn].id and market.contracts.has(payment.contract)
-  }
-
-  prove every earlier in payments {
-    every later in claims { earlier.contract.id != later.contract.id }
-  }
 }
 
 proof fn buyers_come_first(market: Market, payments: [Payment]) {
@@ -162,9 +150,7 @@ proof fn buyer_is_settled(id: CompanyId, market: Market, flood: Cents, payments:
 
   spec own = market.contracts.filter(it => it.buyer == id)
   spec claims = payments.filter(it => it.contract.buyer == id)
-  prove market.covers[id].contracts == own
   prove every contract in own { claims.any(it => it.contract == contract) }
-  prove every payment in claims { is_as_promised(payment, market, flood, payments) }
 }
 
 // Each payment takes from one company just what it gives to another.
@@ -179,8 +165,10 @@ proof fn nothing_is_lost(companies: [Company], flood: Cents, payments: [Payment]
   if payments.last() is some(last) {
     earlier = payments[..payments.size - 1]
     nothing_is_lost(companies, flood, earlier)
-    counted_once(companies, last.contract.buyer, last.paid)
+
+    // The last payment leaves just one company, and reaches just one.
     counted_once(companies, last.contract.seller, last.paid)
+    counted_once(companies, last.contract.buyer, last.paid)
     payment_moves(companies, flood, payments)
   }
 }
@@ -215,6 +203,7 @@ proof fn denied_is_kept(settlement: Settlement, id: CompanyId) {
   spec payments = settlement.payments
   claim 0 <= denied_to(id, payments) <= left_with(id, settlement.flood, payments)
 
+  // What its cover doesn't owe is never negative, by the type's claim.
   prove left_with(id, settlement.flood, payments)
     == loss_of(id, settlement.flood, payments) - owed_to(id, payments) + denied_to(id, payments)
 }
@@ -265,12 +254,6 @@ pub proof fn adds_up_by(
     } else {
       0
     }))
-
-  prove every payment in payments {
-    given_to(companies, party(payment), amount(payment)) == amount(payment)
-  } by {
-    counted_once(companies, party(payment), amount(payment))
-  }
 
   sum_by_rows_or_columns(
     companies,

@@ -40,7 +40,7 @@ pub fn rank(companies: [CompanyId], all: [Contract], source: CompanyId) -> Tiers
   claim if fails Circle(circle) { is_circle(circle.companies, all) }
 
   var tiers = Tiers()
-  for done, id in companies {
+  for id in companies {
     invariant every _, tier in tiers { 0 <= tier <= tiers.size }
 
     if tiers.has(id) { continue }
@@ -48,7 +48,6 @@ pub fn rank(companies: [CompanyId], all: [Contract], source: CompanyId) -> Tiers
     // Each company on the trail is waiting for the next, which is one of its buyers.
     var trail: List<CompanyId> = [id]
     while trail.last() is some(seller) {
-      invariant climbs(tiers, all) and every ranked in companies[..done] { tiers.has(ranked) }
       invariant is_chain(trail, all) and (tiers.has(id) or trail.first() == id)
       invariant every _, tier in tiers { 0 <= tier <= tiers.size }
       invariant trail.all_distinct(it => it) and trail.size <= companies.size
