@@ -7,7 +7,7 @@ import ./market {
 }
 import ./money { Cents }
 import ./scenario { Refusal, Scenario }
-import ./settlement { Settlement, settle }
+import ./settlement { Settlement, is_honored_unless_failed, settle }
 import ./tiers { Circle }
 
 // Only this file can make or change one.
@@ -38,6 +38,8 @@ pub spec fn has_sound_names(companies: [Company]) -> Bool {
 }
 
 pub fn Checked.of(take scenario: Scenario) -> Checked {
+  claim never panics
+  claim terminates
   claim succeeds == is_sound(scenario)
   claim if succeeds { result.scenario == scenario }
 
@@ -62,7 +64,12 @@ pub fn Checked.of(take scenario: Scenario) -> Checked {
 
 pub fn Checked.read(text: Str) -> Checked { Checked.of(json.decode<Scenario>(text)) }
 
-pub fn Checked.outcome(self) -> Settlement { settle(@market, @scenario.flood, @scenario.failed) }
+pub fn Checked.outcome(self) -> Settlement {
+  claim result.flood == @scenario.flood
+  claim every payment in result.payments { is_honored_unless_failed(payment, @scenario.failed) }
+
+  settle(@market, @scenario.flood, @scenario.failed)
+}
 
 fn check_names(companies: [Company]) {
   claim succeeds == has_sound_names(companies)

@@ -39,7 +39,11 @@ pub type Market {
     }
   }
 
-pub fn is_among(id: CompanyId, companies: [Company]) -> Bool { companies.any(it => it.id == id) }
+pub fn is_among(id: CompanyId, companies: [Company]) -> Bool {
+  claim result == any company in companies { company.id == id }
+
+  companies.any(it => it.id == id)
+}
 
 pub fn are_distinct(companies: [Company]) -> Bool {
   claim result == every later in 0..companies.size {
