@@ -48,7 +48,7 @@ pub fn market_from(offers: [Offer]) -> Market {
 
 pub data Disaster { market: Market, flood: Cents, failed: List<CompanyId> }
 
-// Up to 16 companies, and a flood of any size from cents to a trillion dollars. Each buys its cover
+// Up to 15 insurers, and a flood of any size from cents to a trillion dollars. Each buys its cover
 // from the next few, on terms that suit the flood, so routes are long, and split and join again.
 // Neither ids nor the order of the lists follow the money.
 pub fn disaster_from(seed: u32) -> Disaster {
