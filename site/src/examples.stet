@@ -33,7 +33,7 @@ pub fn has_market_of(scenario: Scenario) -> Bool {
 }
 
 // If Atlas fails, each tier in turn is left with more than its capital.
-fn river_valley() -> Scenario {
+pub fn river_valley() -> Scenario {
   var it = blank()
   riverside = company(edit it, "Riverside Mutual", 90)
   levee = company(edit it, "Levee & County", 80)

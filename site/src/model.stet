@@ -16,14 +16,22 @@ pub var history = History<Checked>.new(max_steps: 200)
 var is_sliding = false
 
 // Undo would erase another tab's work, so the history ends where that begins.
-live saved =
-  storage.slot("scenario", examples.Example.valley.checked(), on.outside_change: forget_history())
+live saved = storage.slot(
+  "scenario",
+  examples.river_valley(),
+  from_text: read_saved,
+  on.outside_change: forget_history(),
+)
 
-pub live scenario = @saved.value.scenario
-pub live is_unreadable = @saved.is_unreadable
-pub live market = @saved.value.market
+// The slot holds a plain scenario, so that the saved format doesn't depend on how it's checked.
+live sound = try_check(@saved.value)
+live current = @sound else examples.Example.valley.checked()
+
+pub live scenario = @current.scenario
+pub live is_unreadable = @saved.is_unreadable or @sound is none
+pub live market = @current.market
 pub live insurers = @market.companies.filter(it => it.id != policyholders)
-pub live outcome = @saved.value.outcome()
+pub live outcome = @current.outcome()
 
 // How the flood would settle if everyone paid.
 pub live expected = settle(@market, @scenario.flood, [])
@@ -45,7 +53,7 @@ pub fn slide_flood(flood: Cents) {
   if not @is_sliding { @history.record(slid) }
   @is_sliding = true
   slid.slide_flood(flood)
-  @saved.set(slid)
+  save(slid)
 }
 
 pub fn end_slide() { @is_sliding = false }
@@ -97,15 +105,25 @@ fn change<E>(make_change: fn(edit Checked) fails E) fails E {
 // A tab that was asleep may not have heard of another tab's changes yet.
 fn newest() -> Checked {
   @saved.read_again()
-  @saved.value
+  @current
 }
 
 fn keep(next: Checked) {
   end_slide()
-  @saved.set(next)
+  save(next)
 }
+
+fn save(next: Checked) { @saved.set(next.scenario) }
 
 fn forget_history() {
   end_slide()
   @history.clear()
+}
+
+fn read_saved(text: Str) -> Scenario? {
+  (Checked.read(text) catch _ { return none }).scenario
+}
+
+fn try_check(unchecked: Scenario) -> Checked? {
+  Checked.of(unchecked) catch _ { return none }
 }

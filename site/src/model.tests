@@ -109,6 +109,10 @@ test "a saved scenario that breaks the rules isn't used" {
   tab.reload()
   expect tab.has_text(role(:alert), "couldn't be read")
   expect total_kept(tab) == "$500,000,000.00"
+
+  // The next save sets it aside, and doesn't erase it.
+  enter_flood(tab, "600m")
+  expect tab.stored(:local, "scenario.unread") == `{"flood":1,"scale":9,"companies":[]}`
 }
 
 test "the page still works when nothing can be saved" {

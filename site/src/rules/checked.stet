@@ -1,5 +1,5 @@
 // A scenario that's known to keep every rule. The page shows and saves no other kind.
-import json { Json }
+import json
 import unicode
 import ./contracts { CompanyId, Overlap, TooMuchShared }
 import ./market {
@@ -15,15 +15,6 @@ pub type Checked { pub readonly scenario: Scenario, pub readonly market: Market 
   claim is_sound(@scenario)
   claim is_permutation(@market.companies, @scenario.companies)
   claim @market.contracts == @scenario.contracts
-
-// It's saved as its scenario alone, and is checked again when that's read.
-pub Checked is StandIn {
-  fn stand_in(self) -> Scenario { copy @scenario }
-
-  fn from_stand_in(take scenario: Scenario) -> Checked? {
-    Checked.of(scenario) catch _ { return none }
-  }
-}
 
 pub spec fn is_sound(scenario: Scenario) -> Bool {
   is_sound_market(scenario.companies, scenario.contracts)
