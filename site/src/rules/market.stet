@@ -91,12 +91,8 @@ pub fn Market.of(companies: [Company], contracts: [Contract]) -> Market {
   var covers = Map<CompanyId, Cover>()
   for company in in_order { covers[company.id] = Cover.of(company.id, contracts) }
 
-  market = Market { companies: in_order, contracts, tiers, covers }
-  prove every chain: List<CompanyId> { not is_circle(chain, contracts) } by {
-    cover_is_never_circular(market, chain)
-  }
-
-  market
+  proof ranked_cover_has_no_circle(contracts, tiers)
+  Market { companies: in_order, contracts, tiers, covers }
 }
 
 fn check_parties(companies: [Company], contracts: [Contract]) {
@@ -120,5 +116,12 @@ pub proof fn cover_is_never_circular(market: Market, companies: [CompanyId]) {
 
   if is_circle(companies, market.contracts) {
     chains_descend(companies, market.contracts, market.tiers)
+  }
+}
+
+proof fn ranked_cover_has_no_circle(contracts: [Contract], tiers: Tiers) {
+  require climbs(tiers, contracts) and every contract in contracts { tiers.has(contract.seller) }
+  claim every chain: List<CompanyId> { not is_circle(chain, contracts) } by {
+    if is_circle(chain, contracts) { chains_descend(chain, contracts, tiers) }
   }
 }
