@@ -68,6 +68,22 @@ test "a contract of her own counts as her work, even between an example's compan
   expect tab.count(css(".stream")) == 12
 }
 
+test "a tab that missed her work in another still asks before replacing it" {
+  tab = open_tab("/")
+  her_work = json.encode(examples.river_valley()).replace("Atlas Fund", "Titan")
+  tab.store(:local, "scenario", her_work, is_heard: false)
+  if each(true, false) {
+    start_from(tab, "An empty market")
+  } else {
+    choose_file(tab, json.encode(examples.river_valley()))
+  }
+
+  expect tab.stored(:local, "scenario") == her_work
+  tab.click("Cancel")
+  tab.click("Download")
+  expect tab.downloads()[0].text() == her_work
+}
+
 test "a download opens in another browser" {
   tab = open_tab("/")
   tab.click("What if it can't pay?")
