@@ -4,6 +4,7 @@ import widgets/shortcuts { Command, Listener }
 import widgets/toasts { ToastList }
 import widgets/tooltips { Tooltips }
 import ./editing
+import ./examples
 import ./model
 import ./selection
 import ./views/books { Books }
@@ -18,6 +19,12 @@ import ./views/inspector { Inspector }
 import ./views/prompt { Prompt }
 import ./views/resting { RestingPlaces }
 import ./views/toolbar { Toolbar }
+
+// A market is only replaced if she agrees, or if a fresh read finds that it's just an example.
+claim before model.replace_scenario(_) {
+  dialog.confirm returned true
+    or any model.newest returned saved { examples.has_market_of(saved.scenario) }
+}
 
 type Step = undo | redo
 
