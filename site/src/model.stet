@@ -103,7 +103,7 @@ fn change<E>(make_change: fn(edit Checked) fails E) fails E {
 }
 
 // A tab that was asleep may not have heard of another tab's changes yet.
-fn newest() -> Checked {
+pub fn newest() -> Checked {
   @saved.read_again()
   @current
 }

@@ -50,7 +50,7 @@ action open_file(file: File) {
 
 // Undo would bring the old market back, but not after a reload, so work of her own gets a question.
 fn switch_to(next: Checked) {
-  if not examples.has_market_of(model.scenario) {
+  if not examples.has_market_of(model.newest().scenario) {
     detail =
       "Your companies and contracts will be replaced. To keep them, cancel and download them first."
     if not await dialog.confirm("Replace your market?", detail: detail, accept: "Replace") {
