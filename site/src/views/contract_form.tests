@@ -141,3 +141,35 @@ test "a form can't touch a contract that another tab has changed since" {
   expect verdict(first) == "This has been changed in another tab. Cancel, and open it again."
   expect figures(second) == ["$100,000,000.00", "$50,000,000.00", "$50,000,000.00"]
 }
+
+test "a tab that missed another's new contract says so, and then keeps both" {
+  tab = open_tab("/")
+  begin_contract(tab, "Harbor Home", "Atlas Fund")
+  tab.type("Percentage", "5")
+  tab.click("Save")
+  with_atlas = tab.stored(:local, "scenario") else panic("the contract was saved")
+  tab.click("Undo")
+  tab.store(:local, "scenario", with_atlas, is_heard: false)
+  begin_contract(tab, "Harbor Home", "Alpine Retro")
+  tab.type("Percentage", "5")
+  tab.click("Save")
+  expect verdict(tab) == "Another tab has just changed this market. Save again."
+  tab.type("Percentage", "10")
+  expect verdict(tab).ends_with("Alpine Retro would owe $3M of it.")
+  tab.click("Save")
+  expect tab.count(css(".stream")) == 13
+}
+
+test "a half-filled form says why its contract wasn't removed" {
+  (first, second) = (open_tab("/"), open_tab("/"))
+  for tab in [first, second] {
+    inspect(tab, "Harbor Home")
+    tab.click("Edit: Slice from $30M to $130M, with Northgate Re")
+  }
+
+  second.type("To", "80m")
+  second.click("Save")
+  first.type("To", "")
+  first.click("Remove")
+  expect verdict(first) == "This has been changed in another tab. Cancel, and open it again."
+}
