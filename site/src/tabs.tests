@@ -1,0 +1,80 @@
+// Each thing that she can ask of one tab, just after each kind of change in another.
+import json
+import test_tabs { BrowserTab, css, open_tab }
+import ./examples { Example }
+import ./rules/contracts { Contract }
+import ./rules/fixtures { share }
+import ./rules/market { Company }
+import ./views/reading { begin_contract, inspect }
+
+with test_tabs
+
+type Elsewhere =
+  | new_flood
+  | new_company
+  | new_contract
+  | new_terms
+  | harbor_removed
+  | harbor_replaced
+  | new_market
+
+// What the other tab saves. In the example, Harbor Home is company 3, and its slice is contract 6.
+fn Elsewhere.saved(self) -> Text {
+  var it = examples.river_valley()
+  match self {
+    :new_flood => it.set_flood(it.flood / 2)
+    :new_company => it.companies.push(Company { id: it.new_company_id(), name: "Theirs" })
+    :new_contract => {
+      it.contracts.push(Contract { id: it.new_contract_id(), buyer: 3, seller: 6, terms: share(1) })
+    }
+    :new_terms => it.contracts[6].terms = share(1)
+    :harbor_removed => it.remove_company(it.companies[3])
+    :harbor_replaced => it.companies[3].name = "Theirs"
+    :new_market => it = Example.tower.checked().scenario
+  }
+
+  json.encode(it)
+}
+
+type Edit =
+  | add_company
+  | change_company
+  | remove_company
+  | add_contract
+  | change_contract
+  | remove_contract
+
+// Fills in the form, and returns the button that's left to press.
+fn Edit.begin(self, tab: BrowserTab) -> Text {
+  inspect(tab, "Harbor Home")
+  match self {
+    :add_company => tab.click("Add company")
+    :change_company | :remove_company => tab.click("Edit Harbor Home")
+    :add_contract => begin_contract(tab, "Harbor Home", "Meridian Re")
+    else => tab.click("Edit: Slice from $30M to $130M, with Northgate Re")
+  }
+
+  (field, typed, button) = match self {
+    :add_company | :change_company => ("Name", "Hers", "Save")
+    :remove_company => ("Name", "", "Remove")
+    :add_contract => ("Percentage", "5", "Save")
+    :change_contract => ("To", "80m", "Save")
+    :remove_contract => ("To", "", "Remove")
+  }
+
+  tab.type(field, typed)
+  button
+}
+
+test "a form either saves and closes, or changes nothing and says why" {
+  tab = open_tab("/")
+  button = each(Edit.all).begin(tab)
+  theirs = each(Elsewhere.all).saved()
+  tab.store(:local, "scenario", theirs, is_heard: each(true, false))
+  tab.click(button)
+  if tab.stored(:local, "scenario") == theirs {
+    expect tab.count(css("form [role=alert]")) == 1
+  } else {
+    expect tab.count(css("form")) == 0
+  }
+}
