@@ -5,6 +5,7 @@ import ../rules/contracts { CompanyId, Contract }
 import ../rules/draft { ContractDraft }
 import ../rules/market { Company }
 import ../rules/money
+import ../rules/scenario { Refusal }
 import ../wording
 
 type Verdict = unfinished(Text) | refused(Text) | sound(Text)
@@ -13,21 +14,32 @@ type Verdict = unfinished(Text) | refused(Text) | sound(Text)
 pub view ContractForm(start: ContractDraft, original: Contract?) {
   var draft = start
   var has_tried = false
+
+  // Why Save or Remove was refused. The preview can't foresee that, if another tab is the cause.
+  var refusal: Text? = none
   live title = if original is none { "New contract" } else { "Edit contract" }
   live id = original?.id else model.scenario.new_contract_id()
-  live verdict = judge(@draft, @id, original)
+  live verdict = @refusal.map(it => Verdict.refused(it)) else judge(@draft, @id, original)
 
-  // Whatever stops these two is already in the verdict.
+  task clear_refusal {
+    restart on @draft
+
+    @refusal = none
+  }
+
   fn save() {
-    @has_tried = true
-    model.put_contract(@draft.finish(@id), original) catch _ { return }
+    (@has_tried, @refusal) = (true, none)
+    contract = @draft.finish(@id) catch _ { return }
+    model.put_contract(contract, original) catch reason { return explain(reason) }
     editing.close()
   }
 
   fn remove(contract: Contract) {
-    model.remove_contract(contract) catch _ { return }
+    model.remove_contract(contract) catch reason { return explain(reason) }
     editing.close()
   }
+
+  fn explain(reason: Refusal) { @refusal = wording.refusal(reason, model.market) }
 
   <AlertDialog aria-label={@title} on.close={editing.close()}>
     <form on.submit={save()}>
