@@ -1,5 +1,6 @@
+import json
 import test_tabs { css, open_tab, role }
-import ./views/reading { enter_flood, resting, start_from, total_kept }
+import ./views/reading { begin_contract, enter_flood, resting, start_from, total_kept }
 
 with test_tabs
 
@@ -101,6 +102,21 @@ test "failing a company that another tab has just removed doesn't spoil what's s
   expect resting(tab) == ["Town $7.00"]
   tab.reload()
   expect resting(tab) == ["Town $7.00"]
+}
+
+test "a tab that missed a change of market doesn't act on a company that she didn't choose" {
+  tab = open_tab("/")
+  tower = json.encode(examples.Example.tower.checked().scenario)
+  tab.store(:local, "scenario", tower, is_heard: false)
+  if each(true, false) {
+    tab.click("Harbor Home has failed")
+  } else {
+    begin_contract(tab, "Harbor Home", "Northgate Re")
+    tab.type("Percentage", "5")
+    tab.click("Save")
+  }
+
+  expect tab.count(css(".tank.failed")) == 0 and tab.count(css(".stream")) == 5
 }
 
 test "a saved scenario that breaks the rules isn't used" {
