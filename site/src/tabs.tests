@@ -69,12 +69,38 @@ fn Edit.begin(self, tab: BrowserTab) -> Text {
 test "a form either saves and closes, or changes nothing and says why" {
   tab = open_tab("/")
   button = each(Edit.all).begin(tab)
-  theirs = each(Elsewhere.all).saved()
-  tab.store(:local, "scenario", theirs, is_heard: each(true, false))
+  (elsewhere, is_heard) = (each(Elsewhere.all), each(true, false))
+  tab.store(:local, "scenario", elsewhere.saved(), is_heard: is_heard)
   tab.click(button)
-  if tab.stored(:local, "scenario") == theirs {
+  is_refused = tab.stored(:local, "scenario") == elsewhere.saved()
+  if is_refused {
     expect tab.count(css("form [role=alert]")) == 1
   } else {
     expect tab.count(css("form")) == 0
   }
+
+  // It never edits a market that she hasn't been shown.
+  if not is_heard { expect is_refused == (elsewhere != :new_flood) }
+}
+
+test "a mark is changed only in the market that she was shown" {
+  tab = open_tab("/")
+  tab.click("Harbor Home has failed")
+  control = each(
+    "Mark as failed",
+    "Harbor Home has failed",
+    "Restore Harbor Home",
+    "Restore all",
+    "Let it fail",
+  )
+  if control == "Let it fail" { tab.click("Atlas Fund has failed") }
+  inspect(tab, "Meridian Re")
+
+  elsewhere = each(Elsewhere.all)
+  theirs = elsewhere.saved().replace(`"failed":[]`, `"failed":[1]`)
+  tab.store(:local, "scenario", theirs, is_heard: false)
+  tab.click(control)
+  is_refused = tab.has_text(css("body"), "Another tab has just changed this market.")
+  expect is_refused == (elsewhere != :new_flood)
+  if is_refused { expect tab.stored(:local, "scenario") == theirs }
 }
