@@ -58,9 +58,11 @@ pub fn slide_flood(flood: Cents) {
 
 pub fn end_slide() { @is_sliding = false }
 
-pub fn set_failed(id: CompanyId, is_failed: Bool) { change(it => it.set_failed(id, is_failed)) }
+pub fn set_failed(id: CompanyId, is_failed: Bool) {
+  change_as_shown(it => it.set_failed(id, is_failed))
+}
 
-pub fn restore_all() { change(it => it.restore_all()) }
+pub fn restore_all() { change_as_shown(it => it.restore_all()) }
 
 pub fn put_company(company: Company, replacing: Company?) {
   propose(it => it.put_company(company, replacing))
@@ -88,11 +90,18 @@ pub fn redo() {
 
 // Makes a change only if the scenario would still keep every rule.
 fn propose(make_change: fn(edit Scenario) fails Refusal) {
-  change(it => {
+  change_as_shown(it => {
     var proposed = copy it.scenario
     make_change(edit proposed)
     it = Checked.of(proposed)
   })
+}
+
+// For a change that's about the market on her screen. In another, the same ids mean other things.
+fn change_as_shown(make_change: fn(edit Checked) fails Refusal) {
+  shown = @market
+  if newest().market != shown { fail Refusal.missed_change }
+  change(make_change)
 }
 
 // If the closure fails, nothing changes.

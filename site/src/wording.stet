@@ -29,11 +29,11 @@ pub fn refusal(reason: Refusal, market: Market) -> Text {
     :circular(circle) => circular(circle.companies.map(id => market.name(id)))
     :overlapping(overlap) => "Two slices can't cover the same dollars, and {slice_of(overlap.second, market)} overlaps {slice_of(overlap.first, market)}."
     :too_much_shared(excess) => "{market.name(excess.buyer)} would pass on {money.percent(excess.rate)} in all, and can't pass on more than 100%."
-    :malformed(:repeated_id) => "Another tab has just changed this market. Save again."
     :malformed(_) => "That names a company that isn't in this market."
     :blank_name => "Give the company a name."
     :name_taken(name) => "There's already a company called “{name}”."
     :outdated => "This has been changed in another tab. Cancel, and open it again."
+    :missed_change => "Another tab has just changed this market. Check, and try again."
   }
 }
 

@@ -21,7 +21,8 @@ pub type Refusal =
   | malformed(Malformed)
   | blank_name
   | name_taken(Text)
-  | outdated  // What's being edited has changed since it was read.
+  | outdated       // What's being edited has changed since it was read.
+  | missed_change  // The market on the screen wasn't the one that's saved.
 
 // The scale changes only if the flood would be off its end, or lost at its start.
 pub fn Scenario.set_flood(edit self, flood: Cents) {

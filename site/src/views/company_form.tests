@@ -96,7 +96,8 @@ test "a tab that missed another's new company says so, and then keeps both" {
   tab.click("Undo")
   tab.store(:local, "scenario", with_delta, is_heard: false)
   add_company(tab, "Estuary Re")
-  expect tab.texts(css("form .alert")) == ["Another tab has just changed this market. Save again."]
+  expect tab.texts(css("form .alert"))
+    == ["Another tab has just changed this market. Check, and try again."]
   tab.click("Save")
   expect tab.texts(css(":is([data-company='8'], [data-company='9']) .name"))
     == ["Delta Re", "Estuary Re"]

@@ -1,5 +1,6 @@
 import fields
 import extra/data_table { Table, column }
+import ../marks
 import ../model
 import ../rules/contracts { CompanyId }
 import ../rules/market { Company, policyholders }
@@ -54,7 +55,7 @@ pub view CompanyTable() {
             role="switch"
             aria-label="{account.name} has failed"
             checked={account.has_failed}
-            on.change={model.set_failed(account.id, checked)}
+            on.change={marks.set_failed(account.id, checked)}
           />
         }
       }

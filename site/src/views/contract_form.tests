@@ -153,7 +153,7 @@ test "a tab that missed another's new contract says so, and then keeps both" {
   begin_contract(tab, "Harbor Home", "Alpine Retro")
   tab.type("Percentage", "5")
   tab.click("Save")
-  expect verdict(tab) == "Another tab has just changed this market. Save again."
+  expect verdict(tab) == "Another tab has just changed this market. Check, and try again."
   tab.type("Percentage", "10")
   expect verdict(tab).ends_with("Alpine Retro would owe $3M of it.")
   tab.click("Save")

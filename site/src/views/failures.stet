@@ -1,3 +1,4 @@
+import ../marks
 import ../model
 import ../rules/contracts { CompanyId }
 import ../rules/money
@@ -12,7 +13,7 @@ pub view Failures() {
         <button
           class="small"
           aria-label="Restore {model.market.name(id)}"
-          on.click={model.set_failed(id, false)}
+          on.click={marks.set_failed(id, false)}
         >
           "Restore"
         </button>

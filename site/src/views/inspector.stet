@@ -1,6 +1,7 @@
 // One company's side of the flood.
 import icons { Icon }
 import ../editing
+import ../marks
 import ../model
 import ../rules/contracts { CompanyId }
 import ../rules/market { Company, policyholders }
@@ -37,7 +38,7 @@ pub view Inspector(company: Company) {
         type="checkbox"
         role="switch"
         checked={@has_failed}
-        on.change={model.set_failed(company.id, checked)}
+        on.change={marks.set_failed(company.id, checked)}
       />
       "Mark as failed"
     </label>

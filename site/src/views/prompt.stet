@@ -1,4 +1,5 @@
 import ../editing
+import ../marks
 import ../model
 import ../rules/contracts { CompanyId }
 import ../rules/market { policyholders }
@@ -30,7 +31,7 @@ pub view Prompt() {
     } else if not model.scenario.failed.is_empty() {
       unpaid = money.rounded(model.outcome.unpaid())
       <p><b>{unpaid}</b> " falls back in all, and nobody left is known to be short of capital."</p>
-      <button on.click={model.restore_all()}>"Restore all"</button>
+      <button on.click={marks.restore_all()}>"Restore all"</button>
     } else if @largest is some(company) and model.outcome.kept(company.id) > 0 {
       kept = money.rounded(model.outcome.kept(company.id))
       <p>"Everyone pays, and " <b>{company.name}</b> " is left holding {kept}."</p>
@@ -42,6 +43,6 @@ pub view Prompt() {
 }
 
 fn topple(id: CompanyId) {
-  model.set_failed(id, true)
+  marks.set_failed(id, true)
   selection.show(id)
 }
