@@ -1,5 +1,5 @@
 import test_tabs { BrowserTab, css, open_tab }
-import ./reading { begin_contract, figures, inspect, resting }
+import ./reading { begin_contract, figures, inspect, resting, start_from }
 
 with test_tabs
 
@@ -172,4 +172,14 @@ test "a half-filled form says why its contract wasn't removed" {
   first.type("To", "")
   first.click("Remove")
   expect verdict(first) == "This has been changed in another tab. Cancel, and open it again."
+}
+
+test "the companies that she chose don't turn into others when another tab opens a new market" {
+  (first, second) = (open_tab("/"), open_tab("/"))
+  begin_contract(first, "Harbor Home", "Northgate Re")
+  first.type("Percentage", "5")
+  start_from(second, "A tower of slices")
+  first.click("Save")
+  expect second.count(css(".stream")) == 5
+  expect verdict(first) == "Choose who buys the cover." and first.value("Percentage") == "5"
 }
