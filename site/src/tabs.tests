@@ -2,6 +2,7 @@
 import json
 import test_tabs { BrowserTab, css, open_tab }
 import ./examples { Example }
+import ./rules/checked { Checked }
 import ./rules/contracts { Contract }
 import ./rules/fixtures { share }
 import ./rules/market { Company }
@@ -50,7 +51,7 @@ fn Edit.begin(self, tab: BrowserTab) -> Text {
   match self {
     :add_company => tab.click("Add company")
     :change_company | :remove_company => tab.click("Edit Harbor Home")
-    :add_contract => begin_contract(tab, "Harbor Home", "Meridian Re")
+    :add_contract => begin_contract(tab, "Harbor Home", "Northgate Re")
     else => tab.click("Edit: Slice from $30M to $130M, with Northgate Re")
   }
 
@@ -81,6 +82,13 @@ test "a form either saves and closes, or changes nothing and says why" {
 
   // It never edits a market that she hasn't been shown.
   if not is_heard { expect is_refused == (elsewhere != :new_flood) }
+
+  // A contract is only saved between the companies that she named.
+  market = Checked.read(tab.stored(:local, "scenario") else panic("it was stored")).market
+  theirs = Checked.read(elsewhere.saved()).market.contracts
+  for hers in market.contracts.filter(it => not theirs.has(it)) {
+    expect market.name(hers.buyer) == "Harbor Home" and market.name(hers.seller) == "Northgate Re"
+  }
 }
 
 test "a mark is changed only in the market that she was shown" {
