@@ -1,5 +1,6 @@
 // Which form is open. Each holds what it's editing as that was when it opened.
-import ./rules/contracts { CompanyId, Contract }
+import ./model
+import ./rules/contracts { Contract }
 import ./rules/draft { ContractDraft }
 import ./rules/market { Company }
 
@@ -11,12 +12,13 @@ pub fn add_company() { @form = :company(none) }
 
 pub fn change_company(company: Company) { @form = :company(company) }
 
-pub fn add_contract(buyer: CompanyId? = none, seller: CompanyId? = none) {
+pub fn add_contract(buyer: Str = "", seller: Str = "") {
   @form = :contract(ContractDraft { buyer, seller }, none)
 }
 
 pub fn change_contract(contract: Contract) {
-  @form = :contract(ContractDraft.of(contract), contract)
+  (buyer, seller) = (model.market.name(contract.buyer), model.market.name(contract.seller))
+  @form = :contract(ContractDraft.of(contract, buyer, seller), contract)
 }
 
 pub fn close() { @form = none }

@@ -1,13 +1,15 @@
 // A contract as it's being typed.
 import ./contracts { CompanyId, Contract, Share, Slice, Terms }
+import ./market { Company }
 import ./money { Cents }
 
 pub type Kind = share | slice
 
 // It has the fields of both kinds, so that switching between them loses nothing.
 pub data ContractDraft {
-  buyer: CompanyId? = none,
-  seller: CompanyId? = none,
+  // These are names, since another tab may give an id to a different company while she types.
+  buyer: Text = "",
+  seller: Text = "",
   kind: Kind = :share,
   rate: Text = "",
   limit: Text = "",
@@ -17,8 +19,8 @@ pub data ContractDraft {
 
 pub data Unfinished { advice: Text }
 
-pub fn ContractDraft.of(contract: Contract) -> ContractDraft {
-  parties = ContractDraft { buyer: contract.buyer, seller: contract.seller }
+pub fn ContractDraft.of(contract: Contract, buyer: Str, seller: Str) -> ContractDraft {
+  parties = ContractDraft { buyer, seller }
   match contract.terms {
     :share(share) => ContractDraft {
       ..parties,
@@ -34,10 +36,19 @@ pub fn ContractDraft.of(contract: Contract) -> ContractDraft {
   }
 }
 
-pub fn ContractDraft.finish(self, id: Int) -> Contract {
-  buyer = @buyer else fail Unfinished { advice: "Choose who buys the cover." }
-  seller = @seller else fail Unfinished { advice: "Choose who sells the cover." }
+pub fn ContractDraft.finish(self, id: Int, companies: [Company]) -> Contract {
+  claim if succeeds {
+    companies.any(it => it.id == result.buyer and it.name == @buyer)
+      and companies.any(it => it.id == result.seller and it.name == @seller)
+  }
+
+  buyer = id_of(@buyer, companies) else fail Unfinished { advice: "Choose who buys the cover." }
+  seller = id_of(@seller, companies) else fail Unfinished { advice: "Choose who sells the cover." }
   Contract { id, buyer, seller, terms: if @kind == :share { @read_share() } else { @read_slice() } }
+}
+
+fn id_of(name: Str, companies: [Company]) -> CompanyId? {
+  companies.first_where(it => it.name == name)?.id
 }
 
 fn ContractDraft.read_share(self) -> Terms {

@@ -1,3 +1,4 @@
 test "opening a contract and saving it changes nothing" (contract: Contract) {
-  expect ContractDraft.of(contract).finish(contract.id) == contract
+  parties = [Company { id: contract.buyer, name: "A" }, Company { id: contract.seller, name: "B" }]
+  expect ContractDraft.of(contract, "A", "B").finish(contract.id, parties) == contract
 }

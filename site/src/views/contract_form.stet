@@ -29,7 +29,7 @@ pub view ContractForm(start: ContractDraft, original: Contract?) {
 
   fn save() {
     (@has_tried, @refusal) = (true, none)
-    contract = @draft.finish(@id) catch _ { return }
+    contract = @draft.finish(@id, model.market.companies) catch _ { return }
     model.put_contract(contract, original) catch reason { return explain(reason) }
     editing.close()
   }
@@ -71,12 +71,15 @@ pub view ContractForm(start: ContractDraft, original: Contract?) {
   </AlertDialog>
 }
 
-view Party(label: Str, among: [Company], edit chosen: CompanyId?) {
+view Party(label: Str, among: [Company], edit chosen: Text) {
+  // Another tab may have removed or renamed her choice.
+  live shown = among.first_where(it => it.name == @chosen)?.name else ""
+
   <label>
     {label}
-    <select value={edit @chosen}>
+    <select value={@shown} on.change={@chosen = value}>
       <option value="">"Choose…"</option>
-      for company in among { <option value={company.id}>{company.name}</option> }
+      for company in among { <option value={company.name}>{company.name}</option> }
     </select>
   </label>
 }
@@ -112,7 +115,7 @@ view Field(label: Str, example: Str, edit text: Text) {
 }
 
 fn judge(draft: ContractDraft, id: Int, original: Contract?) -> Verdict {
-  contract = draft.finish(id) catch gap { return :unfinished(gap.advice) }
+  contract = draft.finish(id, model.market.companies) catch gap { return :unfinished(gap.advice) }
   forecast = model.forecast_with(contract, original) catch refusal {
     return :refused(wording.refusal(refusal, model.market))
   }

@@ -182,4 +182,5 @@ test "the companies that she chose don't turn into others when another tab opens
   first.click("Save")
   expect second.count(css(".stream")) == 5
   expect verdict(first) == "Choose who buys the cover." and first.value("Percentage") == "5"
+  expect first.value("Who buys the cover") == "" and first.value("Who sells it") == ""
 }

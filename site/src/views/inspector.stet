@@ -51,9 +51,9 @@ pub view Inspector(company: Company) {
   }
   if @has_failed { <Account company={company}/> }
   <div class="row">
-    <button on.click={editing.add_contract(buyer: company.id)}>"Buy cover"</button>
+    <button on.click={editing.add_contract(buyer: company.name)}>"Buy cover"</button>
     if company.id != policyholders {
-      <button on.click={editing.add_contract(seller: company.id)}>"Sell cover"</button>
+      <button on.click={editing.add_contract(seller: company.name)}>"Sell cover"</button>
     }
   </div>
 }

@@ -18,12 +18,7 @@ pub view Prompt() {
       <button class="primary" on.click={editing.add_company()}>"Add an insurer"</button>
     } else if model.outcome.claims_by(policyholders).is_empty() {
       <p>"The flood falls first on the policyholders, and they have no cover yet."</p>
-      <button
-        class="primary"
-        on.click={editing.add_contract(buyer: policyholders, seller: model.insurers[0].id)}
-      >
-        "Insure them"
-      </button>
+      <button class="primary" on.click={insure_policyholders()}>"Insure them"</button>
     } else if @worst is some(company) {
       excess = money.rounded(shortfall(company, model.outcome))
       <p><b>{company.name}</b> " is left with {excess} more than its capital."</p>
@@ -40,6 +35,10 @@ pub view Prompt() {
       <p>"None of this flood reaches an insurer. Try a larger one."</p>
     }
   </div>
+}
+
+fn insure_policyholders() {
+  editing.add_contract(buyer: model.market.name(policyholders), seller: model.insurers[0].name)
 }
 
 fn topple(id: CompanyId) {
