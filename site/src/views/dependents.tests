@@ -18,6 +18,15 @@ test "a failure reveals who was relying on it, through several intermediaries" {
   ]
 }
 
+test "failing a company from the table reveals who was relying on it too" {
+  tab = open_tab("/")
+  tab.click("Meridian Re has failed")
+  expect tab.texts(css("#inspector")) == ["Meridian Re"]
+  expect tab.texts(css(".dependents .name"))
+    == ["Levee & County", "Riverside Mutual", "Policyholders"]
+  expect tab.is_focused("Meridian Re has failed")
+}
+
 test "the diagram picks out just the money that's bound for the chosen company" {
   tab = open_tab("/")
   inspect(tab, "Meridian Re")
