@@ -26,6 +26,9 @@ claim before model.replace_scenario(_) {
     or any model.newest returned saved { examples.has_market_of(saved.scenario) }
 }
 
+// Whatever fails a company also opens its account, which lists those who were relying on it.
+claim before model.set_failed(id, is_failed) { not is_failed or selection.show(id) called }
+
 type Step = undo | redo
 
 const commands = [
