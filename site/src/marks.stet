@@ -3,9 +3,11 @@ import widgets/toasts
 import ./model
 import ./rules/contracts { CompanyId }
 import ./rules/scenario { Refusal }
+import ./selection
 import ./wording
 
 pub fn set_failed(id: CompanyId, is_failed: Bool) {
+  if is_failed { selection.show(id) }
   model.set_failed(id, is_failed) catch refusal { explain(refusal) }
 }
 
@@ -14,5 +16,7 @@ pub fn restore_all() {
 }
 
 fn explain(refusal: Refusal) {
+  // The market has changed, so the chosen id may now be another company's.
+  selection.clear()
   toasts.show(wording.refusal(refusal, model.market), kind: :error)
 }

@@ -1,7 +1,6 @@
 import ../editing
 import ../marks
 import ../model
-import ../rules/contracts { CompanyId }
 import ../rules/market { policyholders }
 import ../rules/money
 import ../rules/solvency { overwhelmed, shortfall }
@@ -22,7 +21,7 @@ pub view Prompt() {
     } else if @worst is some(company) {
       excess = money.rounded(shortfall(company, model.outcome))
       <p><b>{company.name}</b> " is left with {excess} more than its capital."</p>
-      <button class="danger" on.click={topple(company.id)}>"Let it fail"</button>
+      <button class="danger" on.click={marks.set_failed(company.id, true)}>"Let it fail"</button>
     } else if not model.scenario.failed.is_empty() {
       unpaid = money.rounded(model.outcome.unpaid())
       <p><b>{unpaid}</b> " falls back in all, and nobody left is known to be short of capital."</p>
@@ -30,7 +29,9 @@ pub view Prompt() {
     } else if @largest is some(company) and model.outcome.kept(company.id) > 0 {
       kept = money.rounded(model.outcome.kept(company.id))
       <p>"Everyone pays, and " <b>{company.name}</b> " is left holding {kept}."</p>
-      <button class="primary" on.click={topple(company.id)}>"What if it can't pay?"</button>
+      <button class="primary" on.click={marks.set_failed(company.id, true)}>
+        "What if it can't pay?"
+      </button>
     } else {
       <p>"None of this flood reaches an insurer. Try a larger one."</p>
     }
@@ -39,9 +40,4 @@ pub view Prompt() {
 
 fn insure_policyholders() {
   editing.add_contract(buyer: model.market.name(policyholders), seller: model.insurers[0].name)
-}
-
-fn topple(id: CompanyId) {
-  marks.set_failed(id, true)
-  selection.show(id)
 }
