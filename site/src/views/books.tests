@@ -1,4 +1,8 @@
+import json
 import test_tabs { BrowserTab, css, open_tab, role }
+import ../rules/fixtures { contracts_of, share }
+import ../rules/market { Company }
+import ../rules/scenario { Scenario }
 import ./reading { enter_flood, start_from }
 
 with test_tabs
@@ -73,6 +77,27 @@ test "the weak links are ranked one at a time, whoever is marked as failed" {
   // This flood puts Atlas past its capital even if everyone pays, so Harbor isn't the cause.
   enter_flood(tab, "2b")
   expect rows(tab).has("Harbor Home | $400,000,000.00 | 1 | Nobody")
+}
+
+// Every insurer has one contract, with the policyholders.
+fn store_insurers(tab: BrowserTab, count: Int) {
+  scenario = Scenario {
+    flood: 1000,
+    scale: 1000,
+    companies: List.filled_by(count + 1, id => Company { id, name: "Company {id}" }),
+    contracts: contracts_of(List.filled_by(count, at => (0, at + 1, share(100)))),
+  }
+
+  tab.store(:local, "scenario", json.encode(scenario))
+}
+
+test "short pages can still be turned once the market shrinks" {
+  tab = open_tab("/")
+  store_insurers(tab, 25)
+  tab.type("Rows per page", "10")
+  store_insurers(tab, 11)
+  tab.click("Next page")
+  expect tab.texts(css("tbody .name")) == ["Company 10", "Company 11"]
 }
 
 test "the tables say when they're empty" {
