@@ -100,6 +100,29 @@ test "short pages can still be turned once the market shrinks" {
   expect tab.texts(css("tbody .name")) == ["Company 10", "Company 11"]
 }
 
+test "every row of each table can be reached, whatever the page size" {
+  (book, page_size) = (each(Book.all), each("10", "25", "50"))
+  tab = open_tab("/")
+  tab.click(role(:tab, book.title))
+  store_insurers(tab, 26)
+  tab.type("Rows per page", page_size)
+  for insurers in [26, 25, 24, 11, 10, 9] {
+    store_insurers(tab, insurers)
+    while can_press(tab, "Previous page") { tab.click("Previous page") }
+    var seen = rows(tab)
+    while can_press(tab, "Next page") {
+      tab.click("Next page")
+      seen.append(rows(tab))
+    }
+
+    expect Set.of(seen).size == insurers + if book == :companies { 1 } else { 0 }
+  }
+}
+
+fn can_press(tab: BrowserTab, button: Str) -> Bool {
+  tab.is_visible(button) and not tab.is_disabled(button)
+}
+
 test "the tables say when they're empty" {
   tab = open_tab("/")
   start_from(tab, "An empty market")
