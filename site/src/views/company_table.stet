@@ -6,6 +6,7 @@ import ../rules/contracts { CompanyId }
 import ../rules/market { Company, policyholders }
 import ../rules/money
 import ./company_link { CompanyLink }
+import ./paging { Paging }
 
 pub data Account is fields.Fields {
   id: CompanyId,
@@ -61,5 +62,5 @@ pub view CompanyTable() {
       }
     }
   </Table>
-  if @accounts.size > (data_table.Query {}).page_size { <data_table.Footer table={@table}/> }
+  <Paging table={@table}/>
 }

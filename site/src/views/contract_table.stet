@@ -6,6 +6,7 @@ import ../model
 import ../rules/money
 import ../rules/settlement { Payment }
 import ../wording
+import ./paging { Paging }
 
 pub table Status | label: Str      | tone: Literal {
   untouched      | "Owes nothing"  | "muted"
@@ -85,5 +86,5 @@ pub view ContractTable() {
       }
     }
   </Table>
-  if @lines.size > (data_table.Query {}).page_size { <data_table.Footer table={@table}/> }
+  <Paging table={@table}/>
 }

@@ -9,6 +9,7 @@ import ../rules/reliance { reliance_on }
 import ../rules/settlement { settle }
 import ../rules/solvency { overwhelmed, shortfall }
 import ./company_link { CompanyLink }
+import ./paging { Paging }
 
 pub data Trial is fields.Fields {
   id: CompanyId,
@@ -55,5 +56,5 @@ pub view WeakLinks() {
       }
     }
   </Table>
-  if @trials.size > (data_table.Query {}).page_size { <data_table.Footer table={@table}/> }
+  <Paging table={@table}/>
 }
