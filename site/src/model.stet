@@ -1,4 +1,5 @@
 // The scenario that's open, all that follows from it, and the ways to change it.
+import json
 import storage
 import extra/undo { History }
 import ./examples
@@ -129,9 +130,8 @@ fn forget_history() {
   @history.clear()
 }
 
-fn read_saved(text: Str) -> Scenario? {
-  (Checked.read(text) catch _ { return none }).scenario
-}
+// Unlike a file, this may have unknown fields, which a later version of the page would have saved.
+fn read_saved(text: Str) -> Scenario? { try_check(try json.try_decode<Scenario>(text))?.scenario }
 
 fn try_check(unchecked: Scenario) -> Checked? {
   Checked.of(unchecked) catch _ { return none }

@@ -1,4 +1,3 @@
-import json
 import test_tabs { css, open_tab, role }
 import ./views/reading { begin_contract, enter_flood, resting, start_from, total_kept }
 
@@ -25,6 +24,12 @@ test "what an earlier version saved is read, and saved again in the same form" {
   tab.reload()
   enter_flood(tab, "6")
   expect tab.stored(:local, "scenario") == text.replace("500", "600")
+}
+
+test "what a later version saved is still read" {
+  tab = open_tab("/")
+  tab.store(:local, "scenario", small_town.replace(`"flood"`, `"river":"Avon","flood"`))
+  expect resting(tab) == ["Town $7.00"]
 }
 
 test "changes are undone and redone, by button or by key" {

@@ -53,7 +53,8 @@ pub fn Checked.of(take scenario: Scenario) -> Checked {
   Checked { scenario, market }
 }
 
-pub fn Checked.read(text: Str) -> Checked { Checked.of(json.decode<Scenario>(text)) }
+// An unknown field is refused, since it may be a limit that's misspelled or misplaced.
+pub fn Checked.read(text: Str) -> Checked { Checked.of(json.decode_strict<Scenario>(text)) }
 
 pub fn Checked.outcome(self) -> Settlement {
   claim result.flood == @scenario.flood

@@ -41,7 +41,11 @@ action open_file(file: File) {
 
   text = await Files.read_text(file) else ""
   opened = Checked.read(text) catch problem {
-    reason = if problem is Refusal(refusal) { flaw(refusal) } else { not_a_scenario }
+    reason = match problem {
+      Refusal(refusal) => "{flaw(refusal)}"
+      json.Error(error) => "{not_a_scenario} ({error})"
+    }
+
     return toasts.show("That file wasn't opened, because {reason}.", kind: :error)
   }
 

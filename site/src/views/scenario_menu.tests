@@ -122,15 +122,16 @@ test "a file that's refused is told which rule it breaks" {
 
 test "a file isn't opened with part of it ignored" {
   tab = open_tab("/")
-  (sound, flawed, field) = each(
-    (`"limit"`, `"limt"`, "limt"),
-    (`"from":4000000000`, `"from":4000000000,"limit":5`, "limit"),
-    (`"seller":1,`, `"seller":1,"limit":5,`, "limit"),
-    (`"capital"`, `"Capital"`, "Capital"),
-    (`"contracts"`, `"treaties"`, "treaties"),
-    (`"failed":[]`, `"failures":[7]`, "failures"),
+  (sound, flawed) = each(
+    (`"limit"`, `"limt"`),
+    (`"from":4000000000`, `"from":4000000000,"limit":5`),
+    (`"seller":1,`, `"seller":1,"limit":5,`),
+    (`"capital"`, `"Capital"`),
+    (`"contracts"`, `"treaties"`),
+    (`"failed":[]`, `"failures":[7]`),
   )
   choose_file(tab, json.encode(examples.river_valley()).replace(sound, flawed))
   expect tab.stored(:local, "scenario") is none
-  expect tab.has_text(css(".toasts"), "wasn't opened") and tab.has_text(css(".toasts"), field)
+  expect tab.has_text(css(".toasts"), "wasn't opened")
+    and tab.has_text(css(".toasts"), "isn't allowed here")
 }
