@@ -1,4 +1,6 @@
+import json
 import test_tabs { css, open_tab }
+import ../examples
 import ./reading { begin_contract, enter_flood, figures, inspect, resting, total_kept }
 
 with test_tabs
@@ -101,4 +103,14 @@ test "two failed sellers each answer for their own part of what falls back on on
   ]
   inspect(tab, "Levee & County")
   expect tab.is_visible("$110,000,000.00 of this fell back.")
+}
+
+test "the policyholders aren't offered as the next to fail, though a file gives them capital" {
+  tab = open_tab("/")
+  var scenario = examples.river_valley()
+  scenario.companies[0].capital = 0
+  tab.store(:local, "scenario", json.encode(scenario))
+  enter_flood(tab, "600m")
+  tab.click("Let it fail")
+  expect tab.texts(css(".tank.failed .name")) == ["Atlas Fund"]
 }
