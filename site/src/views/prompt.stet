@@ -8,7 +8,8 @@ import ../selection
 
 // One line that says how things stand, and offers the next thing to try.
 pub view Prompt() {
-  live worst = overwhelmed(model.market, model.outcome).first()
+  // A file can give the policyholders capital, but they can't fail.
+  live worst = overwhelmed(model.market, model.outcome).first_where(it => it.id != policyholders)
   live largest = model.insurers.max_by(it => model.outcome.kept(it.id))
 
   <div class="prompt" class.alarming={@worst is not none} tabindex="-1">
@@ -24,7 +25,7 @@ pub view Prompt() {
       <button class="danger" on.click={marks.set_failed(company.id, true)}>"Let it fail"</button>
     } else if not model.scenario.failed.is_empty() {
       unpaid = money.rounded(model.outcome.unpaid())
-      <p><b>{unpaid}</b> " falls back in all, and nobody left is known to be short of capital."</p>
+      <p><b>{unpaid}</b> " falls back in all, and no insurer is known to be short of capital."</p>
       <button on.click={marks.restore_all()}>"Restore all"</button>
     } else if @largest is some(company) and model.outcome.kept(company.id) > 0 {
       kept = money.rounded(model.outcome.kept(company.id))
