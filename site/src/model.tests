@@ -1,4 +1,4 @@
-import test_tabs { css, open_tab, role }
+import test_tabs { BrowserTab, css, open_tab, role }
 import ./views/reading { begin_contract, enter_flood, resting, start_from, total_kept }
 
 with test_tabs
@@ -70,6 +70,22 @@ test "each drag of the slider is one step" {
     tab.click("Undo")
     expect tab.value("Flood loss") == flood
   }
+}
+
+test "a replaced market can still be brought back after sweeping the slider with a held key" {
+  set_time_limit(120s)
+  tab = open_tab("/")
+  start_from(tab, "An empty market")
+  tab.focus("Size of the flood")
+  for key in ["left", "right"] { hold(tab, key, 100) }
+  for _ in 0..3 { tab.click("Undo") }
+  expect tab.count(css(".tank")) == 8
+}
+
+fn hold(tab: BrowserTab, key: Str, steps: Int) {
+  tab.key_down(key)
+  for _ in 1..steps { tab.key_repeat(key) }
+  tab.key_up(key)
 }
 
 test "two tabs share the scenario, and neither can undo the other's work" {
