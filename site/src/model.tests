@@ -88,6 +88,38 @@ fn hold(tab: BrowserTab, key: Str, steps: Int) {
   tab.key_up(key)
 }
 
+type Gesture = key_press | held_key | drag | drag_and_return
+
+fn Gesture.make(self, tab: BrowserTab) {
+  slider = "Size of the flood"
+  width = tab.bounding_box(slider).width
+  thumb = 8.0 + (width - 16.0) * (tab.value(slider).to_float() else panic("it's a number")) / 200.0
+  tab.focus(slider)
+  match self {
+    :key_press => tab.press("right")
+    :held_key => hold(tab, "right", 3)
+    :drag | :drag_and_return => {
+      tab.point_at(slider, thumb, 8.0)
+      tab.pointer_down()
+      tab.point_at(slider, thumb + 50.0, 8.0)
+      if self == :drag_and_return { tab.point_at(slider, thumb, 8.0) }
+      tab.pointer_up()
+    }
+  }
+}
+
+test "however the slider is moved, each gesture is one step" {
+  tab = open_tab("/")
+  enter_flood(tab, "501m")
+  each(Gesture.all).make(tab)
+  between = tab.value("Flood loss")
+  each(Gesture.all).make(tab)
+  for flood in [between, "$501,000,000"] {
+    tab.click("Undo")
+    expect tab.value("Flood loss") == flood
+  }
+}
+
 test "two tabs share the scenario, and neither can undo the other's work" {
   (first, second) = (open_tab("/"), open_tab("/"))
   enter_flood(first, "600m")
