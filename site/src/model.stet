@@ -13,7 +13,7 @@ import ./rules/settlement { settle }
 
 pub var history = History<Checked>.new(max_steps: 200)
 
-// True while the newest step in the history is a drag of the slider that hasn't ended.
+// True while the newest step in the history is a move of the slider that hasn't ended.
 var is_sliding = false
 
 // Undo would erase another tab's work, so the history ends where that begins.
@@ -48,7 +48,7 @@ pub fn forecast_with(contract: Contract, replacing: Contract?) -> Forecast {
 
 pub fn set_flood(flood: Cents) { change(it => it.set_flood(flood)) }
 
-// A whole drag is one step to undo.
+// A whole drag, or a key that's held down, is one step to undo.
 pub fn slide_flood(flood: Cents) {
   var slid = newest()
   if not @is_sliding { @history.record(slid) }

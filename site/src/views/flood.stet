@@ -29,6 +29,7 @@ pub view FloodControl() {
       <input autocomplete="off" value={money.plain(@flood)} on.change={enter(value)}/>
     </label>
     <div class="gauge">
+      // `change` doesn't end a slide, since it comes at each repeat of a key, and not after every drag.
       <input
         type="range"
         aria-label="Size of the flood"
@@ -37,7 +38,9 @@ pub view FloodControl() {
         max={slider_steps}
         value={(@flood * slider_steps + @scale / 2) / @scale}
         on.input={model.slide_flood(@scale * value / slider_steps)}
-        on.change={model.end_slide()}
+        on.pointerup={model.end_slide()}
+        on.keyup={model.end_slide()}
+        on.blur={model.end_slide()}
       />
       <div class="ticks" aria-hidden="true">
         for quarter in 0..=4 { <span>{money.rounded(@scale * quarter / 4)}</span> }
