@@ -16,6 +16,9 @@ test "mistakes are explained, and a canceled form is forgotten" {
   for (name, capital, problem) in [
     (" ", "", "Give the company a name."),
     ("atlas FUND", "", "There's already a company called “atlas FUND”."),
+    ("Atlas  Fund", "", "There's already a company called “Atlas Fund”."),
+    ("Atlas\u{a0}Fund", "", "There's already a company called “Atlas Fund”."),
+    ("Atlas\tFund", "", "There's already a company called “Atlas Fund”."),
     ("Delta Re", "plenty", "Give the capital as an amount, such as 80m, or leave it blank."),
   ] {
     tab.type("Name", name)
