@@ -25,7 +25,8 @@ pub view CompanyForm(original: Company?) {
 
     company = Company {
       id: original?.id else model.scenario.new_company_id(),
-      name: unicode.trim(@name),
+      // Names that differed only in their spaces would be drawn alike.
+      name: unicode.words(unicode.trim(@name)).join(" "),
       capital: cents,
     }
 
