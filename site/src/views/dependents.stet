@@ -14,7 +14,7 @@ pub view Dependents(dependents: [Dependent], has_failed: Bool) {
         <li>
           <span><CompanyLink id={dependent.id}/></span>
           <span>{money.rounded(dependent.amount)}</span>
-          <small class="muted">{route(dependent)}</small>
+          <Route dependent={dependent}/>
         </li>
       }
     </ul>
@@ -25,8 +25,13 @@ pub view Dependents(dependents: [Dependent], has_failed: Bool) {
   </section>
 }
 
-fn route(dependent: Dependent) -> Text {
-  names = dependent.through.map(id => model.market.name(id))
-  way = if names.is_empty() { "directly" } else { "through {names.join(" → ")}" }
-  if dependent.has_other_routes { "{way}, among other routes" } else { way }
+view Route(dependent: Dependent) {
+  <small class="muted">
+    if dependent.through.is_empty() { "directly" }
+    for step, id in dependent.through key id {
+      if step == 0 { "through " } else { " → " }
+      <span>{model.market.name(id)}</span>
+    }
+    if dependent.has_other_routes { ", among other routes" }
+  </small>
 }

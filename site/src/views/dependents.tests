@@ -1,4 +1,6 @@
+import json
 import test_tabs { BrowserTab, css, open_tab }
+import ../examples
 import ./reading { enter_flood, inspect }
 
 with test_tabs
@@ -25,6 +27,24 @@ test "failing a company from the table reveals who was relying on it too" {
   expect tab.texts(css(".dependents .name"))
     == ["Levee & County", "Riverside Mutual", "Policyholders"]
   expect tab.is_focused("Meridian Re has failed")
+}
+
+test "a route follows its arrows, in whichever direction its names are written" {
+  (meridian, alpine) = each(("מגדל", "הראל"), ("الوطنية", "الخليج"), ("מגדל", "2003"))
+  text = json.encode(examples.river_valley())
+  tab = open_tab("/")
+  tab.store(
+    :local,
+    "scenario",
+    text.replace("Meridian Re", meridian).replace("Alpine Retro", alpine),
+  )
+  tab.click("What if it can't pay?")
+
+  // Riverside's route goes through Meridian, and then Alpine.
+  route = ".dependents li:nth-child(6) small"
+  expect tab.texts(css(route)) == ["through {meridian} → {alpine}"]
+  expect tab.bounding_box(css("{route} > :first-child")).x
+    < tab.bounding_box(css("{route} > :last-child")).x
 }
 
 test "the diagram picks out just the money that's bound for the chosen company" {
