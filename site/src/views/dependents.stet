@@ -30,7 +30,8 @@ view Route(dependent: Dependent) {
     if dependent.through.is_empty() { "directly" }
     for step, id in dependent.through key id {
       if step == 0 { "through " } else { " → " }
-      <span>{model.market.name(id)}</span>
+      // Without bdi, names that are written from right to left would swap places round the arrow.
+      <bdi>{model.market.name(id)}</bdi>
     }
     if dependent.has_other_routes { ", among other routes" }
   </small>
