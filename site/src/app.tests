@@ -50,7 +50,7 @@ fn large_market() -> Scenario {
 test "a large market can be explored, and adds up" {
   set_time_limit(120s)
   tab = open_tab("/")
-  tab.store(:local, "scenario", json.encode(large_market()))
+  tab.store(:unsent, "scenario", json.encode(large_market()))
   tab.press_in("Inspect Company 55", "enter")
   tab.click("Mark as failed")
   for position in 101..=120 { tab.type("Size of the flood", "{position}") }
@@ -61,7 +61,7 @@ test "a large market can be explored, and adds up" {
 test "every row of a large market's tables can be reached" {
   set_time_limit(120s)
   tab = open_tab("/")
-  tab.store(:local, "scenario", json.encode(large_market()))
+  tab.store(:unsent, "scenario", json.encode(large_market()))
   for (book, rows) in [("Companies", 61), ("Contracts", 150), ("Weak links", 60)] {
     tab.click(role(:tab, book))
     var seen: Int = tab.count(css("tbody tr"))

@@ -16,11 +16,16 @@ pub var history = History<Checked>.new(max_steps: 200)
 // True while the newest step in the history is a move of the slider that hasn't ended.
 var is_sliding = false
 
-// Undo would erase another tab's work, so the history ends where that begins.
+// What an earlier version of the page saved. It stands in until her first change.
+live inherited = storage.slot("scenario", examples.river_valley(), from_text: read_saved)
+
+// `:unsent` outlasts a crash of the browser. Undo would erase another tab's work, so the history
+// ends where that begins.
 live saved = storage.slot(
   "scenario",
-  examples.river_valley(),
+  @inherited.value,
   from_text: read_saved,
+  area: :unsent,
   on.outside_change: forget_history(),
 )
 
@@ -29,7 +34,10 @@ live sound = try_check(@saved.value)
 live current = @sound else examples.Example.valley.checked()
 
 pub live scenario = @current.scenario
-pub live is_unreadable = @saved.is_unreadable or @sound is none
+
+pub live is_unreadable =
+  @saved.is_unreadable or (@saved.found is none and @inherited.is_unreadable) or @sound is none
+
 pub live market = @current.market
 pub live insurers = @market.companies.filter(it => it.id != policyholders)
 pub live outcome = @current.outcome()

@@ -23,12 +23,24 @@ test "what an earlier version saved is read, and saved again in the same form" {
   tab.store(:local, "scenario", text)
   tab.reload()
   enter_flood(tab, "6")
-  expect tab.stored(:local, "scenario") == text.replace("500", "600")
+  expect tab.stored(:unsent, "scenario") == text.replace("500", "600")
+  expect tab.stored(:local, "scenario") == text
+  tab.reload()
+  expect tab.value("Flood loss") == "$6"
+}
+
+test "what an earlier version left unreadable is reported until her first change, and kept" {
+  tab = open_tab("/")
+  tab.store(:local, "scenario", "Dear diary")
+  tab.reload()
+  expect tab.has_text(role(:alert), "couldn't be read")
+  enter_flood(tab, "600m")
+  expect tab.count(css(".masthead .alert")) == 0 and tab.stored(:local, "scenario") == "Dear diary"
 }
 
 test "what a later version saved is still read" {
   tab = open_tab("/")
-  tab.store(:local, "scenario", small_town.replace(`"flood"`, `"river":"Avon","flood"`))
+  tab.store(:unsent, "scenario", small_town.replace(`"flood"`, `"river":"Avon","flood"`))
   expect resting(tab) == ["Town $7.00"]
 }
 
@@ -131,8 +143,8 @@ test "two tabs share the scenario, and neither can undo the other's work" {
 test "a tab that missed another's change doesn't overwrite it" {
   tab = open_tab("/")
   enter_flood(tab, "400m")
-  text = tab.stored(:local, "scenario") else panic("the flood was saved")
-  tab.store(:local, "scenario", text.replace("Atlas Fund", "Titan"), is_heard: false)
+  text = tab.stored(:unsent, "scenario") else panic("the flood was saved")
+  tab.store(:unsent, "scenario", text.replace("Atlas Fund", "Titan"), is_heard: false)
   if each(true, false) { enter_flood(tab, "500m") } else { tab.type("Size of the flood", "100") }
   tab.reload()
   expect resting(tab)[0] == "Titan $160,000,000.00"
@@ -142,7 +154,7 @@ test "a tab that missed another's change can't undo or redo over it" {
   tab = open_tab("/")
   for flood in ["400m", "300m"] { enter_flood(tab, flood) }
   tab.click("Undo")
-  tab.store(:local, "scenario", small_town, is_heard: false)
+  tab.store(:unsent, "scenario", small_town, is_heard: false)
   tab.click(each("Undo", "Redo"))
   tab.reload()
   expect resting(tab) == ["Town $7.00"]
@@ -150,7 +162,7 @@ test "a tab that missed another's change can't undo or redo over it" {
 
 test "failing a company that another tab has just removed doesn't spoil what's saved" {
   tab = open_tab("/")
-  tab.store(:local, "scenario", small_town, is_heard: false)
+  tab.store(:unsent, "scenario", small_town, is_heard: false)
   tab.click("Atlas Fund has failed")
   expect resting(tab) == ["Town $7.00"]
   tab.reload()
@@ -160,7 +172,7 @@ test "failing a company that another tab has just removed doesn't spoil what's s
 test "a tab that missed a change of market doesn't act on a company that she didn't choose" {
   tab = open_tab("/")
   tower = json.encode(examples.Example.tower.checked().scenario)
-  tab.store(:local, "scenario", tower, is_heard: false)
+  tab.store(:unsent, "scenario", tower, is_heard: false)
   if each(true, false) {
     tab.click("Harbor Home has failed")
   } else {
@@ -174,14 +186,14 @@ test "a tab that missed a change of market doesn't act on a company that she did
 
 test "a saved scenario that breaks the rules isn't used" {
   tab = open_tab("/")
-  tab.store(:local, "scenario", `{"flood":1,"scale":9,"companies":[]}`)
+  tab.store(:unsent, "scenario", `{"flood":1,"scale":9,"companies":[]}`)
   tab.reload()
   expect tab.has_text(role(:alert), "couldn't be read")
   expect total_kept(tab) == "$500,000,000.00"
 
   // The next save sets it aside, and doesn't erase it.
   enter_flood(tab, "600m")
-  expect tab.stored(:local, "scenario.unread") == `{"flood":1,"scale":9,"companies":[]}`
+  expect tab.stored(:unsent, "scenario.unread") == `{"flood":1,"scale":9,"companies":[]}`
 }
 
 test "the page still works when nothing can be saved" {

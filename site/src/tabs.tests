@@ -71,9 +71,9 @@ test "a form either saves and closes, or changes nothing and says why" {
   tab = open_tab("/")
   button = each(Edit.all).begin(tab)
   (elsewhere, is_heard) = (each(Elsewhere.all), each(true, false))
-  tab.store(:local, "scenario", elsewhere.saved(), is_heard: is_heard)
+  tab.store(:unsent, "scenario", elsewhere.saved(), is_heard: is_heard)
   tab.click(button)
-  is_refused = tab.stored(:local, "scenario") == elsewhere.saved()
+  is_refused = tab.stored(:unsent, "scenario") == elsewhere.saved()
   if is_refused {
     expect tab.count(css("form [role=alert]")) == 1
   } else {
@@ -84,7 +84,7 @@ test "a form either saves and closes, or changes nothing and says why" {
   if not is_heard { expect is_refused == (elsewhere != :new_flood) }
 
   // A contract is only saved between the companies that she named.
-  market = Checked.read(tab.stored(:local, "scenario") else panic("it was stored")).market
+  market = Checked.read(tab.stored(:unsent, "scenario") else panic("it was stored")).market
   theirs = Checked.read(elsewhere.saved()).market.contracts
   for hers in market.contracts.filter(it => not theirs.has(it)) {
     expect market.name(hers.buyer) == "Harbor Home" and market.name(hers.seller) == "Northgate Re"
@@ -106,9 +106,9 @@ test "a mark is changed only in the market that she was shown" {
 
   elsewhere = each(Elsewhere.all)
   theirs = elsewhere.saved().replace(`"failed":[]`, `"failed":[1]`)
-  tab.store(:local, "scenario", theirs, is_heard: false)
+  tab.store(:unsent, "scenario", theirs, is_heard: false)
   tab.click(control)
   is_refused = tab.has_text(css("body"), "Another tab has just changed this market.")
   expect is_refused == (elsewhere != :new_flood)
-  if is_refused { expect tab.stored(:local, "scenario") == theirs }
+  if is_refused { expect tab.stored(:unsent, "scenario") == theirs }
 }

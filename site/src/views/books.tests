@@ -88,7 +88,7 @@ fn store_insurers(tab: BrowserTab, count: Int) {
     contracts: contracts_of(List.filled_by(count, at => (0, at + 1, share(100)))),
   }
 
-  tab.store(:local, "scenario", json.encode(scenario))
+  tab.store(:unsent, "scenario", json.encode(scenario))
 }
 
 test "short pages can still be turned once the market shrinks" {

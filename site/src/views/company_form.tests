@@ -95,9 +95,9 @@ test "a company can be added after another is removed, and inherits nothing" {
 test "a tab that missed another's new company says so, and then keeps both" {
   tab = open_tab("/")
   add_company(tab, "Delta Re")
-  with_delta = tab.stored(:local, "scenario") else panic("the company was saved")
+  with_delta = tab.stored(:unsent, "scenario") else panic("the company was saved")
   tab.click("Undo")
-  tab.store(:local, "scenario", with_delta, is_heard: false)
+  tab.store(:unsent, "scenario", with_delta, is_heard: false)
   add_company(tab, "Estuary Re")
   expect tab.texts(css("form .alert"))
     == ["Another tab has just changed this market. Check, and try again."]

@@ -147,9 +147,9 @@ test "a tab that missed another's new contract says so, and then keeps both" {
   begin_contract(tab, "Harbor Home", "Atlas Fund")
   tab.type("Percentage", "5")
   tab.click("Save")
-  with_atlas = tab.stored(:local, "scenario") else panic("the contract was saved")
+  with_atlas = tab.stored(:unsent, "scenario") else panic("the contract was saved")
   tab.click("Undo")
-  tab.store(:local, "scenario", with_atlas, is_heard: false)
+  tab.store(:unsent, "scenario", with_atlas, is_heard: false)
   begin_contract(tab, "Harbor Home", "Alpine Retro")
   tab.type("Percentage", "5")
   tab.click("Save")

@@ -34,7 +34,7 @@ test "a route follows its arrows, in whichever direction its names are written" 
   text = json.encode(examples.river_valley())
   tab = open_tab("/")
   tab.store(
-    :local,
+    :unsent,
     "scenario",
     text.replace("Meridian Re", meridian).replace("Alpine Retro", alpine),
   )

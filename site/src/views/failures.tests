@@ -109,7 +109,7 @@ test "the policyholders aren't offered as the next to fail, though a file gives 
   tab = open_tab("/")
   var scenario = examples.river_valley()
   scenario.companies[0].capital = 0
-  tab.store(:local, "scenario", json.encode(scenario))
+  tab.store(:unsent, "scenario", json.encode(scenario))
   enter_flood(tab, "600m")
   tab.click("Let it fail")
   expect tab.texts(css(".tank.failed .name")) == ["Atlas Fund"]

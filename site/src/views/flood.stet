@@ -29,7 +29,7 @@ pub view FloodControl() {
       <input autocomplete="off" value={money.plain(@flood)} on.change={enter(value)}/>
     </label>
     <div class="gauge">
-      // `change` doesn't end a slide, since it comes at each repeat of a key, and not after every drag.
+      // `change` can't end a slide: it comes at each repeat of a key, and not after every drag.
       <input
         type="range"
         aria-label="Size of the flood"

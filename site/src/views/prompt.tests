@@ -14,7 +14,7 @@ test "each press fails one more company, until no insurer is short of capital" w
   }
 
   tab = open_tab("/")
-  tab.store(:local, "scenario", json.encode(scenario))
+  tab.store(:unsent, "scenario", json.encode(scenario))
   var presses = 0
   while tab.is_visible("Let it fail") {
     tab.click("Let it fail")

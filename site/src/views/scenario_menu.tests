@@ -71,14 +71,14 @@ test "a contract of her own counts as her work, even between an example's compan
 test "a tab that missed her work in another still asks before replacing it" {
   tab = open_tab("/")
   her_work = json.encode(examples.river_valley()).replace("Atlas Fund", "Titan")
-  tab.store(:local, "scenario", her_work, is_heard: false)
+  tab.store(:unsent, "scenario", her_work, is_heard: false)
   if each(true, false) {
     start_from(tab, "An empty market")
   } else {
     choose_file(tab, json.encode(examples.river_valley()))
   }
 
-  expect tab.stored(:local, "scenario") == her_work
+  expect tab.stored(:unsent, "scenario") == her_work
   tab.click("Cancel")
   tab.click("Download")
   expect tab.downloads()[0].text() == her_work
@@ -131,7 +131,7 @@ test "a file isn't opened with part of it ignored" {
     (`"failed":[]`, `"failures":[7]`),
   )
   choose_file(tab, json.encode(examples.river_valley()).replace(sound, flawed))
-  expect tab.stored(:local, "scenario") is none
+  expect tab.stored(:unsent, "scenario") is none
   expect tab.has_text(css(".toasts"), "wasn't opened")
     and tab.has_text(css(".toasts"), "isn't allowed here")
 }
