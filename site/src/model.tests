@@ -1,5 +1,5 @@
 import test_tabs { BrowserTab, css, open_tab, role }
-import ./views/reading { begin_contract, enter_flood, resting, start_from, total_kept }
+import ./views/reading { add_company, begin_contract, enter_flood, resting, start_from, total_kept }
 
 with test_tabs
 
@@ -201,4 +201,13 @@ test "the page still works when nothing can be saved" {
   tab.set_storage_full(true)
   enter_flood(tab, "600m")
   expect total_kept(tab) == "$600,000,000.00"
+}
+
+test "she's still told that her work isn't saved, after dismissing the first notice" {
+  tab = open_tab("/")
+  tab.set_storage_full(true)
+  enter_flood(tab, "600m")
+  tab.click("Dismiss")
+  add_company(tab, "Delta Re")
+  expect tab.has_text(css("body"), "couldn't be saved")
 }
