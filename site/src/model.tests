@@ -211,3 +211,14 @@ test "she's still told that her work isn't saved, after dismissing the first not
   add_company(tab, "Delta Re")
   expect tab.has_text(css("body"), "couldn't be saved")
 }
+
+test "the page warns just while what it shows isn't what's saved" {
+  tab = open_tab("/")
+  for dollars in 1..=3 {
+    tab.set_storage_full(each(false, true))
+    enter_flood(tab, "{dollars}")
+    tab.click("Download")
+    is_saved = tab.stored(:unsent, "scenario") == tab.downloads().last()?.text()
+    expect tab.has_text(css(".masthead"), "couldn't be saved") == not is_saved
+  }
+}
