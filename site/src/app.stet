@@ -73,6 +73,11 @@ view Masthead() {
         "What this browser had saved couldn't be read, so here is the example."
       </p>
     }
+    if model.is_unsaved {
+      <p class="alert warning" role="status">
+        "Your latest changes couldn't be saved in this browser. Download them before you leave."
+      </p>
+    }
   </header>
 }
 

@@ -38,6 +38,7 @@ pub live scenario = @current.scenario
 pub live is_unreadable =
   @saved.is_unreadable or (@saved.found is none and @inherited.is_unreadable) or @sound is none
 
+pub live is_unsaved = @saved.has_failed
 pub live market = @current.market
 pub live insurers = @market.companies.filter(it => it.id != policyholders)
 pub live outcome = @current.outcome()
