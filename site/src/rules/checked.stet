@@ -112,4 +112,8 @@ pub fn Checked.set_failed(edit self, id: CompanyId, is_failed: Bool) {
   if is_failed and can_fail(id, @scenario.companies) { @scenario.failed.push(id) }
 }
 
-pub fn Checked.restore_all(edit self) { @scenario.failed.clear() }
+pub fn Checked.restore_all(edit self) {
+  claim @scenario == Scenario { ..old @scenario, failed: [] }
+
+  @scenario.failed.clear()
+}

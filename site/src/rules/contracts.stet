@@ -19,6 +19,11 @@ pub data Contract is Json { key id: Int, buyer: CompanyId, seller: CompanyId, te
 pub fn Contract.involves(self, id: CompanyId) -> Bool { @buyer == id or @seller == id }
 
 pub fn Terms.limit(self) -> Cents? {
+  // The limit that's shown for a slice is just what it would owe on the largest loss.
+  claim if self is :slice(_) {
+    result is some(limit) and limit == in_slice(self, money.max_cents)
+  }
+
   match self {
     :share(share) => share.limit
     :slice(slice) => slice.to - slice.from

@@ -48,6 +48,10 @@ pub fn Scenario.new_company_id(self) -> CompanyId {
 }
 
 pub fn Scenario.put_company(edit self, company: Company, replacing: Company?) {
+  claim fails == (replacing is some(original) and not (old @companies).has(original))
+  claim if succeeds { has_put(@companies, old @companies, company, replacing) }
+  claim self == Scenario { ..old self, companies: @companies }
+
   put(edit @companies, company, replacing)
 }
 
@@ -74,6 +78,10 @@ pub fn Scenario.new_contract_id(self) -> Int {
 }
 
 pub fn Scenario.put_contract(edit self, contract: Contract, replacing: Contract?) {
+  claim fails == (replacing is some(original) and not (old @contracts).has(original))
+  claim if succeeds { has_put(@contracts, old @contracts, contract, replacing) }
+  claim self == Scenario { ..old self, contracts: @contracts }
+
   put(edit @contracts, contract, replacing)
 }
 
@@ -82,6 +90,14 @@ pub fn Scenario.remove_contract(edit self, contract: Contract) {
   claim if succeeds { is_permutation(@contracts + [contract], old @contracts) }
 
   _ = @contracts.remove(@contracts.find(contract) else fail Refusal.outdated)
+}
+
+// `after` has the item, and all that `before` had apart from the one that it replaces.
+pub spec fn has_put<T: Equal + Copy>(after: [T], before: [T], item: T, replacing: T?) -> Bool {
+  match replacing {
+    some(original) => is_permutation(after + [original], before + [item])
+    none => is_permutation(after, before + [item])
+  }
 }
 
 fn put<T: Equal + Copy>(edit items: List<T>, take item: T, replacing: T?) {
