@@ -43,6 +43,9 @@ aside .panel { outline: none; }
 .guide { gap: 0.5rem; font-size: 0.85rem; }
 .books { grid-column: 1 / -1; }
 
+/* While she's using the tables, they're what holds still as the panels above them grow. */
+main:has(.books:focus-within) > :not(.books) { overflow-anchor: none; }
+
 @media (max-width: 68rem) {
   main { grid-template: none / minmax(0, 1fr); }
   aside { display: contents; }

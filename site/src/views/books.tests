@@ -131,3 +131,11 @@ test "the tables say when they're empty" {
   tab.click(role(:tab, "Weak links"))
   expect tab.is_visible("There are no companies yet.")
 }
+
+test "the table holds still under her hand, though a failure lengthens what's above it" {
+  tab = open_tab("/")
+  tab.focus("Atlas Fund has failed")
+  before = tab.bounding_box("Atlas Fund has failed").y
+  tab.click("Atlas Fund has failed")
+  expect (tab.bounding_box("Atlas Fund has failed").y - before).abs() < 1.0
+}
