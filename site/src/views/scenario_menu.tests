@@ -135,3 +135,43 @@ test "a file isn't opened with part of it ignored" {
   expect tab.has_text(css(".toasts"), "wasn't opened")
     and tab.has_text(css(".toasts"), "isn't allowed here")
 }
+
+// "A river valley", as it was downloaded before there were shares and steps.
+const old_valley = `{"flood":50000000000,"scale":100000000000,"companies":[`
+  + `{"id":0,"name":"Policyholders"},`
+  + `{"id":1,"name":"Riverside Mutual","capital":9000000000},`
+  + `{"id":2,"name":"Levee & County","capital":8000000000},`
+  + `{"id":3,"name":"Harbor Home","capital":6000000000},`
+  + `{"id":4,"name":"Meridian Re","capital":15000000000},`
+  + `{"id":5,"name":"Northgate Re","capital":11000000000},`
+  + `{"id":6,"name":"Alpine Retro","capital":12000000000},`
+  + `{"id":7,"name":"Atlas Fund","capital":20000000000}],"contracts":[`
+  + `{"id":0,"buyer":0,"seller":1,"terms":{"kind":"share","rate":4000}},`
+  + `{"id":1,"buyer":0,"seller":2,"terms":{"kind":"share","rate":3000}},`
+  + `{"id":2,"buyer":0,"seller":3,"terms":{"kind":"share","rate":2000}},`
+  + `{"id":3,"buyer":1,"seller":4,"terms":{"kind":"slice","from":4000000000,"to":22000000000}},`
+  + `{"id":4,"buyer":2,"seller":4,"terms":{"kind":"slice","from":10000000000,"to":20000000000}},`
+  + `{"id":5,"buyer":2,"seller":5,"terms":{"kind":"share","rate":6000}},`
+  + `{"id":6,"buyer":3,"seller":5,"terms":{"kind":"slice","from":3000000000,"to":13000000000}},`
+  + `{"id":7,"buyer":4,"seller":6,"terms":{"kind":"slice","from":6000000000,"to":26000000000}},`
+  + `{"id":8,"buyer":5,"seller":6,"terms":{"kind":"share","rate":5000,"limit":8000000000}},`
+  + `{"id":9,"buyer":5,"seller":7,"terms":{"kind":"slice","from":10000000000,"to":16000000000}},`
+  + `{"id":10,"buyer":6,"seller":7,"terms":{"kind":"slice","from":7000000000,"to":27000000000}}`
+  + `],"failed":[]}`
+
+test "a file from before shares and steps opens with the same amounts" {
+  tab = open_tab("/")
+  start_from(tab, "An empty market")
+  choose_file(tab, old_valley)
+  expect total_kept(tab) == "$500,000,000.00"
+  expect resting(tab) == [
+    "Atlas Fund $160,000,000.00",
+    "Alpine Retro $70,000,000.00",
+    "Meridian Re $60,000,000.00",
+    "Policyholders $50,000,000.00",
+    "Northgate Re $50,000,000.00",
+    "Riverside Mutual $40,000,000.00",
+    "Levee & County $40,000,000.00",
+    "Harbor Home $30,000,000.00",
+  ]
+}
