@@ -1,6 +1,6 @@
 // The phrases that the page uses for contracts, and for the changes that it refuses.
 import ./rules/contracts { Contract }
-import ./rules/market { Market }
+import ./rules/market { Market, TooMuchCover }
 import ./rules/money
 import ./rules/scenario { Refusal }
 
@@ -27,8 +27,7 @@ pub fn terms_label(contract: Contract) -> Text {
 pub fn refusal(reason: Refusal, market: Market) -> Text {
   match reason {
     :circular(circle) => circular(circle.companies.map(id => market.name(id)))
-    :overlapping(overlap) => "Two slices can't cover the same dollars, and {slice_of(overlap.second, market)} overlaps {slice_of(overlap.first, market)}."
-    :too_much_shared(excess) => "{market.name(excess.buyer)} would pass on {money.percent(excess.rate)} in all, and can't pass on more than 100%."
+    :too_much_cover(found) => "{too_much_cover(found)}."
     :malformed(_) => "That names a company that isn't in this market."
     :blank_name => "Give the company a name."
     :name_taken(name) => "There's already a company called “{name}”."
@@ -45,7 +44,7 @@ fn circular(names: [Text]) -> Text {
   "That's circular cover: {names[0]} covers {names[1..].join(", which covers ")}."
 }
 
-fn slice_of(contract: Contract, market: Market) -> Text {
-  :slice(slice) = contract.terms else panic("only slices overlap")
-  "{money.brief(slice.from)} to {money.brief(slice.to)} with {market.name(contract.seller)}"
+pub fn too_much_cover(found: TooMuchCover) -> Text {
+  (total, from) = (money.percent(found.excess.rate), money.brief(found.excess.from))
+  "{found.buyer.name} would have more than 100% cover in step {found.excess.step}: {total} from {from}"
 }

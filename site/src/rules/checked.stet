@@ -1,9 +1,9 @@
 // A scenario that's known to keep every rule. The page shows and saves no other kind.
 import json
 import unicode
-import ./contracts { CompanyId, Overlap, TooMuchShared }
+import ./contracts { CompanyId }
 import ./market {
-  Company, Malformed, Market, has_repeats, is_among, is_sound_market, policyholders,
+  Company, Malformed, Market, TooMuchCover, has_repeats, is_among, is_sound_market, policyholders,
 }
 import ./money { Cents }
 import ./scenario { Refusal, Scenario }
@@ -37,8 +37,7 @@ pub fn Checked.of(take scenario: Scenario) -> Checked {
   market = Market.of(scenario.companies, scenario.contracts) catch reason {
     fail match reason {
       Circle(circle) => Refusal.circular(circle)
-      Overlap(overlap) => Refusal.overlapping(overlap)
-      TooMuchShared(excess) => Refusal.too_much_shared(excess)
+      TooMuchCover(found) => Refusal.too_much_cover(found)
       Malformed(flaw) => Refusal.malformed(flaw)
     }
   }

@@ -4,152 +4,209 @@ import ./money { Cents, Rate, whole }
 
 pub type CompanyId = Int
 
+pub const last_step = 9
+
+// A buyer's cover pays in steps, lowest first.
+pub type Step = Int where 1 <= it <= last_step
+
 // A percentage of a loss, up to a limit if there is one.
 pub data Share is Json { rate: Rate, limit: Cents? = none }
 
-// The part of a loss that lies between two amounts.
-pub data Slice is Json { from: Cents, to: Cents } where from < to
+// The part of a loss that lies between two amounts, or a share of that part if there's a `rate`.
+pub data Slice is Json { from: Cents, to: Cents, rate: Rate? = none } where from < to
 
 pub type Terms = share(Share) | slice(Slice)
 pub Terms is Json { tag = :member("kind") }
 
 // The buyer passes part of its loss to the seller.
-pub data Contract is Json { key id: Int, buyer: CompanyId, seller: CompanyId, terms: Terms }
+pub data Contract is Json {
+  key id: Int,
+  buyer: CompanyId,
+  seller: CompanyId,
+  terms: Terms,
+  step: Step? = none,
+}
 
 pub fn Contract.involves(self, id: CompanyId) -> Bool { @buyer == id or @seller == id }
+
+pub fn step_of(contract: Contract) -> Step {
+  claim if contract.step is some(given) { result == given }
+  claim if contract.step is none and contract.terms is :slice(_) { result == 1 }
+  claim if contract.step is none and contract.terms is :share(_) { result == 2 }
+
+  contract.step else if contract.terms is :slice(_) { 1 } else { 2 }
+}
+
+// How much the seller takes of each dollar that it covers.
+pub fn Terms.rate(self) -> Rate {
+  match self {
+    :share(share) => share.rate
+    :slice(slice) => slice.rate else whole
+  }
+}
 
 pub fn Terms.limit(self) -> Cents? {
   // The limit that's shown for a slice is just what it would owe on the largest loss.
   claim if self is :slice(_) {
-    result is some(limit) and limit == in_slice(self, money.max_cents)
+    result is some(limit) and limit == due(self, money.max_cents)
   }
 
   match self {
     :share(share) => share.limit
-    :slice(slice) => slice.to - slice.from
+    :slice(slice) => (slice.to - slice.from) * @rate() / whole
   }
 }
 
-// The percentage that a contract takes, which is nothing for a slice.
-pub fn rate_of(contract: Contract) -> Int {
-  if contract.terms is :share(share) { share.rate } else { 0 }
-}
+// This rounds down, so the buyer keeps any odd cent.
+pub fn Terms.owed(self, loss: Cents) -> Cents {
+  claim result == due(self, loss)
+  claim never panics
 
-// The part of a loss that's in a contract's slice, which is nothing for a percentage.
-pub fn sliced(contract: Contract, loss: Cents) -> Cents {
-  :slice(slice) = contract.terms else return 0
-  loss.clamp(slice.from, slice.to) - slice.from
-}
-
-fn overlap(a: Contract, b: Contract) -> Bool {
-  claim result == any cent: Int { covers_cent(a, cent) and covers_cent(b, cent) }
-
-  // If they share any cent, they share the one where the later of them starts.
-  prove if a.terms is :slice(one)
-      and b.terms is :slice(other)
-      and one.from < other.to
-      and other.from < one.to {
-    covers_cent(a, max(one.from, other.from)) and covers_cent(b, max(one.from, other.from))
+  match self {
+    :share(share) => min(loss * share.rate / whole, share.limit else loss)
+    :slice(slice) => (loss.clamp(slice.from, slice.to) - slice.from) * @rate() / whole
   }
-
-  a.terms is :slice(one)
-    and b.terms is :slice(other)
-    and one.from < other.to
-    and other.from < one.to
 }
 
-spec fn covers_cent(contract: Contract, cent: Int) -> Bool {
-  contract.terms is :slice(slice) and slice.from <= cent < slice.to
-}
-
-// Two slices would pay for the same dollars.
-pub data Overlap { first: Contract, second: Contract }
-
-// A company's percentages add up to `rate`, which is more than all of its loss.
-pub data TooMuchShared { buyer: CompanyId, rate: Int }
+// In this step, cover first passes 100% at the amount `from`, where it comes to `rate`.
+pub data Excess { step: Step, from: Cents, rate: Int }
 
 // All the contracts that one company has bought. They never cover a dollar twice.
 pub type Cover { pub readonly contracts: List<Contract> }
-  claim are_apart(@contracts)
-  claim @contracts.sum(rate_of) <= whole
-
-pub spec fn are_apart(contracts: [Contract]) -> Bool {
-  every later in 0..contracts.size {
-    every earlier in 0..later { not overlap(contracts[earlier], contracts[later]) }
-  }
-}
-
-// A buyer's slices don't overlap, and its percentages come to 100% at most.
-pub spec fn has_sound_cover(buyer: CompanyId, all: [Contract]) -> Bool {
-  own = all.filter(it => it.buyer == buyer)
-  are_apart(own) and own.sum(it => if it.terms is :share(share) { share.rate } else { 0 }) <= 10_000
-}
+  claim covers_once(@contracts)
 
 pub fn Cover.of(buyer: CompanyId, all: [Contract]) -> Cover {
+  spec own = all.filter(it => it.buyer == buyer)
   claim succeeds == has_sound_cover(buyer, all)
-  claim if succeeds { result.contracts == all.filter(it => it.buyer == buyer) }
+  claim if succeeds { result.contracts == own }
+  claim if fails Excess(excess) { is_first_excess(excess, own) }
 
   contracts = all.filter(it => it.buyer == buyer)
-  for at, second in contracts {
-    for first in contracts[..at] {
-      if overlap(first, second) { fail Overlap { first, second } }
-    }
+  for step in 1..=last_step {
+    if find_excess(step, contracts) is some(excess) { fail excess }
   }
 
-  rate = contracts.sum(rate_of)
-  if rate > whole { fail TooMuchShared { buyer, rate } }
   Cover { contracts }
 }
 
-// Slices pay first, and the percentages apply to what they leave.
-pub fn Cover.left_by_slices(self, loss: Cents) -> Cents {
-  claim result == loss - @contracts.sum(it => in_slice(it.terms, loss))
-  claim never panics
+fn find_excess(step: Step, contracts: [Contract]) -> Excess? {
+  claim if result is some(excess) { excess.step == step and is_first_excess(excess, contracts) }
+  claim if result is none {
+    every cent: Cents { cover_over(cent, step, contracts) <= 10_000 }
+  }
 
-  proof slices_fit(@contracts, loss)
-  loss - @contracts.sum(it => sliced(it, loss))
+  // Cover only rises where a contract starts.
+  first = try contracts
+    .filter(it => step_of(it) == step and total_rate(start_of(it), step, contracts) > whole)
+    .min_by(start_of)
+  Excess { step, from: start_of(first), rate: total_rate(start_of(first), step, contracts) }
 }
 
-// What each contract owes on a loss. A percentage rounds down, so the buyer keeps any odd cent.
+// The lowest amount that a contract covers.
+pub fn start_of(contract: Contract) -> Cents {
+  if contract.terms is :slice(slice) { slice.from } else { 0 }
+}
+
+fn total_rate(cent: Cents, step: Step, contracts: [Contract]) -> Int {
+  claim result == cover_over(cent, step, contracts)
+
+  contracts.sum(it => if step_of(it) == step and it.terms.spans(cent) {
+    it.terms.rate()
+  } else {
+    0
+  })
+}
+
+// Whether this counts toward the 100% at an amount. A percentage does, whatever its limit.
+pub fn Terms.spans(self, cent: Cents) -> Bool {
+  if self is :slice(slice) { slice.from <= cent < slice.to } else { true }
+}
+
+// What goes into each step from 1 on, whether or not it's in use, and then what the last leaves.
+pub fn Cover.losses_by_step(self, loss: Cents) -> List<Cents> {
+  claim result.size == last_step + 1
+  claim every at, left in result { left == going_into(at + 1, loss, @contracts) }
+  claim never panics
+
+  var losses: List<Cents> = [loss]
+  for step in 1..=last_step {
+    left = losses[step - 1]
+    losses.push(
+      left - @contracts.sum(it => if step_of(it) == step { it.terms.owed(left) } else { 0 })
+    )
+  }
+
+  losses
+}
+
+// What each contract owes, when this much reaches its buyer.
 pub fn Cover.owed(self, loss: Cents) -> List<Cents> {
   claim result.size == @contracts.size
-  claim every at, contract in @contracts {
-    result[at] == promised(contract.terms, loss, @contracts)
-  }
+  claim every at, contract in @contracts { result[at] == promised(contract, loss, @contracts) }
 
   // Nobody makes money from a flood.
   claim result.sum() <= loss
 
-  left = @left_by_slices(loss)
-  var amounts = List<Cents>()
-  for at, contract in @contracts {
-    invariant (amounts.sum() - @contracts[..at].sum(it => sliced(it, loss))) * whole
-      <= left * @contracts[..at].sum(rate_of)
-
-    amounts.push(match contract.terms {
-      :slice(_) => sliced(contract, loss)
-      :share(share) => min(left * share.rate / whole, share.limit else left)
-    })
-  }
-
-  amounts
+  losses = @losses_by_step(loss)
+  @contracts.map(it => it.terms.owed(losses[step_of(it) - 1]))
 }
 
 // What a contract's wording promises on a loss, given all the cover that its buyer has.
-pub spec fn promised(terms: Terms, loss: Int, cover: [Contract]) -> Int {
-  :share(share) = terms else return in_slice(terms, loss)
-  part = (loss - cover.sum(it => in_slice(it.terms, loss))) * share.rate / 10_000
-  if share.limit is some(limit) and part > limit { limit } else { part }
+pub spec fn promised(contract: Contract, loss: Int, cover: [Contract]) -> Int {
+  due(contract.terms, going_into(step_of(contract), loss, cover))
 }
 
-pub spec fn in_slice(terms: Terms, loss: Int) -> Int {
-  if terms is :slice(slice) { min(max(loss - slice.from, 0), slice.to - slice.from) } else { 0 }
+// What some terms owe on the loss that they see.
+pub spec fn due(terms: Terms, loss: Int) -> Int {
+  part = unrounded(terms, loss) / 10_000
+  if terms is :share(share) and share.limit is some(limit) and part > limit { limit } else { part }
 }
 
-// Slices that don't overlap take at most the whole loss, since each cent is in at most one.
-proof fn slices_fit(contracts: [Contract], loss: Cents) {
-  require are_apart(contracts)
-  claim contracts.sum(it => sliced(it, loss)) <= loss
+// This counts in ten-thousandths of a cent, and leaves out a percentage's limit.
+pub spec fn unrounded(terms: Terms, loss: Int) -> Int {
+  match terms {
+    :share(share) => loss * share.rate
+    :slice(slice) =>
+      min(max(loss - slice.from, 0), slice.to - slice.from) * (slice.rate else 10_000)
+  }
+}
 
-  if loss > 0 { slices_fit(contracts, loss - 1) }
+// Step 1 sees all the loss, and each of the others sees what the one before it leaves.
+pub spec fn going_into(step: Int, loss: Int, cover: [Contract]) -> Int {
+  if step <= 1 { return loss }
+  before = going_into(step - 1, loss, cover)
+  before - due_in(step - 1, before, cover)
+}
+
+// What one step owes on the loss that goes into it.
+pub spec fn due_in(step: Int, loss: Int, cover: [Contract]) -> Int {
+  cover.sum(it => if step_of(it) == step { due(it.terms, loss) } else { 0 })
+}
+
+pub spec fn has_sound_cover(buyer: CompanyId, all: [Contract]) -> Bool {
+  covers_once(all.filter(it => it.buyer == buyer))
+}
+
+pub spec fn covers_once(cover: [Contract]) -> Bool {
+  every step: Step {
+    every cent: Cents { cover_over(cent, step, cover) <= 10_000 }
+  }
+}
+
+// The shares of a step's slices over one cent, plus all its percentages, whatever their limits.
+pub spec fn cover_over(cent: Int, step: Int, cover: [Contract]) -> Int {
+  cover.sum(it => if step_of(it) == step { rate_over(cent, it.terms) } else { 0 })
+}
+
+pub spec fn rate_over(cent: Int, terms: Terms) -> Int {
+  match terms {
+    :share(share) => share.rate
+    :slice(slice) => if slice.from <= cent < slice.to { slice.rate else 10_000 } else { 0 }
+  }
+}
+
+pub spec fn is_first_excess(excess: Excess, cover: [Contract]) -> Bool {
+  excess.rate == cover_over(excess.from, excess.step, cover)
+    and excess.rate > 10_000
+    and every cent in 0..excess.from { cover_over(cent, excess.step, cover) <= 10_000 }
 }

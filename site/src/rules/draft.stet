@@ -1,7 +1,7 @@
 // A contract as it's being typed.
-import ./contracts { CompanyId, Contract, Share, Slice, Terms }
+import ./contracts { CompanyId, Contract, Share, Slice, Step, Terms }
 import ./market { Company }
-import ./money { Cents }
+import ./money { Cents, Rate }
 
 pub type Kind = share | slice
 
@@ -15,23 +15,26 @@ pub data ContractDraft {
   limit: Text = "",
   from: Text = "",
   to: Text = "",
+  slice_rate: Text = "",
+  step: Text = "",
 }
 
 pub data Unfinished { advice: Text }
 
 pub fn ContractDraft.of(contract: Contract, buyer: Str, seller: Str) -> ContractDraft {
-  parties = ContractDraft { buyer, seller }
+  common = ContractDraft { buyer, seller, step: contract.step.map(it => "{it}") else "" }
   match contract.terms {
     :share(share) => ContractDraft {
-      ..parties,
+      ..common,
       rate: money.percent(share.rate),
       limit: share.limit.map(it => money.brief(it)) else "",
     }
     :slice(slice) => ContractDraft {
-      ..parties,
+      ..common,
       kind: :slice,
       from: money.brief(slice.from),
       to: money.brief(slice.to),
+      slice_rate: slice.rate.map(it => money.percent(it)) else "",
     }
   }
 }
@@ -44,7 +47,8 @@ pub fn ContractDraft.finish(self, id: Int, companies: [Company]) -> Contract {
 
   buyer = id_of(@buyer, companies) else fail Unfinished { advice: "Choose who buys the cover." }
   seller = id_of(@seller, companies) else fail Unfinished { advice: "Choose who sells the cover." }
-  Contract { id, buyer, seller, terms: if @kind == :share { @read_share() } else { @read_slice() } }
+  terms = if @kind == :share { @read_share() } else { @read_slice() }
+  Contract { id, buyer, seller, terms, step: @read_step() }
 }
 
 fn id_of(name: Str, companies: [Company]) -> CompanyId? {
@@ -52,8 +56,7 @@ fn id_of(name: Str, companies: [Company]) -> CompanyId? {
 }
 
 fn ContractDraft.read_share(self) -> Terms {
-  rate = money.read_rate(@rate)
-    else fail Unfinished { advice: "Give a percentage from 0.01 to 100, with up to two decimals." }
+  rate = percentage(@rate, "a percentage")
   :share(Share { rate, limit: if @limit.is_blank() { none } else { amount(@limit, "the limit") } })
 }
 
@@ -63,7 +66,19 @@ fn ContractDraft.read_slice(self) -> Terms {
     fail Unfinished { advice: "The slice has to end above where it starts." }
   }
 
-  :slice(Slice { from, to })
+  rate: Rate? = if @slice_rate.is_blank() { none } else { percentage(@slice_rate, "a share") }
+  :slice(Slice { from, to, rate })
+}
+
+fn ContractDraft.read_step(self) -> Step? {
+  if @step.is_blank() { return none }
+  if @step.trim().parse_digits(10) is some(number) and Step.of(number) is some(step) { return step }
+  fail Unfinished { advice: "Give the step as a whole number from 1 to 9, or leave it blank." }
+}
+
+fn percentage(typed: Str, what: Str) -> Rate {
+  money.read_rate(typed)
+    else fail Unfinished { advice: "Give {what} from 0.01 to 100, with up to two decimals." }
 }
 
 fn amount(typed: Str, what: Str) -> Cents {

@@ -9,7 +9,9 @@ pub type Deal = (CompanyId, CompanyId, Terms)
 
 pub fn share(rate: Rate, limit: Cents? = none) -> Terms { :share(Share { rate, limit }) }
 
-pub fn slice(from: Cents, to: Cents) -> Terms { :slice(Slice { from, to }) }
+pub fn slice(from: Cents, to: Cents, rate: Rate? = none) -> Terms {
+  :slice(Slice { from, to, rate })
+}
 
 // Each contract's id is its position.
 pub fn contracts_of(deals: [Deal]) -> List<Contract> {

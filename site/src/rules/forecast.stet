@@ -13,7 +13,7 @@ pub fn forecast(trial: Checked, contract: Contract) -> Forecast {
   // It allows for the failures that are marked, and is owed even by a seller that has failed.
   claim result.loss == trial.outcome().received(contract.buyer)
   claim result.owed == promised(
-    contract.terms,
+    contract,
     result.loss,
     trial.market.contracts.filter(it => it.buyer == contract.buyer),
   )

@@ -1,6 +1,6 @@
 // A set of companies and contracts that a loss can be followed through.
 import json { Json }
-import ./contracts { CompanyId, Contract, Cover, has_sound_cover }
+import ./contracts { CompanyId, Contract, Cover, Excess, has_sound_cover, is_first_excess }
 import ./money { Cents }
 import ./tiers { Circle, Tiers, chains_descend, climbs, is_circle, rank }
 
@@ -12,6 +12,9 @@ pub const policyholders: CompanyId = 0
 pub data Company is Json { key id: CompanyId, name: Text, capital: Cents? = none }
 
 pub type Malformed = no_policyholders | repeated_id | unknown_company | policyholders_sell
+
+// This has the buyer's name, since a file that's refused has no market to look it up in.
+pub data TooMuchCover { buyer: Company, excess: Excess }
 
 // Only `Market.of` makes one, so every market on the page keeps these claims.
 pub type Market {
@@ -83,13 +86,21 @@ pub fn Market.of(companies: [Company], contracts: [Contract]) -> Market {
   }
 
   claim if fails Circle(circle) { is_circle(circle.companies, contracts) }
+  claim if fails TooMuchCover(found) {
+    companies.has(found.buyer)
+      and is_first_excess(found.excess, contracts.filter(it => it.buyer == found.buyer.id))
+  }
 
   check_parties(companies, contracts)
   if has_repeats(contracts.map(it => it.id)) { fail Malformed.repeated_id }
   tiers = rank(companies.map(it => it.id), contracts, policyholders)
   in_order = companies.sorted_by(it => tiers[it.id])
   var covers = Map<CompanyId, Cover>()
-  for company in in_order { covers[company.id] = Cover.of(company.id, contracts) }
+  for buyer in in_order {
+    covers[buyer.id] = Cover.of(buyer.id, contracts) catch excess {
+      fail TooMuchCover { buyer, excess }
+    }
+  }
 
   proof ranked_cover_has_no_circle(contracts, tiers)
   Market { companies: in_order, contracts, tiers, covers }

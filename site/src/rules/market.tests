@@ -1,4 +1,3 @@
-import ./contracts { Overlap }
 import ./fixtures { Deal, contracts_of, market_of, share, slice }
 
 test "buyers are listed before their sellers" {
@@ -12,7 +11,7 @@ test "circular cover is refused" {
 
 test "slices only overlap if one company bought both" {
   expect market_of([(1, 3, slice(0, 9)), (2, 3, slice(0, 9))]).contracts.size == 2
-  expect market_of([(1, 2, slice(0, 9)), (1, 3, slice(0, 9))]) fails Overlap { .. }
+  expect market_of([(1, 2, slice(0, 9)), (1, 3, slice(0, 9))]) fails TooMuchCover { .. }
 }
 
 test "two contracts can't share an id" {

@@ -1,7 +1,7 @@
 // Everything that the modeler has entered.
 import json { Json }
-import ./contracts { CompanyId, Contract, Overlap, TooMuchShared }
-import ./market { Company, Malformed }
+import ./contracts { CompanyId, Contract }
+import ./market { Company, Malformed, TooMuchCover }
 import ./money { Cents, max_cents }
 import ./tiers { Circle }
 
@@ -16,8 +16,7 @@ pub data Scenario is Json {
 
 pub type Refusal =
   | circular(Circle)
-  | overlapping(Overlap)
-  | too_much_shared(TooMuchShared)
+  | too_much_cover(TooMuchCover)
   | malformed(Malformed)
   | blank_name
   | name_taken(Text)

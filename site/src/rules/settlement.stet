@@ -242,7 +242,7 @@ pub spec fn denied_by(seller: CompanyId, payments: [Payment]) -> Int {
 
 pub spec fn is_within_limit(payment: Payment) -> Bool {
   match payment.contract.terms {
-    :slice(slice) => payment.paid <= slice.to - slice.from
+    :slice(slice) => payment.paid <= (slice.to - slice.from) * (slice.rate else 10_000) / 10_000
     :share(share) => if share.limit is some(limit) { payment.paid <= limit } else { true }
   }
 }
@@ -253,8 +253,7 @@ pub spec fn is_honored_unless_failed(payment: Payment, failed: [CompanyId]) -> B
 
 pub spec fn follows_terms(claims: [Payment], cover: Cover, loss: Int) -> Bool {
   claims.size == cover.contracts.size and every at, contract in cover.contracts {
-    claims[at].contract == contract
-      and claims[at].owed == promised(contract.terms, loss, cover.contracts)
+    claims[at].contract == contract and claims[at].owed == promised(contract, loss, cover.contracts)
   }
 }
 
@@ -262,7 +261,7 @@ pub spec fn is_as_promised(payment: Payment, market: Market, flood: Int, all: [P
   contract = payment.contract
   cover = market.contracts.filter(it => it.buyer == contract.buyer)
   market.contracts.has(contract)
-    and payment.owed == promised(contract.terms, loss_of(contract.buyer, flood, all), cover)
+    and payment.owed == promised(contract, loss_of(contract.buyer, flood, all), cover)
 }
 
 pub spec fn are_buyers_first(companies: [Company], payments: [Payment]) -> Bool {

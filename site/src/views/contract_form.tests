@@ -75,11 +75,11 @@ test "a dollar can't be covered twice" {
   tab.type("Percentage", "40.01")
   tab.click("Save")
   expect verdict(tab)
-    == "Levee & County would pass on 100.01% in all, and can't pass on more than 100%."
+    == "Levee & County would have more than 100% cover in step 2: 100.01% from $0."
   enter_slice(tab, "150m", "300m")
   tab.click("Save")
   expect verdict(tab)
-    .ends_with("$150M to $300M with Atlas Fund overlaps $100M to $200M with Meridian Re.")
+    == "Levee & County would have more than 100% cover in step 1: 200% from $150M."
   tab.type("From", "200m")
   tab.click("Save")
   expect tab.count(css(".stream")) == 12

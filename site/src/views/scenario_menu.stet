@@ -11,6 +11,7 @@ import ../model
 import ../rules/checked { Checked }
 import ../rules/scenario { Refusal }
 import ../selection
+import ../wording
 
 pub view ScenarioMenu() {
   <Menu class="ghost">
@@ -42,7 +43,7 @@ action open_file(file: File) {
   text = await Files.read_text(file) else ""
   opened = Checked.read(text) catch problem {
     reason = match problem {
-      Refusal(refusal) => "{flaw(refusal)}"
+      Refusal(refusal) => flaw(refusal)
       json.Error(error) => "{not_a_scenario} ({error})"
     }
 
@@ -72,10 +73,11 @@ fn download() {
 
 const not_a_scenario = "it isn't a flood scenario, or it's damaged"
 
-table flaw(refusal: Refusal) -> Str {
-  :circular(_)        => "its cover is circular"
-  :overlapping(_)     => "two of a company's slices overlap"
-  :too_much_shared(_) => "a company passes on more than 100%"
-  :name_taken(_)      => "two companies have the same name"
-  else                => not_a_scenario
+fn flaw(refusal: Refusal) -> Text {
+  match refusal {
+    :circular(_) => "its cover is circular"
+    :too_much_cover(found) => wording.too_much_cover(found)
+    :name_taken(_) => "two companies have the same name"
+    else => not_a_scenario
+  }
 }

@@ -112,8 +112,16 @@ test "a file that's refused is told which rule it breaks" {
   tab = open_tab("/")
   tab.click("Download")
   (sound, flawed, reason) = each(
-    (`"buyer":2,"seller":4`, `"buyer":1,"seller":4`, "two of a company's slices overlap"),
-    (`"rate":4000`, `"rate":5001`, "a company passes on more than 100%"),
+    (
+      `"buyer":2,"seller":4`,
+      `"buyer":1,"seller":4`,
+      "Riverside Mutual would have more than 100% cover in step 1: 200% from $100M",
+    ),
+    (
+      `"rate":4000`,
+      `"rate":5001`,
+      "Policyholders would have more than 100% cover in step 2: 100.01% from $0",
+    ),
     ("Atlas Fund", "harbor home", "two companies have the same name"),
   )
   choose_file(tab, tab.downloads()[0].text().replace(sound, flawed))
@@ -174,4 +182,44 @@ test "a file from before shares and steps opens with the same amounts" {
     "Levee & County $40,000,000.00",
     "Harbor Home $30,000,000.00",
   ]
+}
+
+test "a file's step or share that's out of range is refused, and her market stays" {
+  tab = open_tab("/")
+  add_company(tab, "Delta Re")
+  hers = tab.stored(:unsent, "scenario")
+  (place, field) = each(
+    (`"id":10,`, `"step":0,`),
+    (`"id":10,`, `"step":10,`),
+    (`"id":10,`, `"step":1.5,`),
+    (`"from":7000000000,`, `"rate":0,`),
+    (`"from":7000000000,`, `"rate":10001,`),
+  )
+  choose_file(tab, old_valley.replace(place, "{place}{field}"))
+  expect tab.has_text(css(".toasts"), "wasn't opened")
+    and tab.has_text(css(".toasts"), "contracts[10]")
+  expect tab.stored(:unsent, "scenario") == hers and tab.count(css(".tank")) == 9
+}
+
+test "a file may give steps and shares" {
+  tab = open_tab("/")
+  choose_file(
+    tab,
+    old_valley
+      .replace(`"id":9,`, `"id":9,"step":9,`)
+      .replace(`"from":7000000000,`, `"from":7000000000,"rate":7500,`),
+  )
+
+  // Northgate passes $65M to Alpine first, and so nothing to Atlas. Alpine gets $215M in all.
+  expect resting(tab)[..2] == ["Atlas Fund $108,750,000.00", "Alpine Retro $106,250,000.00"]
+}
+
+test "too much cover in a file is put down to the file's company, and not one of hers" {
+  tab = open_tab("/")
+  start_from(tab, each("An empty market", "A tower of slices"))
+  choose_file(tab, old_valley.replace(`"id":8,`, `"id":8,"step":1,`))
+  expect tab.has_text(
+    css(".toasts"),
+    "Northgate Re would have more than 100% cover in step 1: 150% from $100M.",
+  )
 }
