@@ -1,6 +1,6 @@
 // Short ways to write a market in a test.
 import random
-import ./contracts { CompanyId, Contract, Share, Slice, Terms }
+import ./contracts { CompanyId, Contract, Share, Slice, Step, Terms }
 import ./market { Company, Market }
 import ./money { Cents, Rate }
 
@@ -30,22 +30,67 @@ pub type Party = Int where 0 <= it <= 5
 pub type Small = Int where 0 <= it <= 1000
 
 // A contract for a test to generate. Its amounts are small, so that losses land inside its slices.
-pub data Offer { buyer: Party, seller: Party, rate: Rate?, from: Small, limit: Small? }
+pub data Offer {
+  buyer: Party,
+  seller: Party,
+  rate: Rate?,
+  from: Small,
+  limit: Small?,
+  slice_rate: Rate? = none,
+  step: Step? = none,
+}
 
 // Takes each offer that the market doesn't refuse.
 pub fn market_from(offers: [Offer]) -> Market {
-  var deals = List<Deal>()
-  for offer in offers {
+  var accepted = market_of([])
+  for id, offer in offers {
     terms = match offer.rate {
       some(rate) => share(rate, limit: offer.limit)
-      none => slice(offer.from, offer.from + 1 + (offer.limit else 0))
+      none => slice(offer.from, offer.from + 1 + (offer.limit else 0), rate: offer.slice_rate)
     }
 
-    deals.push((offer.buyer, offer.seller, terms))
-    _ = market_of(deals) catch _ { _ = deals.pop() }
+    contract = Contract { id, buyer: offer.buyer, seller: offer.seller, terms, step: offer.step }
+    accepted = Market.of(accepted.companies, accepted.contracts + [contract]) catch _ { continue }
   }
 
-  market_of(deals)
+  accepted
+}
+
+// Twenty contracts for the policyholders, all below $1. They're crowded into a few steps, so that
+// they often touch, share a layer, or come to just 100% or more.
+pub fn crowded_offers(seed: u32) -> List<Contract> {
+  var dice = random.new(seed), offers = List<Contract>()
+  steps: List<Step?> = [none, some(1 + dice.below(9)), some(1 + dice.below(9))]
+  for id in 0..20 {
+    rate = if dice.below(4) == 0 { 1 + dice.below(10_000) } else { 1000 * (1 + dice.below(5)) }
+    from = 10 * dice.below(6)
+    terms = match dice.below(8) {
+      0 => share(rate)
+      1 => share(rate, limit: dice.below(20))
+      2 => slice(from, from + 1 + dice.below(20))
+      else => slice(from, from + 10 * (1 + dice.below(4)), rate: rate)
+    }
+
+    offers.push(Contract {
+      id,
+      buyer: 0,
+      seller: 1 + dice.below(5),
+      terms,
+      step: steps[dice.below(3)],
+    })
+  }
+
+  offers
+}
+
+// Takes each of those that the market doesn't refuse.
+pub fn crowded_market(seed: u32) -> Market {
+  var accepted = market_of([])
+  for offer in crowded_offers(seed) {
+    accepted = Market.of(accepted.companies, accepted.contracts + [offer]) catch _ { continue }
+  }
+
+  accepted
 }
 
 pub data Disaster { market: Market, flood: Cents, failed: List<CompanyId> }

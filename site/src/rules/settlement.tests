@@ -1,4 +1,6 @@
-import ./fixtures { Offer, Party, Small, market_from, market_of, share, slice }
+import ./fixtures {
+  Offer, Party, Small, crowded_market, crowded_offers, market_from, market_of, share, slice,
+}
 
 // The policyholders insure 80% with 1. It buys a slice from 2, which shares half with 3.
 fn down_the_chain(flood: Cents, failed: [CompanyId]) -> Settlement {
@@ -60,7 +62,7 @@ test "a slice applies to everything that reaches its buyer, by any route" {
   expect kept(settle(market, 1000, [])) == [0, 300, 500, 200]
 }
 
-// This model works backward from each company, with no tiers, and counts a slice a cent at a time.
+// This model works backward from each company, with no tiers, and counts a loss a cent at a time.
 fn model_loss(id: CompanyId, all: [Contract], flood: Int, failed: [CompanyId]) -> Int {
   if id == 0 { return flood }
   all.filter(it => it.seller == id).sum(it => model_paid(it, all, flood, failed))
@@ -68,14 +70,41 @@ fn model_loss(id: CompanyId, all: [Contract], flood: Int, failed: [CompanyId]) -
 
 fn model_paid(contract: Contract, all: [Contract], flood: Int, failed: [CompanyId]) -> Int {
   if failed.has(contract.seller) { return 0 }
-  cents = List.filled_by(model_loss(contract.buyer, all, flood, failed), cent => cent)
-  :share(terms) = contract.terms else return cents.count(cent => takes(contract, cent))
-  left = cents.count(cent => not all.any(it => it.buyer == contract.buyer and takes(it, cent)))
-  min(left * terms.rate / 10_000, terms.limit else flood)
+  model_owed(
+    contract,
+    all.filter(it => it.buyer == contract.buyer),
+    model_loss(contract.buyer, all, flood, failed),
+  )
 }
 
-fn takes(contract: Contract, cent: Int) -> Bool {
-  contract.terms is :slice(layer) and layer.from <= cent < layer.to
+fn model_owed(contract: Contract, cover: [Contract], loss: Int) -> Int {
+  var debts = List<(Int, Int)>()
+  for next in cover.sorted_by(model_step) {
+    seen = loss - debts.sum(((step, debt)) => if step < model_step(next) { debt } else { 0 })
+    var owed = List.filled_by(seen, cent => taken_of(cent, next)).sum() / 10_000
+    if next.terms is :share(terms) and terms.limit is some(limit) { owed = min(owed, limit) }
+    if next == contract { return owed }
+    debts.push((model_step(next), owed))
+  }
+
+  panic("a contract is part of its buyer's cover")
+}
+
+fn model_step(contract: Contract) -> Int {
+  match (contract.step, contract.terms) {
+    (some(step), _) => step
+    (none, :slice(_)) => 1
+    (none, :share(_)) => 2
+  }
+}
+
+// In hundredths of a percent.
+fn taken_of(cent: Int, contract: Contract) -> Int {
+  match contract.terms {
+    :share(terms) => terms.rate
+    :slice(layer) if layer.from <= cent < layer.to => layer.rate else 10_000
+    :slice(_) => 0
+  }
 }
 
 test "matches a slow model" (offers: List<Offer>, flood: Small, casualties: (Party?, Party?)) {
@@ -89,4 +118,39 @@ test "matches a slow model" (offers: List<Offer>, flood: Small, casualties: (Par
   }
 
   expect market.companies.sum(it => settlement.kept(it.id)) == flood
+}
+
+test "matches the slow model on a crowded program" (seed: u32, flood: u8, casualty: Party) {
+  market = crowded_market(seed)
+  for payment in settle(market, flood, [casualty]).payments {
+    expect payment.owed == model_owed(payment.contract, market.contracts, flood)
+    expect payment.paid == model_paid(payment.contract, market.contracts, flood, [casualty])
+  }
+}
+
+// Tries every cent of every step, in order.
+fn model_excess(cover: [Contract]) -> (Int, Int, Int)? {
+  for step in 1..=9 {
+    together = cover.filter(it => model_step(it) == step)
+    for cent in 0..100 {
+      total = together.sum(it => taken_of(cent, it))
+      if total > 10_000 { return (step, cent, total) }
+    }
+  }
+
+  none
+}
+
+test "too much cover is refused just where the slow model first finds it" (seed: u32) {
+  var accepted = List<Contract>()
+  for offer in crowded_offers(seed) {
+    expected = model_excess(accepted + [offer])
+    _ = Cover.of(0, accepted + [offer]) catch excess {
+      expect expected == some((Int(excess.step), Int(excess.from), excess.rate))
+      continue
+    }
+
+    expect expected is none
+    accepted.push(offer)
+  }
 }
