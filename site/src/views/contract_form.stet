@@ -93,25 +93,34 @@ view TermFields(edit draft: ContractDraft) {
       "A slice"
     </button>
   </div>
+  if @draft.kind == :share {
+    <div class="pair">
+      <Field label="Percentage" hint="such as 25%" text={edit @draft.rate}/>
+      <Field label="Limit (optional)" hint="such as 80m" text={edit @draft.limit}/>
+      <small class="muted">"The seller pays this much of the loss that goes into its step."</small>
+    </div>
+  } else {
+    <div class="pair">
+      <Field label="From" hint="such as 50m" text={edit @draft.from}/>
+      <Field label="To" hint="such as 150m" text={edit @draft.to}/>
+      <small class="muted">"The seller pays its share of its step's loss between these."</small>
+    </div>
+  }
   <div class="pair">
-    if @draft.kind == :share {
-      <Field label="Percentage" example="25%" text={edit @draft.rate}/>
-      <Field label="Limit (optional)" example="80m" text={edit @draft.limit}/>
-      <small class="muted">
-        "The seller pays this much of the buyer's loss, after any slices."
-      </small>
-    } else {
-      <Field label="From" example="50m" text={edit @draft.from}/>
-      <Field label="To" example="150m" text={edit @draft.to}/>
-      <small class="muted">"The seller pays the part of the buyer's loss between these."</small>
+    <Field
+      label="Step (optional)"
+      hint={if @draft.kind == :slice { "1 if blank" } else { "2 if blank" }}
+      text={edit @draft.step}
+    />
+    if @draft.kind == :slice {
+      <Field label="Share (optional)" hint="100% if blank" text={edit @draft.slice_rate}/>
     }
+    <small class="muted">"Steps go from 1 to 9, and each sees what the earlier ones leave."</small>
   </div>
 }
 
-view Field(label: Str, example: Str, edit text: Text) {
-  <label>
-    {label} <input autocomplete="off" placeholder="such as {example}" value={edit @text}/>
-  </label>
+view Field(label: Str, hint: Str, edit text: Text) {
+  <label>{label} <input autocomplete="off" placeholder={hint} value={edit @text}/></label>
 }
 
 fn judge(draft: ContractDraft, id: Int, original: Contract?) -> Verdict {

@@ -1,5 +1,9 @@
 import test_tabs { BrowserTab, css, open_tab }
-import ./reading { begin_contract, figures, inspect, resting, start_from }
+import ../rules/money { million }
+import ./reading {
+  add_company, begin_contract, enter_flood, figures, inspect, resting, shared_layer, start_from,
+  store_program,
+}
 
 with test_tabs
 
@@ -183,4 +187,96 @@ test "the companies that she chose don't turn into others when another tab opens
   expect second.count(css(".stream")) == 5
   expect verdict(first) == "Choose who buys the cover." and first.value("Percentage") == "5"
   expect first.value("Who buys the cover") == "" and first.value("Who sells it") == ""
+}
+
+// Begins a contract between Cedant and a new company.
+fn begin_purchase(tab: BrowserTab, seller: Str) {
+  add_company(tab, seller)
+  begin_contract(tab, "Cedant", seller)
+}
+
+fn kept_after_saving(tab: BrowserTab) -> List<Text> {
+  tab.click("Save")
+  tab.click("Back to the overview")
+  resting(tab)
+}
+
+test "two reinsurers share a layer" {
+  tab = open_tab("/")
+  store_program(tab, 120 * million, shared_layer[..1])
+  begin_purchase(tab, "Follow")
+  enter_slice(tab, "50m", "150m")
+  tab.type("Share (optional)", "35")
+  expect verdict(tab) == "In this flood $120M reaches Cedant, and Follow would owe $24.5M of it."
+  expect kept_after_saving(tab)[..3]
+    == ["Cedant $53,500,000.00", "Lead $42,000,000.00", "Follow $24,500,000.00"]
+  enter_flood(tab, "300m")
+  expect resting(tab)[..3]
+    == ["Cedant $205,000,000.00", "Lead $60,000,000.00", "Follow $35,000,000.00"]
+}
+
+test "a third contract can't take a shared layer past 100%" {
+  tab = open_tab("/")
+  store_program(tab, 120 * million, shared_layer)
+  begin_purchase(tab, "Third")
+  enter_slice(tab, "100m", "200m")
+  tab.type("Share (optional)", "10%")
+  tab.click("Save")
+  expect verdict(tab) == "Cedant would have more than 100% cover in step 1: 105% from $100M."
+  tab.click("A percentage")
+  tab.type("Percentage", "6")
+  tab.type("Limit (optional)", "1m")
+  tab.type("Step (optional)", "1")
+  tab.click("Save")
+  expect verdict(tab) == "Cedant would have more than 100% cover in step 1: 101% from $50M."
+  expect tab.count(css(".stream")) == 3
+}
+
+test "a third contract may fill a shared layer, or sit on top of it" {
+  tab = open_tab("/")
+  store_program(tab, 120 * million, shared_layer)
+  begin_purchase(tab, "Third")
+  (from, rate, owed) = each(("100m", "5", "$1,000,000.00"), ("150m", "", "$0.00"))
+  enter_slice(tab, from, "200m")
+  tab.type("Share (optional)", rate)
+  expect kept_after_saving(tab).has("Third {owed}")
+}
+
+test "the odd cent of a shared layer goes on to the next step" {
+  tab = open_tab("/")
+  store_program(tab, 100, [])
+  for (seller, rate) in [("A", "33.33"), ("B", "33.33"), ("C", "33.34")] {
+    begin_purchase(tab, seller)
+    enter_slice(tab, "0", "10")
+    tab.type("Share (optional)", rate)
+    expect kept_after_saving(tab).has("{seller} $0.33")
+  }
+
+  expect resting(tab).has("Cedant $0.01")
+  begin_purchase(tab, "D")
+  tab.type("Percentage", "100")
+  expect kept_after_saving(tab).has("D $0.01") and resting(tab).has("Cedant $0.00")
+}
+
+test "a share or a step that's out of range isn't saved" {
+  tab = open_tab("/")
+  begin_contract(tab, "Harbor Home", "Atlas Fund")
+  enter_slice(tab, "0", "1m")
+  for typed in ["0", "10", "1.5", "-1", "first"] {
+    tab.type("Step (optional)", typed)
+    tab.click("Save")
+    expect verdict(tab) == "Give the step as a whole number from 1 to 9, or leave it blank."
+  }
+
+  tab.type("Step (optional)", " 9 ")
+  for typed in ["0", "100.01", "0.001", "half"] {
+    tab.type("Share (optional)", typed)
+    tab.click("Save")
+    expect verdict(tab) == "Give a share from 0.01 to 100, with up to two decimals."
+  }
+
+  expect tab.is_disabled("Undo")
+  tab.type("Share (optional)", "0.01")
+  tab.click("Save")
+  expect resting(tab)[0] == "Atlas Fund $160,000,100.00"
 }

@@ -1,5 +1,11 @@
 // Ways for the page tests to read the page.
+import json
 import test_tabs { BrowserTab, css }
+import ../rules/contracts { Contract, Step, Terms }
+import ../rules/fixtures { contracts_of, share, slice }
+import ../rules/market { Company }
+import ../rules/money { Cents, million }
+import ../rules/scenario { Scenario }
 
 // Each line of "Where it finally rests", such as "Atlas Fund $160,000,000.00".
 pub fn resting(tab: BrowserTab) -> List<Text> {
@@ -36,3 +42,28 @@ pub fn start_from(tab: BrowserTab, title: Str) {
   tab.click("Start from")
   tab.click(title)
 }
+
+pub data Purchase { seller: Text, terms: Terms, step: Step? = none }
+
+// The policyholders pass everything to Cedant, which makes these purchases.
+pub fn store_program(tab: BrowserTab, flood: Cents, purchases: [Purchase]) {
+  var scenario = Scenario {
+    flood,
+    scale: max(flood, 1),
+    companies: [Company { id: 0, name: "Policyholders" }, Company { id: 1, name: "Cedant" }],
+    contracts: contracts_of([(0, 1, share(10_000))]),
+  }
+
+  for it in purchases {
+    id = scenario.companies.size
+    scenario.companies.push(Company { id, name: it.seller })
+    scenario.contracts.push(Contract { id, buyer: 1, seller: id, terms: it.terms, step: it.step })
+  }
+
+  tab.store(:unsent, "scenario", json.encode(scenario))
+}
+
+pub const shared_layer: List<Purchase> = [
+  Purchase { seller: "Lead", terms: slice(50 * million, 150 * million, rate: 6000) },
+  Purchase { seller: "Follow", terms: slice(50 * million, 150 * million, rate: 3500) },
+]
