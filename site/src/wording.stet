@@ -1,27 +1,36 @@
 // The phrases that the page uses for contracts, and for the changes that it refuses.
-import ./rules/contracts { Contract }
+import ./rules/contracts { Contract, step_of }
 import ./rules/market { Market, TooMuchCover }
 import ./rules/money
 import ./rules/scenario { Refusal }
 
 pub fn terms(contract: Contract, market: Market) -> Text {
+  earlier = market.covers[contract.buyer].step_before(step_of(contract))
+  base = earlier.map(step => " of what step {step} leaves")
   match contract.terms {
-    :slice(slice) => "Slice from {money.brief(slice.from)} to {money.brief(slice.to)}"
+    :slice(slice) => {
+      part = slice_share(contract).map(it => "{it} of the slice") else "Slice"
+      "{part} from {money.brief(slice.from)} to {money.brief(slice.to)}{base else ""}"
+    }
     :share(share) => {
-      has_slices = market.contracts.any(it => it.buyer == contract.buyer and it.terms is :slice(_))
-      base = if has_slices { "what the slices leave" } else { "the loss" }
       limit = share.limit.map(it => ", up to {money.brief(it)}") else ""
-      "{money.percent(share.rate)} of {base}{limit}"
+      "{money.percent(share.rate)}{base else " of the loss"}{limit}"
     }
   }
 }
 
-// Short enough for the diagram, so amounts are rounded and a percentage's limit is left out.
-pub fn terms_label(contract: Contract) -> Text {
-  match contract.terms {
-    :share(share) => money.percent(share.rate)
-    :slice(slice) => "{money.rounded(slice.from)}–{money.rounded(slice.to).replace("$", "")}"
-  }
+// Lines that are short enough for the diagram, so amounts are rounded and a percentage's limit is
+// left out. There may only be room for the first.
+pub fn terms_label(contract: Contract) -> List<Text> {
+  :slice(slice) = contract.terms else return [money.percent(contract.terms.rate())]
+  range = "{money.rounded(slice.from)}–{money.rounded(slice.to).replace("$", "")}"
+  if slice_share(contract) is some(share) { ["{share} of slice", range] } else { [range] }
+}
+
+// A slice's share is only worth a mention if it's below 100%.
+fn slice_share(contract: Contract) -> Text? {
+  rate = contract.terms.rate()
+  if contract.terms is :slice(_) and rate < money.whole { money.percent(rate) } else { none }
 }
 
 pub fn refusal(reason: Refusal, market: Market) -> Text {

@@ -122,6 +122,16 @@ pub fn Terms.spans(self, cent: Cents) -> Bool {
   if self is :slice(slice) { slice.from <= cent < slice.to } else { true }
 }
 
+// The nearest earlier step that's in use.
+pub fn Cover.step_before(self, step: Step) -> Step? {
+  claim if result is some(found) { found < step and @contracts.any(it => step_of(it) == found) }
+  claim every contract in @contracts {
+    step_of(contract) >= step or (result is some(found) and step_of(contract) <= found)
+  }
+
+  @contracts.map(step_of).filter(it => it < step).max()
+}
+
 // What goes into each step from 1 on, whether or not it's in use, and then what the last leaves.
 pub fn Cover.losses_by_step(self, loss: Cents) -> List<Cents> {
   claim result.size == last_step + 1

@@ -2,8 +2,9 @@ import json
 import test_tabs { BrowserTab, css, open_tab, role }
 import ../rules/fixtures { contracts_of, share }
 import ../rules/market { Company }
+import ../rules/money { million }
 import ../rules/scenario { Scenario }
-import ./reading { enter_flood, start_from }
+import ./reading { enter_flood, shared_layer, start_from, store_program }
 
 with test_tabs
 
@@ -32,11 +33,11 @@ test "the contracts' table shows each one stopping at its limit" {
   enter_flood(tab, "2b")
   tab.click(role(:tab, "Contracts"))
   expect rows(tab)[5..10] == [
-    "Levee & County | Northgate Re | 60% of what the slices leave | None | $300,000,000.00 | $300,000,000.00 | Paying",
-    "Harbor Home | Northgate Re | Slice from $30M to $130M | $100M | $100,000,000.00 | $100,000,000.00 | At its limit",
-    "Meridian Re | Alpine Retro | Slice from $60M to $260M | $200M | $200,000,000.00 | $200,000,000.00 | At its limit",
-    "Northgate Re | Alpine Retro | 50% of what the slices leave, up to $80M | $80M | $80,000,000.00 | $80,000,000.00 | At its limit",
-    "Northgate Re | Atlas Fund | Slice from $100M to $160M | $60M | $60,000,000.00 | $0.00 | Seller failed",
+    "Levee & County | Northgate Re | 2 | 60% of what step 1 leaves | None | $300,000,000.00 | $300,000,000.00 | Paying",
+    "Harbor Home | Northgate Re | 1 | Slice from $30M to $130M | $100M | $100,000,000.00 | $100,000,000.00 | At its limit",
+    "Meridian Re | Alpine Retro | 1 | Slice from $60M to $260M | $200M | $200,000,000.00 | $200,000,000.00 | At its limit",
+    "Northgate Re | Alpine Retro | 2 | 50% of what step 1 leaves, up to $80M | $80M | $80,000,000.00 | $80,000,000.00 | At its limit",
+    "Northgate Re | Atlas Fund | 1 | Slice from $100M to $160M | $60M | $60,000,000.00 | $0.00 | Seller failed",
   ]
   enter_flood(tab, "1m")
   expect rows(tab)[6].ends_with("$0.00 | $0.00 | Owes nothing")
@@ -55,9 +56,23 @@ test "a contract's terms and limit are never rounded, and a cent short isn't at 
   tab.type("Limit (optional)", "49,999,999.99")
   tab.click("Save")
   expect rows(tab)[6]
-    == "Harbor Home | Northgate Re | Slice from $30,000,000.02 to $100,000,000.01 | $69,999,999.99 | $69,999,999.98 | $69,999,999.98 | Paying"
+    == "Harbor Home | Northgate Re | 1 | Slice from $30,000,000.02 to $100,000,000.01 | $69,999,999.99 | $69,999,999.98 | $69,999,999.98 | Paying"
   expect rows(tab)[8]
-    == "Northgate Re | Alpine Retro | 50% of what the slices leave, up to $49,999,999.99 | $49,999,999.99 | $49,999,999.99 | $49,999,999.99 | At its limit"
+    == "Northgate Re | Alpine Retro | 2 | 50% of what step 1 leaves, up to $49,999,999.99 | $49,999,999.99 | $49,999,999.99 | $49,999,999.99 | At its limit"
+}
+
+test "a share of a layer stops at that share of its width" {
+  tab = open_tab("/")
+  store_program(tab, 300 * million, shared_layer)
+  tab.click(role(:tab, "Contracts"))
+  expect rows(tab) == [
+    "Policyholders | Cedant | 2 | 100% of the loss | None | $300,000,000.00 | $300,000,000.00 | Paying",
+    "Cedant | Lead | 1 | 60% of the slice from $50M to $150M | $60M | $60,000,000.00 | $60,000,000.00 | At its limit",
+    "Cedant | Follow | 1 | 35% of the slice from $50M to $150M | $35M | $35,000,000.00 | $35,000,000.00 | At its limit",
+  ]
+  tab.click(role(:tab, "Weak links"))
+  expect rows(tab)[1..]
+    == ["Lead | $60,000,000.00 | 2 | Nobody", "Follow | $35,000,000.00 | 2 | Nobody"]
 }
 
 test "the weak links are ranked one at a time, whoever is marked as failed" {

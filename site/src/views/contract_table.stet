@@ -3,6 +3,7 @@ import icons { Icon }
 import extra/data_table { Table, actions_column, column }
 import ../editing
 import ../model
+import ../rules/contracts { step_of }
 import ../rules/money
 import ../rules/settlement { Payment }
 import ../wording
@@ -19,6 +20,7 @@ pub data Line is fields.Fields {
   id: Int,
   buyer: Text,
   seller: Text,
+  step: Int,
   terms: Text,
   limit: Int?,
   owed: Int,
@@ -32,6 +34,7 @@ fn line_of(payment: Payment) -> Line {
     id: contract.id,
     buyer: model.market.name(contract.buyer),
     seller: model.market.name(contract.seller),
+    step: step_of(contract),
     terms: wording.terms(contract, model.market),
     limit: contract.terms.limit(),
     owed: payment.owed,
@@ -56,6 +59,7 @@ pub view ContractTable() {
   live columns = [
     column("buyer", "Buyer"),
     column("seller", "Seller"),
+    column("step", "Step"),
     column("terms", "Terms", sortable: false, cell_class: "wrap"),
     column("limit", "Limit"),
     column("owed", "Owes"),

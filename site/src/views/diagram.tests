@@ -1,5 +1,6 @@
 import test_tabs { css, open_tab }
-import ./reading { enter_flood }
+import ../rules/money { million }
+import ./reading { enter_flood, shared_layer, store_program }
 
 with test_tabs
 
@@ -42,4 +43,11 @@ test "a stream names its parties and its amount, and opens its contract" {
   expect tab.attribute(stream, "data-tip") == "Alpine Retro to Atlas Fund: $130,000,000.00 unpaid"
   tab.click(stream)
   expect tab.value("From") == "$70M" and tab.value("To") == "$270M"
+}
+
+test "a band gives its share of a slice, and the slice too if there's room" {
+  tab = open_tab("/")
+  store_program(tab, 500 * million, shared_layer)
+  expect tab.texts(css("[data-company='1'] .passed text"))
+    == ["60% of slice", "$50M–150M", "$60M", "35% of slice", "$35M"]
 }

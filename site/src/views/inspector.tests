@@ -1,5 +1,6 @@
 import test_tabs { css, open_tab }
-import ./reading { figures, inspect, total_kept }
+import ../rules/fixtures { share, slice }
+import ./reading { Purchase, figures, inspect, store_program, total_kept }
 
 with test_tabs
 
@@ -8,13 +9,13 @@ test "a company's account shows what it receives, passes on and keeps" {
   inspect(tab, "Northgate Re")
   expect figures(tab) == ["$130,000,000.00", "$80,000,000.00", "$50,000,000.00"]
   expect tab.texts(css(".incoming li > *")) == [
-    "from Levee & County", "$60,000,000.00", "60% of what the slices leave",
+    "from Levee & County", "$60,000,000.00", "60% of what step 1 leaves",
     "from Harbor Home", "$70,000,000.00", "Slice from $30M to $130M",
   ]
   expect tab.texts(css(".outgoing li > *")) == [
     "to Alpine Retro",
     "$50,000,000.00",
-    "50% of what the slices leave, up to $80M",
+    "50% of what step 1 leaves, up to $80M",
     "to Atlas Fund",
     "$30,000,000.00",
     "Slice from $100M to $160M",
@@ -49,4 +50,23 @@ test "a tank opens from the keyboard" {
   tab = open_tab("/")
   tab.press_in("Inspect Harbor Home", "enter")
   expect tab.texts(css("#inspector")) == ["Harbor Home"]
+}
+
+test "a contract's wording gives a share below 100%, and the loss that it applies to" {
+  tab = open_tab("/")
+  store_program(tab, 1000, [
+    Purchase { seller: "A", terms: share(1000) },
+    Purchase { seller: "B", terms: slice(100, 200, rate: 1), step: 2 },
+    Purchase { seller: "C", terms: slice(100, 200, rate: 9999), step: 5 },
+    Purchase { seller: "D", terms: share(1, limit: 300), step: 5 },
+    Purchase { seller: "E", terms: slice(100, 200, rate: 10_000), step: 8 },
+  ])
+  inspect(tab, "Cedant")
+  expect tab.texts(css(".outgoing .terms")) == [
+    "10% of the loss",
+    "0.01% of the slice from $1 to $2",
+    "99.99% of the slice from $1 to $2 of what step 2 leaves",
+    "0.01% of what step 2 leaves, up to $3",
+    "Slice from $1 to $2 of what step 5 leaves",
+  ]
 }

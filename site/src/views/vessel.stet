@@ -53,7 +53,7 @@ pub view Vessel(tank: Tank, outflows: [Stream]) {
         class={if stream.payment.unpaid() > 0 { "returned" } else { "passed" }}
         top={stream.edge[0].y - tank.top}
         cents={stream.payment.owed}
-        note={wording.terms_label(stream.payment.contract)}
+        notes={wording.terms_label(stream.payment.contract)}
       />
     }
     <Band class="kept" top={tank.depth - height_of(@silt, model.outcome)} cents={@silt}/>
@@ -76,15 +76,17 @@ pub view Vessel(tank: Tank, outflows: [Stream]) {
   </g>
 }
 
-view Band(top: F64, cents: Int, note: Str = "", ...g) {
+view Band(top: F64, cents: Int, notes: [Text] = [], ...g) {
   live height = height_of(cents, model.outcome)
 
   if cents > 0 {
     <g ...>
       <rect y={top} width={tank_width} height={@height}/>
       if @height >= text_height {
-        if not note.is_empty() {
-          <text class="note" x="9" y={top + @height / 2.0}>{note}</text>
+        lines = (@height / text_height).floor().to_int_clamped(0, notes.size)
+        first = top + (@height - F64(lines - 1) * text_height) / 2.0
+        for line in 0..lines {
+          <text class="note" x="9" y={first + F64(line) * text_height}>{notes[line]}</text>
         }
         <text class="sum" x={tank_width - 7.0} y={top + @height / 2.0}>{money.rounded(cents)}</text>
       }
