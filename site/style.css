@@ -40,6 +40,16 @@ h1, h2, h3, p { margin: 0; }
 button.name { display: inline; text-align: start; white-space: normal; overflow-wrap: anywhere; text-decoration: none; }
 button.name:hover { text-decoration: underline; }
 
+button.terms {
+  grid-column: 1 / -1;
+  justify-self: start;
+  font-size: 0.82rem;
+  text-align: start;
+  text-decoration: underline dotted;
+  white-space: normal;
+  color: var(--muted-foreground);
+}
+
 .legend {
   display: flex;
   flex-wrap: wrap;

@@ -39,7 +39,8 @@ main {
 }
 
 aside { display: grid; grid-row: span 2; gap: 1rem; }
-aside .panel { outline: none; }
+.details { display: grid; grid-template-columns: minmax(0, 1fr); gap: 1rem; }
+aside .panel, .program { outline: none; }
 .guide { gap: 0.5rem; font-size: 0.85rem; }
 .books { grid-column: 1 / -1; }
 

@@ -16,6 +16,7 @@ import ./views/flood { FloodControl }
 import ./views/growth { Growth }
 import ./views/guide { Guide }
 import ./views/inspector { Inspector }
+import ./views/program { Program }
 import ./views/prompt { Prompt }
 import ./views/resting { RestingPlaces }
 import ./views/toolbar { Toolbar }
@@ -51,7 +52,12 @@ view Page() {
     <main>
       <section class="panel"><Flows/></section>
       <Sidebar/>
-      <section class="panel"><Growth/></section>
+      <div class="details">
+        if selection.has_program and selection.company is some(buyer) {
+          <section class="panel program" tabindex="-1"><Program buyer={buyer}/></section>
+        }
+        <section class="panel"><Growth/></section>
+      </div>
       <section class="panel books"><Books/></section>
     </main>
     <OpenForm/>

@@ -8,6 +8,8 @@ var chosen: CompanyId? = none
 
 pub live company = model.market.companies.first_where(it => it.id == @chosen)
 
+pub live has_program = model.market.contracts.any(it => it.buyer == @chosen)
+
 pub live dependents = @company.map(it => reliance_on(it.id, model.expected).dependents) else []
 
 // The diagram shows the flood as it stands, so its strands allow for every other failure.

@@ -13,13 +13,3 @@ h3 {
 ul { display: grid; gap: 0.35rem; margin: 0 0 0.55rem; padding: 0 0 0 0.75rem; }
 li { display: grid; grid-template-columns: minmax(0, 1fr) auto; gap: 0 0.5rem; margin: 0; }
 li small { grid-column: 1 / -1; }
-
-.terms {
-  grid-column: 1 / -1;
-  justify-self: start;
-  font-size: 0.82rem;
-  text-align: start;
-  text-decoration: underline dotted;
-  white-space: normal;
-  color: var(--muted-foreground);
-}

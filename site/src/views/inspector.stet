@@ -44,6 +44,17 @@ pub view Inspector(company: Company) {
     </label>
   }
 
+  if selection.has_program {
+    <button
+      on.click={
+        Window.scroll_to("program")
+        Window.focus("program")
+      }
+    >
+      <Icon name={icons.layers}/>"See its program"
+    </button>
+  }
+
   // Once a company has failed, who relied on it matters more than its own account.
   if not @has_failed { <Account company={company}/> }
   if not selection.dependents.is_empty() {
