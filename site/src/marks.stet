@@ -15,7 +15,8 @@ pub fn restore_all() {
   model.restore_all() catch refusal { explain(refusal) }
 }
 
-fn explain(refusal: Refusal) {
+// For a control that has no form to show a refusal in.
+pub fn explain(refusal: Refusal) {
   // The market has changed, so the chosen id may now be another company's.
   selection.clear()
   toasts.show(wording.refusal(refusal, model.market), kind: :error)

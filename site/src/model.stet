@@ -4,7 +4,7 @@ import storage
 import extra/undo { History }
 import ./examples
 import ./rules/checked { Checked }
-import ./rules/contracts { CompanyId, Contract }
+import ./rules/contracts { CompanyId, Contract, Step }
 import ./rules/forecast { Forecast, forecast }
 import ./rules/market { Company, policyholders }
 import ./rules/money { Cents }
@@ -85,6 +85,10 @@ pub fn put_contract(contract: Contract, replacing: Contract?) {
 }
 
 pub fn remove_contract(contract: Contract) { propose(it => it.remove_contract(contract)) }
+
+pub fn swap_steps(buyer: CompanyId, one: Step, other: Step) {
+  propose(it => it.swap_steps(buyer, one, other))
+}
 
 pub fn replace_scenario(next: Checked) { change(it => it = next) }
 

@@ -1,6 +1,6 @@
 // Everything that the modeler has entered.
 import json { Json }
-import ./contracts { CompanyId, Contract }
+import ./contracts { CompanyId, Contract, Step, step_of }
 import ./market { Company, Malformed, TooMuchCover }
 import ./money { Cents, max_cents }
 import ./tiers { Circle }
@@ -89,6 +89,28 @@ pub fn Scenario.remove_contract(edit self, contract: Contract) {
   claim if succeeds { is_permutation(@contracts + [contract], old @contracts) }
 
   _ = @contracts.remove(@contracts.find(contract) else fail Refusal.outdated)
+}
+
+pub fn Scenario.swap_steps(edit self, buyer: CompanyId, one: Step, other: Step) {
+  claim self == Scenario { ..old self, contracts: @contracts }
+  claim @contracts.size == (old @contracts).size
+
+  // All of the buyer's contracts in those two steps change places, and nothing else changes.
+  claim every at, was in old @contracts {
+    if was.buyer == buyer and (step_of(was) == one or step_of(was) == other) {
+      step_of(@contracts[at]) == one + other - step_of(was)
+        and @contracts[at] == Contract { ..was, step: @contracts[at].step }
+    } else {
+      @contracts[at] == was
+    }
+  }
+
+  for edit contract in @contracts {
+    if contract.buyer != buyer { continue }
+    step = step_of(contract)
+    if step == one { contract.step = other }
+    if step == other { contract.step = one }
+  }
 }
 
 // `after` has the item, and all that `before` had apart from the one that it replaces.

@@ -1,7 +1,9 @@
 // The cover that the chosen company has bought, in the order that it pays.
+import icons { Icon }
 import ../editing
+import ../marks
 import ../model
-import ../rules/contracts { Contract }
+import ../rules/contracts { CompanyId, Contract, Step }
 import ../rules/market { Company }
 import ../rules/money { Cents }
 import ../rules/program { Stage, stages_of }
@@ -12,10 +14,26 @@ pub view Program(buyer: Company) {
   live stages = stages_of(model.market.covers[buyer.id], model.outcome.received(buyer.id))
 
   <h2 id="program" tabindex="-1">"The program of {buyer.name}"</h2>
-  for stage in @stages {
+  for at, stage in @stages {
     <section class="stage" data-step={stage.step} aria-label="Step {stage.step}">
       <header>
-        <h3>"Step {stage.step}"</h3>
+        <h3 id="step-{stage.step}" tabindex="-1">"Step {stage.step}"</h3>
+        <button
+          class="small"
+          aria-label="Move step {stage.step} earlier"
+          disabled={at == 0}
+          on.click={swap(buyer.id, stage.step, @stages[at - 1].step)}
+        >
+          <Icon name={icons.arrow_up}/>"Earlier"
+        </button>
+        <button
+          class="small"
+          aria-label="Move step {stage.step} later"
+          disabled={at == @stages.size - 1}
+          on.click={swap(buyer.id, stage.step, @stages[at + 1].step)}
+        >
+          <Icon name={icons.arrow_down}/>"Later"
+        </button>
       </header>
       <dl>
         <div><dt>"Goes in"</dt><dd>{money.exact(stage.loss)}</dd></div>
@@ -28,6 +46,12 @@ pub view Program(buyer: Company) {
     </section>
   }
   <p class="upshot">{upshot(buyer)}</p>
+}
+
+// The focus follows the contracts that she moved.
+fn swap(buyer: CompanyId, step: Step, neighbor: Step) {
+  model.swap_steps(buyer, step, neighbor) catch refusal { return marks.explain(refusal) }
+  Window.focus("step-{neighbor}")
 }
 
 view Seller(contract: Contract, loss: Cents) {

@@ -67,3 +67,8 @@ pub const shared_layer: List<Purchase> = [
   Purchase { seller: "Lead", terms: slice(50 * million, 150 * million, rate: 6000) },
   Purchase { seller: "Follow", terms: slice(50 * million, 150 * million, rate: 3500) },
 ]
+
+pub fn choose_file(tab: BrowserTab, text: Str) {
+  tab.add_file("chosen.json", "application/json", text.bytes)
+  tab.type(css("input[type=file]"), "chosen.json")
+}

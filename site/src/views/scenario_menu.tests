@@ -1,14 +1,9 @@
 import test_tabs { BrowserTab, css, open_tab }
 import ./reading {
-  add_company, begin_contract, enter_flood, figures, resting, start_from, total_kept,
+  add_company, begin_contract, choose_file, enter_flood, figures, resting, start_from, total_kept,
 }
 
 with test_tabs
-
-fn choose_file(tab: BrowserTab, text: Str) {
-  tab.add_file("chosen.json", "application/json", text.bytes)
-  tab.type(css("input[type=file]"), "chosen.json")
-}
 
 test "a tower fills from the bottom" {
   tab = open_tab("/")
