@@ -12,3 +12,13 @@ dd { margin: 0; font-weight: 600; }
 
 .sellers { display: grid; align-content: start; gap: 0.5rem; margin: 0; padding: 0; }
 .sellers li { display: grid; grid-template-columns: minmax(0, 1fr) auto; gap: 0 0.5rem; margin: 0; }
+
+@media (min-width: 48rem) {
+  .stage { grid-template-columns: minmax(0, 5fr) minmax(0, 3fr); }
+  header, dl { grid-column: 1 / -1; }
+}
+
+@media (max-width: 32rem) {
+  dl { gap: 0; }
+  dl div { display: flex; align-items: baseline; justify-content: space-between; width: 100%; }
+}

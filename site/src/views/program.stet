@@ -9,6 +9,7 @@ import ../rules/money { Cents }
 import ../rules/program { Stage, stages_of }
 import ../wording
 import ./company_link { CompanyLink }
+import ./tower { Tower }
 
 pub view Program(buyer: Company) {
   live stages = stages_of(model.market.covers[buyer.id], model.outcome.received(buyer.id))
@@ -40,6 +41,7 @@ pub view Program(buyer: Company) {
         <div><dt>"Owes"</dt><dd>{money.exact(stage.owed)}</dd></div>
         <div><dt>"Leaves"</dt><dd>{money.exact(stage.left)}</dd></div>
       </dl>
+      <Tower contracts={stage.contracts} loss={stage.loss}/>
       <ul class="sellers">
         for contract in stage.contracts { <Seller contract={contract} loss={stage.loss}/> }
       </ul>

@@ -131,3 +131,44 @@ test "a tab that missed another's swap doesn't swap it back" {
   expect tab.has_text(css(".toasts"), "Another tab has just changed this market.")
   expect tab.stored(:unsent, "scenario") == swapped
 }
+
+fn is_near(drawn: F64, expected: F64) -> Bool { (drawn - expected).abs() < 2.0 }
+
+test "a shared layer is drawn with its uncovered part empty, and a line at the loss" {
+  tab = open_program(120, shared_layer)
+  expect tab.texts(css(".block")) == ["Lead 60%", "Follow 35%"]
+  expect tab.texts(css(".edge")) == ["$0", "$50M", "$150M"]
+  expect tab.texts(css(".uncovered"))
+    == ["Uncovered: all below $50M; 5% from $50M to $150M; all above $150M."]
+  expect tab.texts(css(".waterline b")) == ["$120M"]
+
+  plot = tab.bounding_box(css(".plot"))
+  lead = tab.bounding_box("Lead: 60% of the slice from $50M to $150M")
+  follow = tab.bounding_box("Follow: 35% of the slice from $50M to $150M")
+  expect is_near(lead.x, plot.x) and is_near(lead.width, 0.6 * plot.width)
+  expect is_near(follow.x, lead.x + lead.width) and is_near(follow.width, 0.35 * plot.width)
+  expect is_near(lead.y + 1.5 * lead.height, plot.y + plot.height) and follow.y == lead.y
+  expect is_near(tab.bounding_box(css(".waterline")).y, lead.y + 0.3 * lead.height)
+}
+
+test "each step is drawn with its own loss and gaps" {
+  tab = open_program(400, three_steps)
+  expect tab.texts(css(".waterline b")) == ["$400M", "$320M", "$156M"]
+  expect tab.texts(css(".uncovered")) == [
+    "Uncovered: 75% below $320M; all above $320M.",
+    "Uncovered: 80% below $100M; 30% from $100M to $300M; 80% above $300M.",
+    "Uncovered: all below $100M; all above $500M.",
+  ]
+}
+
+test "a block marks a failed seller, and opens its contract" {
+  tab = open_program(120, shared_layer)
+  tab.click("Follow has failed")
+  inspect(tab, "Cedant")
+  expect tab.texts(css(".block.failed")) == ["Follow 35%, failed"]
+  tab.click(css(".block.failed"))
+  expect tab.value("Who sells it") == "Follow" and tab.value("Share (optional)") == "35%"
+  tab.type("Share (optional)", "40")
+  tab.click("Save")
+  expect tab.texts(css(".uncovered")) == ["Uncovered: all below $50M; all above $150M."]
+}
