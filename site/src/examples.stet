@@ -1,6 +1,6 @@
 // Markets to start from. The companies are made up.
 import ./rules/checked { Checked }
-import ./rules/contracts { CompanyId, Contract, Share, Slice, Terms }
+import ./rules/contracts { CompanyId, Contract, Share, Slice, Step, Terms }
 import ./rules/market { Company, policyholders }
 import ./rules/money { million }
 import ./rules/scenario { Scenario }
@@ -8,6 +8,7 @@ import ./rules/scenario { Scenario }
 pub table Example | title: Str {
   valley          | "A river valley"
   tower           | "A tower of slices"
+  program         | "A percentage, then shared layers"
   basket          | "All eggs in one basket"
   empty           | "An empty market"
 }
@@ -20,6 +21,7 @@ fn Example.scenario(self) -> Scenario {
   match self {
     :valley => river_valley()
     :tower => tower()
+    :program => shared_layers()
     :basket => one_basket()
     :empty => blank()
   }
@@ -73,6 +75,23 @@ fn tower() -> Scenario {
   it
 }
 
+// The layers see only what the percentage leaves, and 5% of the lower one found no seller.
+fn shared_layers() -> Scenario {
+  var it = blank()
+  estuary = company(edit it, "Estuary Mutual", 150)
+  quay = company(edit it, "Quay Re", 250)
+  lighthouse = company(edit it, "Lighthouse Re", 160)
+  ferry = company(edit it, "Ferry Re", 60)
+  summit = company(edit it, "Summit Re", 180)
+  buy(edit it, policyholders, estuary, share(90), step: 1)
+  buy(edit it, estuary, quay, share(30), step: 1)
+  buy(edit it, estuary, lighthouse, slice(50, 150, percent: 60), step: 2)
+  buy(edit it, estuary, ferry, slice(50, 150, percent: 35), step: 2)
+  buy(edit it, estuary, lighthouse, slice(150, 400, percent: 40), step: 2)
+  buy(edit it, estuary, summit, slice(150, 400, percent: 60), step: 2)
+  it
+}
+
 // An insurer spreads its risk over three reinsurers, who have all gone to the same company.
 fn one_basket() -> Scenario {
   var it = blank()
@@ -106,12 +125,20 @@ fn company(edit scenario: Scenario, name: Str, capital: Int) -> CompanyId {
   id
 }
 
-fn buy(edit scenario: Scenario, buyer: CompanyId, seller: CompanyId, terms: Terms) {
-  scenario.contracts.push(Contract { id: scenario.contracts.size, buyer, seller, terms })
+fn buy(
+  edit scenario: Scenario,
+  buyer: CompanyId,
+  seller: CompanyId,
+  terms: Terms,
+  step: Step? = none,
+) {
+  scenario.contracts.push(Contract { id: scenario.contracts.size, buyer, seller, terms, step })
 }
 
 fn share(percent: Int, up_to: Int? = none) -> Terms {
   :share(Share { rate: percent * 100, limit: up_to.map(it => it * million) })
 }
 
-fn slice(from: Int, to: Int) -> Terms { :slice(Slice { from: from * million, to: to * million }) }
+fn slice(from: Int, to: Int, percent: Int? = none) -> Terms {
+  :slice(Slice { from: from * million, to: to * million, rate: percent.map(it => it * 100) })
+}

@@ -1,6 +1,7 @@
 import test_tabs { BrowserTab, css, open_tab }
 import ./reading {
-  add_company, begin_contract, choose_file, enter_flood, figures, resting, start_from, total_kept,
+  add_company, begin_contract, choose_file, enter_flood, figures, inspect, resting, start_from,
+  total_kept,
 }
 
 with test_tabs
@@ -16,6 +17,23 @@ test "a tower fills from the bottom" {
     "Policyholders $25,000,000.00",
     "Rooftop Re $0.00",
   ]
+}
+
+// Estuary gets $450M, and Quay's 30% leaves $315M for the layers.
+test "a percentage pays ahead of shared layers" {
+  tab = open_tab("/")
+  start_from(tab, "A percentage, then shared layers")
+  expect resting(tab) == [
+    "Quay Re $135,000,000.00",
+    "Lighthouse Re $126,000,000.00",
+    "Summit Re $99,000,000.00",
+    "Estuary Mutual $55,000,000.00",
+    "Policyholders $50,000,000.00",
+    "Ferry Re $35,000,000.00",
+  ]
+  inspect(tab, "Estuary Mutual")
+  expect tab.texts(css(".block"))
+    == ["Quay Re 30%", "Lighthouse Re 60%", "Ferry Re 35%", "Lighthouse Re 40%", "Summit Re 60%"]
 }
 
 test "three reinsurers turn out to be one" {
