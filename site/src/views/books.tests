@@ -94,6 +94,14 @@ test "the weak links are ranked one at a time, whoever is marked as failed" {
   expect rows(tab).has("Harbor Home | $400,000,000.00 | 1 | Nobody")
 }
 
+test "a weak link isn't relied on by those that this flood spares" {
+  tab = open_tab("/")
+  enter_flood(tab, "100m")
+  tab.click(role(:tab, "Weak links"))
+  expect rows(tab).has("Alpine Retro | $9,000,000.00 | 3 | Nobody")
+  expect rows(tab).has("Atlas Fund | $0.00 | 0 | Nobody")
+}
+
 // Every insurer has one contract, with the policyholders.
 fn store_insurers(tab: BrowserTab, count: Int) {
   scenario = Scenario {

@@ -9,15 +9,50 @@ test "a failure reveals who was relying on it, through several intermediaries" {
   tab = open_tab("/")
   tab.click("What if it can't pay?")
   expect tab.is_visible("Who was relying on it")
-  expect tab.texts(css(".dependents li > *")).chunks(3).map(it => it.join(" ")) == [
-    "Alpine Retro $130M directly",
-    "Northgate Re $62.5M through Alpine Retro, among other routes",
-    "Meridian Re $97.5M through Alpine Retro",
-    "Harbor Home $33.7M through Northgate Re → Alpine Retro, among other routes",
-    "Levee & County $52.1M through Northgate Re → Alpine Retro, among other routes",
-    "Riverside Mutual $74.3M through Meridian Re → Alpine Retro",
-    "Policyholders $160M through Riverside Mutual → Meridian Re → Alpine Retro, among other routes",
+
+  // Riverside is 160/210 of Meridian's amount, and Harbor is 70/130 of Northgate's.
+  expect lines(tab, "ul") == [
+    "Policyholders $160,000,000.00 through Riverside Mutual → Meridian Re → Alpine Retro, among other routes",
+    "Alpine Retro $130,000,000.00 directly",
+    "Meridian Re $97,500,000.00 through Alpine Retro",
+    "Riverside Mutual $74,285,714.29 through Meridian Re → Alpine Retro",
+    "Northgate Re $62,500,000.00 through Alpine Retro, among other routes",
+    "Levee & County $52,060,439.56 through Northgate Re → Alpine Retro, among other routes",
+    "Harbor Home $33,653,846.15 through Northgate Re → Alpine Retro, among other routes",
   ]
+  expect not tab.is_visible("Not in this flood")
+}
+
+fn lines(tab: BrowserTab, list: Str) -> List<Text> {
+  tab.texts(css(".dependents {list} li > *")).chunks(3).map(it => it.join(" "))
+}
+
+test "ties go by name, and those that the flood spares are listed beneath" {
+  tab = open_tab("/")
+  enter_flood(tab, "100m")
+  inspect(tab, "Alpine Retro")
+  expect lines(tab, "h3 + ul") == [
+    "Levee & County $9,000,000.00 through Northgate Re, among other routes",
+    "Northgate Re $9,000,000.00 directly",
+    "Policyholders $9,000,000.00 through Levee & County → Northgate Re, among other routes",
+  ]
+  expect tab.is_visible("Not in this flood")
+  expect tab.texts(css(".dependents h4 + ul .name"))
+    == ["Harbor Home", "Meridian Re", "Riverside Mutual"]
+  expect lines(tab, "h4 + ul")[0] == "Harbor Home $0.00 through Northgate Re"
+}
+
+test "a name's place in a tie doesn't depend on its case" {
+  tab = open_tab("/")
+  tab.store(
+    :unsent,
+    "scenario",
+    json.encode(examples.river_valley()).replace("Northgate", "eFlood"),
+  )
+  enter_flood(tab, "100m")
+  inspect(tab, "Alpine Retro")
+  expect tab.texts(css(".dependents .name"))[..3]
+    == ["eFlood Re", "Levee & County", "Policyholders"]
 }
 
 test "failing a company from the table reveals who was relying on it too" {
@@ -25,7 +60,7 @@ test "failing a company from the table reveals who was relying on it too" {
   tab.click("Meridian Re has failed")
   expect tab.texts(css("#inspector")) == ["Meridian Re"]
   expect tab.texts(css(".dependents .name"))
-    == ["Levee & County", "Riverside Mutual", "Policyholders"]
+    == ["Policyholders", "Riverside Mutual", "Levee & County"]
   expect tab.is_focused("Meridian Re has failed")
 }
 
@@ -41,7 +76,7 @@ test "a route follows its arrows, in whichever direction its names are written" 
   tab.click("What if it can't pay?")
 
   // Riverside's route goes through Meridian, and then Alpine.
-  route = ".dependents li:nth-child(6) small"
+  route = ".dependents li:nth-child(4) small"
   expect tab.texts(css(route)) == ["through {meridian} → {alpine}"]
   expect tab.bounding_box(css("{route} > :first-child")).x
     < tab.bounding_box(css("{route} > :last-child")).x
@@ -62,8 +97,8 @@ test "a company that a small flood doesn't reach is still relied on" {
   tab = open_tab("/")
   enter_flood(tab, "1m")
   inspect(tab, "Meridian Re")
-  expect tab.texts(css(".dependents li > span"))
-    == ["Levee & County", "$0", "Riverside Mutual", "$0", "Policyholders", "$0"]
+  expect tab.texts(css(".dependents h4 + ul li > span"))
+    == ["Levee & County", "$0.00", "Policyholders", "$0.00", "Riverside Mutual", "$0.00"]
 }
 
 test "reliance on a failed company still shows after its intermediary fails too" {
@@ -71,7 +106,7 @@ test "reliance on a failed company still shows after its intermediary fails too"
   tab.click("What if it can't pay?")
   tab.click("Let it fail")
   inspect(tab, "Atlas Fund")
-  expect tab.has_text(css(".dependents"), "$74.3M")
+  expect tab.has_text(css(".dependents"), "$74,285,714.29")
 }
 
 fn path(tab: BrowserTab, contract: Int, part: Str) -> Text? {

@@ -27,7 +27,7 @@ fn trial_of(company: Company) -> Trial {
     id: company.id,
     name: company.name,
     unpaid: without.unpaid_by(company.id),
-    dependents: reliance.dependents.size,
+    dependents: reliance.dependents.count(it => it.amount > 0),
     victims: victims.map(it => it.name).join(", "),
   }
 }
