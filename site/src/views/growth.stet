@@ -12,13 +12,12 @@ const height = 70.0
 live largest = model.scenario.scale
 live failed = model.scenario.failed
 live curves = sweep(model.market, @largest, @failed)
-live ceiling = max(@curves.map(it => it.peak()).max() else 0, 1)
 
 pub view Growth() {
   <h2>"As the flood grows"</h2>
   <p class="muted axes">
     "What each would keep from floods of $0 to {money.rounded(@largest)}. "
-    "Every chart is {money.rounded(@ceiling)} tall."
+    "Each chart has its own height, which is written above it."
   </p>
   <div class="charts">
     for curve in @curves key curve.company.id { <Chart curve={curve}/> }
@@ -34,26 +33,39 @@ pub view Growth() {
 view Chart(curve: Curve) {
   live company = curve.company
   live now = across(model.scenario.flood)
+  live kept = model.outcome.kept(@company.id)
+
+  // Odd cents can put this flood above all the sampled ones.
+  live ceiling = max(ceiling_of(curve), @kept)
 
   <figure data-chart={@company.id}>
-    <CompanyLink id={@company.id}/>
+    <header>
+      <CompanyLink id={@company.id}/>
+      <small class="ceiling muted">"{money.rounded(@ceiling)} tall"</small>
+    </header>
     <svg
       viewBox="0 0 {width} {height}"
       role="img"
       aria-label="{@company.name} keeps up to {money.rounded(curve.peak())}"
     >
       if curve.samples.any(it => it.fell_back > 0) {
-        <polygon class="returned" points={area(curve, it => it.kept)}/>
+        <polygon class="returned" points={area(curve, @ceiling, it => it.kept)}/>
       }
-      <polygon class="kept" points={area(curve, it => it.kept - it.fell_back)}/>
+      <polygon class="kept" points={area(curve, @ceiling, it => it.kept - it.fell_back)}/>
       if @company.capital is some(capital) and capital <= @ceiling {
-        <line class="level" x2={width} y1={up(capital)} y2={up(capital)}/>
+        <line class="level" x2={width} y1={up(capital, @ceiling)} y2={up(capital, @ceiling)}/>
       }
       <line class="now" x1={@now} x2={@now} y2={height}/>
-      <circle cx={@now} cy={up(model.outcome.kept(@company.id))} r="3"/>
+      <circle cx={@now} cy={up(@kept, @ceiling)} r="3"/>
     </svg>
     <figcaption class.danger={curve.breaking_flood is not none}>{caption(curve)}</figcaption>
   </figure>
+}
+
+// A chart makes room for its company's capital, unless that would leave it less than half full.
+fn ceiling_of(curve: Curve) -> Int {
+  peak = curve.peak()
+  if curve.company.capital is some(capital) and peak < capital <= 2 * peak { capital } else { peak }
 }
 
 fn caption(curve: Curve) -> Text {
@@ -67,9 +79,9 @@ fn caption(curve: Curve) -> Text {
 
 fn across(flood: Int) -> F64 { width * F64(flood) / F64(@largest) }
 
-fn up(cents: Int) -> F64 { height - height * F64(cents) / F64(@ceiling) }
+fn up(cents: Int, ceiling: Int) -> F64 { height - height * F64(cents) / F64(max(ceiling, 1)) }
 
-fn area(curve: Curve, amount: fn(Sample) -> Int) -> Text {
-  top = curve.samples.map(it => pair(across(it.flood), up(amount(it))))
+fn area(curve: Curve, ceiling: Int, amount: fn(Sample) -> Int) -> Text {
+  top = curve.samples.map(it => pair(across(it.flood), up(amount(it), ceiling)))
   "{top.join(" ")} {pair(width, height)}"
 }

@@ -1,11 +1,14 @@
 import test_tabs { BrowserTab, css, open_tab }
-import ./reading { enter_flood, start_from }
+import ../rules/fixtures { slice }
+import ./reading { Purchase, enter_flood, start_from, store_program }
 
 with test_tabs
 
 test "each chart says where its company's capital runs out" {
   tab = open_tab("/")
-  expect tab.has_text(css(".axes"), "floods of $0 to $1B. Every chart is $260M tall.")
+  expect tab.has_text(css(".axes"), "floods of $0 to $1B.")
+  expect tab.texts(css(".ceiling"))
+    == [100, 220, 80, 100, 150, 110, 120, 260].map(it => "${it}M tall")
   expect tab.texts(css("figcaption")) == [
     "Keeps up to $100M",
     "Capital gone by a flood of $680M",
@@ -34,4 +37,23 @@ test "a chart draws what's kept, what fell back, the capital and this flood" {
   expect on_first_chart(tab, "circle", "cx") == "50"
   expect on_first_chart(tab, "circle", "cy") == "52.5"
   expect tab.texts(css("[data-chart='2'] figcaption")) == ["Failed, so it keeps nothing"]
+}
+
+test "a small burden fills its chart, however large its company's capital" {
+  tab = open_tab("/")
+  enter_flood(tab, "500")
+  expect tab.texts(css(".ceiling"))[..5]
+    == ["$100 tall", "$400 tall", "$120 tall", "$200 tall", "$0 tall"]
+  expect on_first_chart(tab, ".kept", "points").ends_with("200.0,0.0 200.0,70.0")
+  expect tab.count(css(".level")) == 0
+  expect tab.attribute(css("[data-chart='4'] circle"), "cy") == "70"
+}
+
+test "an odd cent that no sampled flood leaves is still on its chart" {
+  tab = open_tab("/")
+  halves = ["A", "B"].map(seller => Purchase { seller, terms: slice(0, 1000, rate: 5000) })
+  store_program(tab, 1000, halves)
+  enter_flood(tab, "5.01")
+  expect tab.texts(css("[data-chart='1'] .ceiling")) == ["$0.01 tall"]
+  expect on_first_chart(tab, "circle", "cy") == "0"
 }
