@@ -1,6 +1,6 @@
-import test_tabs { css, open_tab }
+import test_tabs { BrowserTab, css, open_blank_tab, open_tab, wait }
 import ../rules/money { million }
-import ./reading { enter_flood, shared_layer, store_program }
+import ./reading { enter_flood, shared_layer, start_from, store_program }
 
 with test_tabs
 
@@ -50,4 +50,48 @@ test "a band gives its share of a slice, and the slice too if there's room" {
   store_program(tab, 500 * million, shared_layer)
   expect tab.texts(css("[data-company='1'] .passed text"))
     == ["60% of slice", "$50M–150M", "$60M", "35% of slice", "$35M"]
+}
+
+fn open_phone(width: Int, height: Int) -> BrowserTab {
+  tab = open_blank_tab()
+  tab.resize(width, height)
+  tab.add_touch_screen()
+  tab.visit("/")
+  tab
+}
+
+// Whether a company's label is inside the frame, once the picture has come to rest.
+fn is_in_frame(tab: BrowserTab, name: Str) -> Bool {
+  wait(1s)
+  (frame, tank) = (tab.bounding_box(css(".picture")), tab.bounding_box("Inspect {name}"))
+  frame.x <= tank.x <= frame.x + frame.width - tank.width
+    and frame.y <= tank.y <= frame.y + frame.height - 44.0
+}
+
+test "a phone opens the diagram at full size, and can still show all of it" {
+  (width, height) = each((360, 740), (844, 390))
+  tab = open_phone(width, height)
+  expect is_in_frame(tab, "Policyholders") and not is_in_frame(tab, "Atlas Fund")
+  expect (tab.bounding_box("Inspect Policyholders").width - tank_width).abs() < 2.0
+  tab.click("Show all")
+  expect is_in_frame(tab, "Policyholders") and is_in_frame(tab, "Atlas Fund")
+}
+
+test "a finger or the Tab key moves along the diagram, and a new market starts over" {
+  tab = open_phone(360, 740)
+  if each(true, false) {
+    for _ in 0..4 {
+      tab.finger_down(css(".picture"), 280.0, 100.0)
+      for x in [250.0, 20.0] { tab.finger_move(css(".picture"), x, 100.0) }
+      tab.finger_up()
+    }
+  } else {
+    tab.press_in("Inspect Alpine Retro", "tab")
+  }
+
+  expect is_in_frame(tab, "Atlas Fund") and tab.count(css("form, #inspector")) == 0
+  enter_flood(tab, "600m")
+  expect is_in_frame(tab, "Atlas Fund")
+  start_from(tab, "An empty market")
+  expect is_in_frame(tab, "Policyholders")
 }
