@@ -2,6 +2,8 @@
 import json { Json }
 import ./money { Cents, Rate, whole }
 
+part contracts_proofs
+
 pub type CompanyId = Int
 
 pub const last_step = 9
@@ -96,6 +98,12 @@ fn find_excess(step: Step, contracts: [Contract]) -> Excess? {
   }
 
   // Cover only rises where a contract starts.
+  prove every cent: Cents {
+    if cover_over(cent, step, contracts) > 10_000 { has_excess_by(cent, step, contracts) }
+  } by {
+    excess_begins_at_a_start(cent, step, contracts)
+  }
+
   first = try contracts
     .filter(it => step_of(it) == step and total_rate(start_of(it), step, contracts) > whole)
     .min_by(start_of)
@@ -141,6 +149,7 @@ pub fn Cover.losses_by_step(self, loss: Cents) -> List<Cents> {
   var losses: List<Cents> = [loss]
   for step in 1..=last_step {
     left = losses[step - 1]
+    proof no_step_owes_more_than_goes_in(step, left, @contracts)
     losses.push(
       left - @contracts.sum(it => if step_of(it) == step { it.terms.owed(left) } else { 0 })
     )
@@ -158,6 +167,7 @@ pub fn Cover.owed(self, loss: Cents) -> List<Cents> {
   claim result.sum() <= loss
 
   losses = @losses_by_step(loss)
+  proof a_step_sees_what_is_not_yet_owed(last_step + 1, loss, @contracts)
   @contracts.map(it => it.terms.owed(losses[step_of(it) - 1]))
 }
 
