@@ -3,6 +3,7 @@ import json { Json }
 import ./money { Cents, Rate, whole }
 
 part contracts_proofs
+part old_cover_proofs
 
 pub type CompanyId = Int
 

@@ -1,0 +1,74 @@
+part of contracts
+
+// Cover that was saved before there were shares and steps is still accepted, and owes the same.
+pub proof fn old_cover_is_unchanged(cover: [Contract], loss: Cents) {
+  require has_no_new_terms(cover) and was_accepted(cover)
+  claim covers_once(cover)
+  claim every contract in cover {
+    promised(contract, loss, cover) == was_promised(contract.terms, loss, cover)
+  }
+
+  prove every step: Step {
+    every cent: Cents { cover_over(cent, step, cover) <= 10_000 }
+  } by {
+    old_cover_fits(cent, step, cover)
+  }
+
+  prove due_in(1, loss, cover) == cover.sum(it => in_slice(it.terms, loss))
+  prove going_into(2, loss, cover) == loss - cover.sum(it => in_slice(it.terms, loss))
+}
+
+spec fn has_no_new_terms(cover: [Contract]) -> Bool {
+  every contract in cover {
+    contract.step is none
+      and if contract.terms is :slice(slice) { slice.rate is none } else { true }
+  }
+}
+
+// Slices couldn't overlap, and percentages came to 100% at most.
+spec fn was_accepted(cover: [Contract]) -> Bool {
+  are_apart(cover)
+    and cover.sum(it => if it.terms is :share(share) { share.rate } else { 0 }) <= 10_000
+}
+
+spec fn are_apart(cover: [Contract]) -> Bool {
+  every later in 0..cover.size {
+    every earlier in 0..later {
+      if cover[earlier].terms is :slice(one) and cover[later].terms is :slice(other) {
+        one.to <= other.from or other.to <= one.from
+      }
+    }
+  }
+}
+
+// Slices paid first, and percentages applied to what they left.
+spec fn was_promised(terms: Terms, loss: Int, cover: [Contract]) -> Int {
+  :share(share) = terms else return in_slice(terms, loss)
+  part = (loss - cover.sum(it => in_slice(it.terms, loss))) * share.rate / 10_000
+  if share.limit is some(limit) and part > limit { limit } else { part }
+}
+
+spec fn in_slice(terms: Terms, loss: Int) -> Int {
+  if terms is :slice(slice) { min(max(loss - slice.from, 0), slice.to - slice.from) } else { 0 }
+}
+
+proof fn old_cover_fits(cent: Cents, step: Step, cover: [Contract]) {
+  require has_no_new_terms(cover) and was_accepted(cover)
+  claim cover_over(cent, step, cover) <= 10_000
+
+  if step == 1 { one_slice_at_most(cent, cover) }
+}
+
+proof fn one_slice_at_most(cent: Cents, cover: [Contract]) {
+  require has_no_new_terms(cover) and are_apart(cover)
+  claim cover_over(cent, 1, cover) <= 10_000
+
+  if cover.last() is some(last) {
+    earlier = cover[..cover.size - 1]
+    one_slice_at_most(cent, earlier)
+    if step_of(last) == 1 and rate_over(cent, last.terms) > 0 {
+      prove every other in earlier { step_of(other) != 1 or rate_over(cent, other.terms) == 0 }
+      prove cover_over(cent, 1, earlier) == 0
+    }
+  }
+}
