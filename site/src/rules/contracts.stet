@@ -149,14 +149,22 @@ pub fn Cover.losses_by_step(self, loss: Cents) -> List<Cents> {
 
   var losses: List<Cents> = [loss]
   for step in 1..=last_step {
+    invariant losses.size == step
+    invariant every at, seen in losses { seen == going_into(at + 1, loss, @contracts) }
+
     left = losses[step - 1]
-    proof no_step_owes_more_than_goes_in(step, left, @contracts)
-    losses.push(
-      left - @contracts.sum(it => if step_of(it) == step { it.terms.owed(left) } else { 0 })
-    )
+    losses.push(left - @owed_in(step, left))
   }
 
   losses
+}
+
+fn Cover.owed_in(self, step: Step, loss: Cents) -> Cents {
+  claim result == due_in(step, loss, @contracts) and result <= loss
+  claim never panics
+
+  proof no_step_owes_more_than_goes_in(step, loss, @contracts)
+  @contracts.sum(it => if step_of(it) == step { it.terms.owed(loss) } else { 0 })
 }
 
 // What each contract owes, when this much reaches its buyer.

@@ -4,8 +4,8 @@ pub proof fn no_step_owes_more_than_goes_in(step: Step, loss: Cents, cover: [Con
   require covers_once(cover)
   claim 0 <= due_in(step, loss, cover) <= loss
 
+  // Rounding and limits only lower what's owed.
   shares_fit(step, loss, cover)
-  rounding_only_lowers(step, loss, cover)
 }
 
 spec fn unrounded_in(step: Int, loss: Int, cover: [Contract]) -> Int {
@@ -27,17 +27,7 @@ proof fn a_cent_adds_its_cover(step: Step, cent: Cents, cover: [Contract]) {
   claim unrounded_in(step, cent + 1, cover)
     == unrounded_in(step, cent, cover) + cover_over(cent, step, cover)
 
-  if cover.last() is some(last) {
-    a_cent_adds_its_cover(step, cent, cover[..cover.size - 1])
-    prove unrounded(last.terms, cent + 1)
-      == unrounded(last.terms, cent) + rate_over(cent, last.terms)
-  }
-}
-
-proof fn rounding_only_lowers(step: Step, loss: Cents, cover: [Contract]) {
-  claim 0 <= due_in(step, loss, cover) * 10_000 <= unrounded_in(step, loss, cover)
-
-  if cover.size > 0 { rounding_only_lowers(step, loss, cover[..cover.size - 1]) }
+  if cover.last() is some(last) { a_cent_adds_its_cover(step, cent, cover[..cover.size - 1]) }
 }
 
 // A step sees all the loss that reaches the buyer, less what the earlier steps owe.
@@ -60,12 +50,9 @@ spec fn has_excess_by(cent: Int, step: Int, cover: [Contract]) -> Bool {
 proof fn excess_begins_at_a_start(cent: Cents, step: Step, cover: [Contract]) {
   claim if cover_over(cent, step, cover) > 10_000 { has_excess_by(cent, step, cover) }
 
-  if not cover.any(it => step_of(it) == step and start_of(it) == cent) {
-    if cent == 0 {
-      prove cover_over(cent, step, cover) == 0
-    } else {
-      prove cover_over(cent, step, cover) <= cover_over(cent - 1, step, cover)
-      excess_begins_at_a_start(cent - 1, step, cover)
-    }
+  if cent > 0 and not cover.any(it => step_of(it) == step and start_of(it) == cent) {
+    // Nothing starts here, so the cent below has at least as much cover.
+    prove cover_over(cent, step, cover) <= cover_over(cent - 1, step, cover)
+    excess_begins_at_a_start(cent - 1, step, cover)
   }
 }

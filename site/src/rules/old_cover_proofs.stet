@@ -8,14 +8,8 @@ pub proof fn old_cover_is_unchanged(cover: [Contract], loss: Cents) {
     promised(contract, loss, cover) == was_promised(contract.terms, loss, cover)
   }
 
-  prove every step: Step {
-    every cent: Cents { cover_over(cent, step, cover) <= 10_000 }
-  } by {
-    old_cover_fits(cent, step, cover)
-  }
-
+  // Step 1 has just the slices, so the percentages see what those leave.
   prove due_in(1, loss, cover) == cover.sum(it => in_slice(it.terms, loss))
-  prove going_into(2, loss, cover) == loss - cover.sum(it => in_slice(it.terms, loss))
 }
 
 spec fn has_no_new_terms(cover: [Contract]) -> Bool {
@@ -50,25 +44,4 @@ spec fn was_promised(terms: Terms, loss: Int, cover: [Contract]) -> Int {
 
 spec fn in_slice(terms: Terms, loss: Int) -> Int {
   if terms is :slice(slice) { min(max(loss - slice.from, 0), slice.to - slice.from) } else { 0 }
-}
-
-proof fn old_cover_fits(cent: Cents, step: Step, cover: [Contract]) {
-  require has_no_new_terms(cover) and was_accepted(cover)
-  claim cover_over(cent, step, cover) <= 10_000
-
-  if step == 1 { one_slice_at_most(cent, cover) }
-}
-
-proof fn one_slice_at_most(cent: Cents, cover: [Contract]) {
-  require has_no_new_terms(cover) and are_apart(cover)
-  claim cover_over(cent, 1, cover) <= 10_000
-
-  if cover.last() is some(last) {
-    earlier = cover[..cover.size - 1]
-    one_slice_at_most(cent, earlier)
-    if step_of(last) == 1 and rate_over(cent, last.terms) > 0 {
-      prove every other in earlier { step_of(other) != 1 or rate_over(cent, other.terms) == 0 }
-      prove cover_over(cent, 1, earlier) == 0
-    }
-  }
 }

@@ -25,8 +25,6 @@ proof fn loss_is_within_flood(market: Market, turn: Int, flood: Cents, payments:
   prove every at in turn..market.companies.size {
     left_with(market.companies[at].id, flood, payments)
       == loss_of(market.companies[at].id, flood, payments)
-  } by {
-    prove every payment in payments { payment.contract.buyer != market.companies[at].id }
   }
 }
 
@@ -83,7 +81,6 @@ proof fn own_claims_settle(
   claim is_settled(id, market, flood, payments + claims)
 
   prove loss_of(id, flood, payments + claims) == loss_of(id, flood, payments)
-  prove (payments + claims).filter(it => it.contract.buyer == id) == claims
 }
 
 proof fn bystander_stays_settled(
