@@ -1,8 +1,7 @@
 .axes { margin-top: -0.6rem; }
 .charts { display: grid; grid-template-columns: repeat(auto-fill, minmax(min(13rem, 45%), 1fr)); gap: 1.1rem 1.25rem; }
 figure { display: flex; flex-direction: column; align-items: start; gap: 0.3rem; margin: 0; }
-header { display: flex; align-items: baseline; justify-content: space-between; gap: 0.4rem; width: 100%; }
-.ceiling { flex: none; font-size: 0.75rem; }
+.ceiling { margin: -0.3rem 0 -0.2rem; font-size: 0.75rem; }
 figcaption { margin: 0; font-size: 0.8rem; color: var(--muted-foreground); }
 figcaption.danger { color: var(--destructive); }
 

@@ -39,10 +39,8 @@ view Chart(curve: Curve) {
   live ceiling = max(ceiling_of(curve), @kept)
 
   <figure data-chart={@company.id}>
-    <header>
-      <CompanyLink id={@company.id}/>
-      <small class="ceiling muted">"{money.rounded(@ceiling)} tall"</small>
-    </header>
+    <CompanyLink id={@company.id}/>
+    <small class="ceiling muted">"{money.rounded(@ceiling)} tall"</small>
     <svg
       viewBox="0 0 {width} {height}"
       role="img"

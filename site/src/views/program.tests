@@ -172,3 +172,18 @@ test "a block marks a failed seller, and opens its contract" {
   tab.click("Save")
   expect tab.texts(css(".uncovered")) == ["Uncovered: all below $50M; all above $150M."]
 }
+
+test "a program with long names, a sliver and the largest amounts fits a phone" {
+  tab = open_program(1_000_000, [
+    Purchase {
+      seller: "Hochwasserrückversicherungsaktiengesellschaftsverband",
+      terms: slice(1, money.max_cents - 1, rate: 9999),
+    },
+    Purchase { seller: "Sliver", terms: share(1, limit: 0), step: 1 },
+  ])
+  tab.resize(360, 740)
+  tab.click("Sliver: 0.01% of the loss, up to $0")
+  expect tab.value("Percentage") == "0.01%"
+  tab.click("Cancel")
+  expect not tab.overflows_horizontally(css("html"))
+}
