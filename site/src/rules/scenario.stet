@@ -113,6 +113,32 @@ pub fn Scenario.swap_steps(edit self, buyer: CompanyId, one: Step, other: Step) 
   }
 }
 
+// Returns how many contracts changed hands. It's for `Checked.of` to refuse any circle that they
+// make.
+pub fn Scenario.hand_over(edit self, seller: Company, successor: CompanyId) -> Int {
+  spec sold = (old @contracts).count(it => it.seller == seller.id)
+  claim succeeds == ((old @companies).has(seller) and sold > 0)
+  claim if succeeds { result == sold } else { self == old self }
+
+  // Nothing changes but who sells those contracts.
+  claim self == Scenario { ..old self, contracts: @contracts }
+  claim @contracts.size == (old @contracts).size
+  claim if succeeds {
+    every at, was in old @contracts {
+      @contracts[at]
+        == if was.seller == seller.id { Contract { ..was, seller: successor } } else { was }
+    }
+  }
+
+  count = @contracts.count(it => it.seller == seller.id)
+  if count == 0 or not @companies.has(seller) { fail Refusal.outdated }
+  for edit contract in @contracts {
+    if contract.seller == seller.id { contract.seller = successor }
+  }
+
+  count
+}
+
 // `after` has the item, and all that `before` had apart from the one that it replaces.
 pub spec fn has_put<T: Equal + Copy>(after: [T], before: [T], item: T, replacing: T?) -> Bool {
   match replacing {
