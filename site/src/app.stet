@@ -15,6 +15,7 @@ import ./views/failures { Failures }
 import ./views/flood { FloodControl }
 import ./views/growth { Growth }
 import ./views/guide { Guide }
+import ./views/handover_form { HandoverForm }
 import ./views/inspector { Inspector }
 import ./views/program { Program }
 import ./views/prompt { Prompt }
@@ -122,6 +123,7 @@ view OpenForm() {
     some(:contract(start, original)) => {
       <ContractForm key={original?.id} start={start} original={original}/>
     }
+    some(:handover(seller)) => <HandoverForm key={seller.id} seller={seller}/>
     none => {}
   }
 }

@@ -4,7 +4,10 @@ import ./rules/contracts { Contract }
 import ./rules/draft { ContractDraft }
 import ./rules/market { Company }
 
-pub type Form = company(Company?) | contract(start: ContractDraft, original: Contract?)
+pub type Form =
+  | company(Company?)
+  | contract(start: ContractDraft, original: Contract?)
+  | handover(Company)
 
 pub var form: Form? = none
 
@@ -20,5 +23,7 @@ pub fn change_contract(contract: Contract) {
   (buyer, seller) = (model.market.name(contract.buyer), model.market.name(contract.seller))
   @form = :contract(ContractDraft.of(contract, buyer, seller), contract)
 }
+
+pub fn hand_over(seller: Company) { @form = :handover(seller) }
 
 pub fn close() { @form = none }

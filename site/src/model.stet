@@ -1,5 +1,6 @@
 // The scenario that's open, all that follows from it, and the ways to change it.
 import json
+import locale
 import storage
 import extra/undo { History }
 import ./examples
@@ -48,6 +49,13 @@ pub live expected = settle(@market, @scenario.flood, [])
 
 pub fn has_failed(id: CompanyId) -> Bool { @scenario.failed.has(id) }
 
+// Those who could be asked to take over a company's book, in order of name.
+pub fn successors_to(id: CompanyId) -> List<Company> {
+  var others = @insurers.filter(it => it.id != id)
+  locale.sort_by(edit others, it => it.name)
+  others
+}
+
 // What `put_contract` would lead to.
 pub fn forecast_with(contract: Contract, replacing: Contract?) -> Forecast {
   var trial = copy @scenario
@@ -88,6 +96,13 @@ pub fn remove_contract(contract: Contract) { propose(it => it.remove_contract(co
 
 pub fn swap_steps(buyer: CompanyId, one: Step, other: Step) {
   propose(it => it.swap_steps(buyer, one, other))
+}
+
+// Returns how many contracts changed hands.
+pub fn hand_over(seller: Company, successor: CompanyId) -> Int {
+  var count = 0
+  propose(it => count = it.hand_over(seller, successor))
+  count
 }
 
 pub fn replace_scenario(next: Checked) { change(it => it = next) }

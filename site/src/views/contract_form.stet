@@ -71,7 +71,7 @@ pub view ContractForm(start: ContractDraft, original: Contract?) {
   </AlertDialog>
 }
 
-view Party(label: Str, among: [Company], edit chosen: Text) {
+pub view Party(label: Str, among: [Company], edit chosen: Text) {
   // Another tab may have removed or renamed her choice.
   live shown = among.first_where(it => it.name == @chosen)?.name else ""
 

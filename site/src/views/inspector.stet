@@ -66,6 +66,14 @@ pub view Inspector(company: Company) {
     if company.id != policyholders {
       <button on.click={editing.add_contract(seller: company.name)}>"Sell cover"</button>
     }
+    if model.market.contracts.any(it => it.seller == company.id) {
+      <button
+        disabled={model.successors_to(company.id).is_empty()}
+        on.click={editing.hand_over(company)}
+      >
+        "Hand over its book"
+      </button>
+    }
   </div>
 }
 
