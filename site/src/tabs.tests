@@ -112,3 +112,48 @@ test "a mark is changed only in the market that she was shown" {
   expect is_refused == (elsewhere != :new_flood)
   if is_refused { expect tab.stored(:unsent, "scenario") == theirs }
 }
+
+test "a handover moves only the book that she was shown, and keeps another tab's work" {
+  tab = open_tab("/")
+  inspect(tab, "Harbor Home")
+  tab.click("Hand over its book")
+  tab.type("Who takes over", "Meridian Re")
+  (elsewhere, is_heard) = (each(Elsewhere.all), each(true, false))
+  tab.store(:unsent, "scenario", elsewhere.saved(), is_heard: is_heard)
+  tab.click("Hand over")
+
+  is_harbor_gone = elsewhere is :harbor_removed | :harbor_replaced | :new_market
+  is_refused = is_harbor_gone or (not is_heard and elsewhere != :new_flood)
+  expect tab.count(css("form [role=alert]")) == if is_refused { 1 } else { 0 }
+  theirs = elsewhere.saved()
+  expect tab.stored(:unsent, "scenario")
+    == if is_refused { theirs } else { theirs.replace(`"seller":3`, `"seller":4`) }
+}
+
+test "two tabs can't both hand over the same book" {
+  (first, second) = (open_tab("/"), open_tab("/"))
+  for (tab, successor) in [(first, "Meridian Re"), (second, "Atlas Fund")] {
+    inspect(tab, "Northgate Re")
+    tab.click("Hand over its book")
+    tab.type("Who takes over", successor)
+  }
+
+  first.click("Hand over")
+  saved = first.stored(:unsent, "scenario")
+  second.click("Hand over")
+  expect second.texts(css("form .alert"))
+    == ["This has been changed in another tab. Cancel, and open it again."]
+  expect second.stored(:unsent, "scenario") == saved
+}
+
+test "a book doesn't go to a company that has taken the place of her choice" {
+  tab = open_tab("/")
+  inspect(tab, "Riverside Mutual")
+  tab.click("Hand over its book")
+  tab.type("Who takes over", "Harbor Home")
+  theirs = Elsewhere.harbor_replaced.saved()
+  tab.store(:unsent, "scenario", theirs, is_heard: each(true, false))
+  tab.click("Hand over")
+  expect tab.value("Who takes over") == "" and tab.count(css("form [role=alert]")) == 1
+  expect tab.stored(:unsent, "scenario") == theirs
+}
