@@ -67,3 +67,6 @@ button.terms {
 .swatch.returned { background: var(--breach); }
 
 form footer .remove { margin-inline-end: auto; color: var(--destructive); }
+
+/* These can hold a company's name, which may be one long word. */
+.handover, .toasts { overflow-wrap: anywhere; }

@@ -32,7 +32,7 @@ pub view HandoverForm(seller: Company) {
   }
 
   <AlertDialog aria-label={@title} on.close={editing.close()}>
-    <form on.submit={hand_over()} on.change={@problem = none}>
+    <form class="handover" on.submit={hand_over()} on.change={@problem = none}>
       <h2>{@title}</h2>
       <Party label="Who takes over" among={@successors} chosen={edit @chosen}/>
       <small class="muted">

@@ -171,3 +171,19 @@ test "a handover to nobody, or one that would make a circle, is refused and can 
   tab.click("Hand over")
   expect figures(tab) == ["$230,000,000.00", "$0.00", "$230,000,000.00"]
 }
+
+test "a long name fits the form and the message on a phone" {
+  tab = open_tab("/")
+  tab.resize(360, 740)
+  long = "Hochwasserrückversicherungsaktiengesellschaftsverband"
+  tab.store(:unsent, "scenario", json.encode(examples.river_valley()).replace("Atlas Fund", long))
+  tab.press_in("Inspect {long}", "enter")
+  tab.click("Hand over its book")
+  expect not tab.overflows_horizontally(css("dialog"))
+  tab.click("Cancel")
+  tab.press_in("Inspect Alpine Retro", "enter")
+  tab.click("Hand over its book")
+  tab.type("Who takes over", long)
+  tab.click("Hand over")
+  expect tab.has_text(css(".toasts"), long) and not tab.overflows_horizontally(css(".toasts *"))
+}
