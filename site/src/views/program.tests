@@ -1,4 +1,4 @@
-import test_tabs { BrowserTab, css, open_tab }
+import test_tabs { BoundingBox, BrowserTab, css, open_tab }
 import ../rules/fixtures { share, slice }
 import ../rules/money { million }
 import ./reading { Purchase, choose_file, figures, inspect, shared_layer, store_program }
@@ -171,6 +171,65 @@ test "a block marks a failed seller, and opens its contract" {
   tab.type("Share (optional)", "40")
   tab.click("Save")
   expect tab.texts(css(".uncovered")) == ["Uncovered: all below $50M; all above $150M."]
+}
+
+// Six sellers share the lowest layer, whose top is `millions`, and the third of them has failed.
+fn open_crowded_layer(millions: Int) -> BrowserTab {
+  sharers = [
+    ("Lead Re", 3000), ("Alpen Rück", 2000), ("Syndicate 2003", 1500), ("Bermuda Cat", 1500),
+    ("Pacific Re", 1250), ("Nordic Re", 750),
+  ].map(((seller, rate)) => Purchase {
+    seller,
+    terms: slice(25 * million, millions * million, rate: rate),
+  })
+
+  tab = open_program(
+    500,
+    sharers + [
+      Purchase { seller: "Middle", terms: slice(millions * million, 200 * million) },
+      Purchase { seller: "Top", terms: slice(200 * million, 600 * million) },
+    ],
+  )
+  tab.resize(1280, 900)
+  tab.click("Syndicate 2003 has failed")
+  inspect(tab, "Cedant")
+  tab
+}
+
+fn is_within(inner: BoundingBox, outer: BoundingBox) -> Bool {
+  outer.x - 0.5 <= inner.x
+    and inner.x + inner.width <= outer.x + outer.width + 0.5
+    and outer.y - 0.5 <= inner.y
+    and inner.y + inner.height <= outer.y + outer.height + 0.5
+}
+
+test "six sellers in a low layer each show a name, apart from its neighbors" {
+  tab = open_crowded_layer(75)
+  expect tab.texts(css(".block b"))[..6]
+    == ["Lead Re", "Alpen Rück", "Syndicate 2003", "Bermuda Cat", "Pacific Re", "Nordic Re"]
+  labels = tab.bounding_boxes(css(".block > span"))
+  names = tab.bounding_boxes(css(".block b"))
+  shares = tab.bounding_boxes(css(".block small"))
+  for at in 0..6 {
+    expect is_within(names[at], labels[at]) and names[at].width >= 20.0
+
+    // A label hides what's outside it, so a share shows whole or not at all.
+    is_hidden = shares[at].y >= labels[at].y + labels[at].height - 0.5
+    expect is_hidden or is_within(shares[at], labels[at])
+    if at > 0 {
+      expect labels[at].x - (labels[at - 1].x + labels[at - 1].width) >= 5.0
+    }
+  }
+
+  expect is_within(shares[0], labels[0]) and not is_within(shares[5], labels[5])
+}
+
+test "a name that runs up a narrow block doesn't give way to its share either" {
+  tab = open_crowded_layer(190)
+  label = tab.bounding_boxes(css(".block > span"))[5]
+  name = tab.bounding_boxes(css(".block b"))[5]
+  expect name.height > 35.0 and name.width < 20.0 and is_within(name, label)
+  expect not is_within(tab.bounding_boxes(css(".block small"))[5], label)
 }
 
 test "a program with long names, a sliver and the largest amounts fits a phone" {

@@ -21,9 +21,10 @@
 }
 
 .block:is(:hover, :focus-visible) { z-index: 1; outline: 2px solid var(--foreground); }
-.block > span { position: absolute; inset: 0; display: flex; flex-flow: column; align-items: center; justify-content: center; gap: 0 0.3rem; overflow: hidden; line-height: 1.2; }
+
+/* The inset keeps neighbors' labels apart. */
+.block > span { position: absolute; inset: 0; inset-inline: 3px; display: flex; flex-flow: column; align-items: center; justify-content: center; gap: 0 0.3rem; overflow: clip; line-height: 1.2; }
 .block :is(b, small) { max-inline-size: 100%; overflow: hidden; font-size: inherit; text-overflow: ellipsis; white-space: nowrap; color: inherit; }
-.block small { flex: none; }
 
 /* The line passes behind a name, which would otherwise look struck out. */
 .block :is(b, small) { z-index: 3; background: var(--water); }
@@ -31,13 +32,19 @@
 .block.failed { background: repeating-linear-gradient(45deg, #0000 0 6px, #0003 6px 9px) var(--breach); }
 .failed b { text-decoration: line-through; }
 
-@container (max-height: 2rem) {
-  .block > span { flex-flow: row; }
-}
-
 /* A narrow block has its name up its side. */
 @container (max-width: 4rem) and (max-aspect-ratio: 1) {
-  .block > span { flex-flow: row; writing-mode: vertical-rl; rotate: 180deg; font-size: min(1em, 100cqw); }
+  .block > span { flex-flow: row wrap; align-content: center; writing-mode: vertical-rl; rotate: 180deg; font-size: min(1em, (100cqw - 2px) / 1.2); }
+}
+
+/* Here there's room for one line. If the share doesn't fit after the name, it wraps out of sight. */
+@container (max-height: 2rem) or ((max-width: 2rem) and (max-aspect-ratio: 1)) {
+  .block > span { flex-flow: row wrap; align-content: start; block-size: 1lh; margin-block: auto; }
+}
+
+/* In a small block an ellipsis would crowd out the name, so that stops at the last letter that fits. */
+@container (max-width: 2.5rem) and (max-height: 2.5rem) {
+  .block b { max-block-size: 1lh; white-space: normal; line-break: anywhere; }
 }
 
 .waterline { position: absolute; z-index: 2; left: 0; right: -0.3rem; margin-bottom: -1px; border-top: 2px dashed var(--foreground); pointer-events: none; }
