@@ -1,6 +1,6 @@
 // Everything that the modeler has entered.
 import json { Json }
-import ./contracts { CompanyId, Contract, Step, step_of }
+import ./contracts { CompanyId, Contract, Step, due, step_of }
 import ./market { Company, Malformed, TooMuchCover }
 import ./money { Cents, max_cents }
 import ./tiers { Circle }
@@ -129,6 +129,15 @@ pub fn Scenario.hand_over(edit self, seller: Company, successor: CompanyId) -> I
         == if was.seller == seller.id { Contract { ..was, seller: successor } } else { was }
     }
   }
+
+  // No buyer loses any cover, or is left relying on the company that handed over.
+  claim every at, was in old @contracts {
+    @contracts[at].buyer == was.buyer
+      and step_of(@contracts[at]) == step_of(was)
+      and every loss: Cents { due(@contracts[at].terms, loss) == due(was.terms, loss) }
+  }
+
+  claim if succeeds and successor != seller.id { @contracts.all(it => it.seller != seller.id) }
 
   count = @contracts.count(it => it.seller == seller.id)
   if count == 0 or not @companies.has(seller) { fail Refusal.outdated }
