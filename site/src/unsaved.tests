@@ -1,8 +1,11 @@
 // A tab that couldn't save, beside one that could.
 import json
-import test_tabs { BrowserTab, css, open_tab }
+import random
+import test_tabs { BrowserTab, becomes_true, css, open_tab }
 import ./examples
 import ./rules/checked { Checked }
+import ./rules/money
+import ./rules/scenario { Scenario }
 import ./views/reading { add_company, choose_file, enter_flood, resting, start_from }
 
 with test_tabs
@@ -30,8 +33,10 @@ fn decline(tab: BrowserTab) {
 }
 
 fn download(tab: BrowserTab) -> Text {
+  earlier = tab.downloads().size
   tab.click("Download")
-  tab.downloads().last()?.text() else panic("it was downloaded")
+  expect becomes_true(5s, () => tab.downloads().size > earlier)
+  tab.downloads()[earlier].text()
 }
 
 test "a tab that couldn't save keeps its own market, and another tab's stays saved" {
@@ -60,4 +65,73 @@ test "with no other tab, the next change is saved without a question" {
   tab.reload()
   expect tab.value("Flood loss") == "$600,000,000"
   expect tab.texts(css(".tank.failed .name")) == ["Atlas Fund"]
+}
+
+type Change = type_flood | slide | add | start | open | undo | redo
+
+// `turn` makes each change unlike any before it. She agrees to nothing.
+fn Change.make(self, tab: BrowserTab, turn: Int) {
+  match self {
+    :type_flood => enter_flood(tab, "{600 + turn}m")
+    :slide => tab.type("Size of the flood", "{10 + turn}")
+    :add => add_company(tab, "Company {turn}")
+    :start => start_from(tab, "An empty market")
+    :open => choose_file(tab, json.encode(Scenario { ..examples.river_valley(), flood: turn }))
+    :undo => if tab.is_enabled("Undo") { tab.click("Undo") }
+    :redo => if tab.is_enabled("Redo") { tab.click("Redo") }
+  }
+
+  decline(tab)
+}
+
+// The flood and the number of companies are enough to tell these tests' scenarios apart.
+fn on_screen(tab: BrowserTab) -> (Text, Int) { (tab.value("Flood loss"), tab.count(css(".tank"))) }
+
+fn in_storage(tab: BrowserTab) -> (Text, Int) {
+  saved = Checked.read(tab.stored(:unsent, "scenario") else panic("it was saved")).scenario
+  (money.plain(saved.flood), saved.companies.size)
+}
+
+test "no tab saves over what it hasn't shown, or loses what it couldn't save" (seed: u32) {
+  set_time_limit(120s)
+  var dice = random.new(seed)
+  tabs = [open_tab("/"), open_tab("/")]
+  start_from(tabs[0], "An empty market")
+  var shown = Set<(Int, (Text, Int))>()
+  for turn in 0..12 {
+    at = dice.below(2)
+    (tab, other) = (tabs[at], tabs[1 - at])
+    (saved, others) = (in_storage(tab), on_screen(other))
+    shown.add((at, on_screen(tab)))
+
+    tab.set_storage_full(dice.below(3) == 0)
+    Change.all[dice.below(Change.all.size)].make(tab, turn)
+    tab.set_storage_full(false)
+
+    expect in_storage(tab) == saved or shown.has((at, saved))
+    if others != saved { expect on_screen(other) == others }
+    expect on_screen(tab) == in_storage(tab) or tab.has_text(css(".masthead"), "be saved")
+  }
+}
+
+test "no change undoes what another tab saved while this one slept, even a mark on an example" {
+  tab = open_tab("/")
+  tab.set_storage_full(each(false, true))
+  for flood in ["400m", "300m"] { enter_flood(tab, flood) }
+  tab.click("Undo")
+  tab.set_storage_full(false)
+
+  theirs = json.encode(Scenario { ..examples.river_valley(), failed: [3] })
+  tab.store(:unsent, "scenario", theirs, is_heard: false)
+  each(Change.all).make(tab, 0)
+  expect tab.stored(:unsent, "scenario")?.contains(`"failed":[3]`) == true
+}
+
+test "a yes doesn't replace a market that was saved, unseen, after the question" {
+  tab = open_mine()
+  start_from(tab, "A tower of slices")
+  theirs = json.encode(examples.river_valley()).replace("Atlas Fund", "Titan")
+  tab.store(:unsent, "scenario", theirs, is_heard: false)
+  tab.click("Replace")
+  expect tab.stored(:unsent, "scenario") == theirs
 }
