@@ -20,6 +20,7 @@ import ./views/inspector { Inspector }
 import ./views/program { Program }
 import ./views/prompt { Prompt }
 import ./views/resting { RestingPlaces }
+import ./views/save_warning { SaveWarning }
 import ./views/toolbar { Toolbar }
 
 // A market is only replaced if she agrees, or if a fresh read finds that it's just an example.
@@ -27,6 +28,9 @@ claim before model.replace_scenario(_) {
   dialog.confirm returned true
     or any model.newest returned saved { examples.has_market_of(saved.scenario) }
 }
+
+// What another tab saved, while this one couldn't, is only given up if she agrees.
+claim before model.replace_rival(_) { dialog.confirm returned true }
 
 // Whatever fails a company also opens its account, which lists those who were relying on it.
 claim before model.set_failed(id, is_failed) { not is_failed or selection.show(id) called }
@@ -80,11 +84,7 @@ view Masthead() {
         "What this browser had saved couldn't be read, so here is the example."
       </p>
     }
-    if model.is_unsaved {
-      <p class="alert warning" role="status">
-        "Your latest changes couldn't be saved in this browser. Download them before you leave."
-      </p>
-    }
+    <SaveWarning/>
   </header>
 }
 

@@ -30,8 +30,19 @@ live saved = storage.slot(
   on.outside_change: forget_history(),
 )
 
+// Once a save has failed, the slot keeps this tab's scenario and stops following the storage. So
+// another tab's save is found by comparing what's stored with this, the text that it may replace.
+var replaceable: Text? = none
+live other_tabs = storage.watch("scenario", on.outside_change: look_for_rival())
+
+// What another tab has saved while this one has changes that aren't saved. Both have to be kept.
+pub var rival: Text? = none
+
+// Her latest scenario, while a rival keeps it out of the slot.
+var withheld: Scenario? = none
+
 // The slot holds a plain scenario, so that the saved format doesn't depend on how it's checked.
-live sound = try_check(@saved.value)
+live sound = try_check(@withheld else @saved.value)
 live current = @sound else examples.Example.valley.checked()
 
 pub live scenario = @current.scenario
@@ -105,7 +116,14 @@ pub fn hand_over(seller: Company, successor: CompanyId) -> Int {
   count
 }
 
-pub fn replace_scenario(next: Checked) { change(it => it = next) }
+pub fn replace_scenario(next: Checked) { change_as_shown(it => it = next) }
+
+// `agreed` is the rival as it was when she was asked.
+pub fn replace_rival(agreed: Str) {
+  @replaceable = agreed
+  keep(newest())
+  if @rival is not none { fail Refusal.missed_change }
+}
 
 pub fn undo() {
   var earlier = newest()
@@ -143,6 +161,7 @@ fn change<E>(make_change: fn(edit Checked) fails E) fails E {
 // A tab that was asleep may not have heard of another tab's changes yet.
 pub fn newest() -> Checked {
   @saved.read_again()
+  look_for_rival()
   @current
 }
 
@@ -151,7 +170,21 @@ fn keep(next: Checked) {
   save(next)
 }
 
-fn save(next: Checked) { @saved.set(next.scenario) }
+fn save(next: Checked) {
+  if @rival is not none {
+    @withheld = next.scenario
+    return
+  }
+
+  (@replaceable, @withheld) = (stored_text(), none)
+  @saved.set(next.scenario)
+}
+
+fn look_for_rival() {
+  @rival = if @saved.has_failed and stored_text() != @replaceable { stored_text() } else { none }
+}
+
+fn stored_text() -> Text? { Storage.get(:unsent, "scenario") }
 
 fn forget_history() {
   end_slide()

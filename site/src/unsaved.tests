@@ -1,7 +1,7 @@
 // A tab that couldn't save, beside one that could.
 import json
 import random
-import test_tabs { BrowserTab, becomes_true, css, open_tab }
+import test_tabs { BrowserTab, becomes_true, css, open_tab, wait }
 import ./examples
 import ./rules/checked { Checked }
 import ./rules/money
@@ -67,6 +67,46 @@ test "with no other tab, the next change is saved without a question" {
   expect tab.texts(css(".tank.failed .name")) == ["Atlas Fund"]
 }
 
+test "she's told of the other tab's save at once, and it's only replaced if she agrees" {
+  tab = open_unsaved_tab()
+  other = open_mine()
+  expect tab.has_text(css(".masthead"), "another tab has saved since")
+  enter_flood(tab, "600m")
+  tab.click("Save this one instead")
+  tab.click("Cancel")
+  expect in_storage(tab) == ("$500,000,000", 2)
+
+  tab.click("Save this one instead")
+  tab.click("Replace")
+  expect tab.count(css(".masthead .alert")) == 0 and on_screen(other) == ("$600,000,000", 8)
+  expect other.texts(css(".tank.failed .name")) == ["Atlas Fund"]
+  enter_flood(other, "700m")
+  expect on_screen(tab) == ("$700,000,000", 8)
+}
+
+test "a yes only replaces the save that she was asked about" {
+  tab = open_unsaved_tab()
+  other = open_mine()
+  tab.click("Save this one instead")
+  add_company(other, "Later")
+  tab.click("Replace")
+  expect in_storage(tab) == ("$500,000,000", 3) and on_screen(tab) == ("$500,000,000", 8)
+  expect tab.has_text(css(".toasts"), "Another tab has just changed this market.")
+}
+
+test "replacing this tab's market, or leaving it, doesn't replace the other's" {
+  tab = open_unsaved_tab()
+  _ = open_mine()
+  start_from(tab, "A tower of slices")
+  tab.click("Replace")
+  expect on_screen(tab) == ("$450,000,000", 6)
+  tab.hide()
+  wait(1m)
+  tab.show()
+  tab.reload()
+  expect resting(tab) == mine and tab.count(css(".masthead .alert")) == 0
+}
+
 type Change = type_flood | slide | add | start | open | undo | redo
 
 // `turn` makes each change unlike any before it. She agrees to nothing.
@@ -92,9 +132,9 @@ fn in_storage(tab: BrowserTab) -> (Text, Int) {
   (money.plain(saved.flood), saved.companies.size)
 }
 
-test "no tab saves over what it hasn't shown, or loses what it couldn't save" (seed: u32) {
+test "no tab saves over what it hasn't shown, or loses what it couldn't save" {
   set_time_limit(120s)
-  var dice = random.new(seed)
+  var dice = random.new(each(0..10))
   tabs = [open_tab("/"), open_tab("/")]
   start_from(tabs[0], "An empty market")
   var shown = Set<(Int, (Text, Int))>()
@@ -110,7 +150,7 @@ test "no tab saves over what it hasn't shown, or loses what it couldn't save" (s
 
     expect in_storage(tab) == saved or shown.has((at, saved))
     if others != saved { expect on_screen(other) == others }
-    expect on_screen(tab) == in_storage(tab) or tab.has_text(css(".masthead"), "be saved")
+    expect on_screen(tab) == in_storage(tab) or tab.has_text(css(".masthead"), "couldn't be saved")
   }
 }
 

@@ -7,6 +7,7 @@ import widgets/dialog
 import widgets/menus { Menu, MenuItem }
 import widgets/toasts
 import ../examples { Example }
+import ../marks
 import ../model
 import ../rules/checked { Checked }
 import ../rules/scenario { Refusal }
@@ -54,8 +55,11 @@ action open_file(file: File) {
 }
 
 // Undo would bring the old market back, but not after a reload, so work of her own gets a question.
+// So does an example that this tab hasn't shown yet, or that another tab's save has left only here.
 fn switch_to(next: Checked) {
-  if not examples.has_market_of(model.newest().scenario) {
+  shown = copy model.scenario
+  newest = model.newest().scenario
+  if newest != shown or model.rival is not none or not examples.has_market_of(newest) {
     detail =
       "Your companies and contracts will be replaced. To keep them, cancel and download them first."
     if not await dialog.confirm("Replace your market?", detail: detail, accept: "Replace") {
@@ -64,7 +68,7 @@ fn switch_to(next: Checked) {
   }
 
   selection.clear()
-  model.replace_scenario(next)
+  model.replace_scenario(next) catch refusal { marks.explain(refusal) }
 }
 
 fn download() {
