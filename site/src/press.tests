@@ -1,6 +1,9 @@
 // A flood that's typed without Enter, and then a press on some other control.
+import json
 import test_tabs { BrowserTab, css, open_blank_tab }
-import ./views/reading { enter_flood, resting }
+import ./examples
+import ./rules/checked { Checked }
+import ./views/reading { enter_flood, inspect, resting }
 
 with test_tabs
 
@@ -43,5 +46,86 @@ test "so does “Let it fail”" {
   tab.click("Back to the overview")
   for kept in ["Alpine Retro $271", "Northgate Re $131", "Policyholders $90"] {
     expect resting(tab).has("{kept},000,000.00")
+  }
+}
+
+// Each kind of control that's about one company or contract.
+type Control = offer | restore | switch | row | name | tank | terms | later
+
+// Brings the control onto the page, and returns it.
+fn Control.reach(self, tab: BrowserTab) -> Text {
+  if self == :restore { tab.click("Atlas Fund has failed") }
+  if self is :switch | :terms | :later { inspect(tab, "Northgate Re") }
+  match self {
+    :offer => "What if it can't pay?"
+    :restore => "Restore Atlas Fund"
+    :switch => "Mark as failed"
+    :row => "Harbor Home has failed"
+    :name => css(".resting .name", text: "Atlas Fund")
+    :tank => "Inspect Harbor Home"
+    :terms => "Edit: Slice from $30M to $130M, with Harbor Home"
+    :later => "Move step 1 later"
+  }
+}
+
+// All that's saved, whose account is open, and what any form holds.
+fn upshot(tab: BrowserTab) -> (Text?, List<Text>, Text) {
+  form = if tab.count(css("form")) > 0 { tab.value("Who buys the cover") } else { "" }
+  (tab.stored(:unsent, "scenario"), tab.texts(css("#inspector")), form)
+}
+
+test "a typed flood never changes what a press does, and still applies" {
+  (control, pointer, typed) = (each(Control.all), each(Pointer.all), each("90m", "oops"))
+  tab = open_page()
+  enter_flood(tab, "501m")
+  before = tab.stored(:unsent, "scenario")
+  tab.click(control.reach(tab))
+  (saved, account, form) = upshot(tab)
+  flood = if typed == "oops" { "50100000000" } else { "9000000000" }
+
+  tab.store(:unsent, "scenario", before)
+  tab.reload()
+  target = control.reach(tab)
+  tab.type("Flood loss", typed)
+  pointer.press(tab, target)
+  expect upshot(tab) == (saved?.replace("50100000000", flood), account, form)
+  expect tab.has_text(css(".flood"), "isn't an amount") == (typed == "oops")
+}
+
+test "a typed flood doesn't let a press through to a market that she wasn't shown" {
+  tab = open_page()
+  target = each(Control.offer, Control.switch, Control.row, Control.later).reach(tab)
+  tab.type("Flood loss", "90m")
+
+  // It has the same ids, and they're other companies.
+  theirs = json.encode(examples.river_valley()).replace(`"name":"`, `"name":"New `)
+  tab.store(:unsent, "scenario", theirs, is_heard: false)
+  tab.click(target)
+  expect tab.stored(:unsent, "scenario") == theirs.replace("50000000000", "9000000000")
+  expect tab.has_text(css(".toasts"), "Another tab has just changed this market.")
+}
+
+test "a typed flood comes before whatever the press does" {
+  tab = open_page()
+  enter_flood(tab, "400m")
+  tab.type("Flood loss", "300m")
+  match each("Download", "Undo", "Size of the flood", "What if it can't pay?") {
+    "Download" => {
+      tab.click("Download")
+      expect Checked.read(tab.downloads()[0].text()).scenario.flood == 30_000_000_000
+    }
+    "Undo" => {
+      tab.click("Undo")
+      expect tab.value("Flood loss") == "$400,000,000" and tab.is_enabled("Redo")
+    }
+    "Size of the flood" => {
+      tab.click("Size of the flood")
+      expect tab.value("Flood loss") == "$500,000,000"
+    }
+    else => {
+      tab.click("What if it can't pay?")
+      tab.click("Undo")
+      expect tab.value("Flood loss") == "$300,000,000" and tab.count(css(".tank.failed")) == 0
+    }
   }
 }
