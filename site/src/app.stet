@@ -6,6 +6,7 @@ import widgets/tooltips { Tooltips }
 import ./editing
 import ./examples
 import ./model
+import ./press
 import ./selection
 import ./views/books { Books }
 import ./views/company_form { CompanyForm }
@@ -47,6 +48,7 @@ view Page() {
 
   <div
     class="page"
+    on.mousedown={press.begin()}
     on.keydown={match @keys.press(event, commands) else return {
       :undo => model.undo()
       :redo => model.redo()

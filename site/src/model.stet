@@ -17,6 +17,9 @@ pub var history = History<Checked>.new(max_steps: 200)
 // True while the newest step in the history is a move of the slider that hasn't ended.
 var is_sliding = false
 
+// A flood that she has typed, while it waits for a press to end. It goes ahead of any other change.
+pub var typed_flood: Cents? = none
+
 // What an earlier version of the page saved. It stands in until her first change.
 live inherited = storage.slot("scenario", examples.river_valley(), from_text: read_saved)
 
@@ -74,7 +77,14 @@ pub fn forecast_with(contract: Contract, replacing: Contract?) -> Forecast {
   forecast(Checked.of(trial), contract)
 }
 
-pub fn set_flood(flood: Cents) { change(it => it.set_flood(flood)) }
+pub fn type_flood(flood: Cents) { @typed_flood = flood }
+
+pub fn apply_typed_flood() {
+  flood = @typed_flood.take() else return
+  var changed = catch_up()
+  @history.change(edit changed, it => it.set_flood(flood))
+  keep(changed)
+}
 
 // A whole drag, or a key that's held down, is one step to undo.
 pub fn slide_flood(flood: Cents) {
@@ -158,8 +168,14 @@ fn change<E>(make_change: fn(edit Checked) fails E) fails E {
   keep(changed)
 }
 
-// A tab that was asleep may not have heard of another tab's changes yet.
+// Every change starts from this.
 pub fn newest() -> Checked {
+  apply_typed_flood()
+  catch_up()
+}
+
+// A tab that was asleep may not have heard of another tab's changes yet.
+fn catch_up() -> Checked {
   @saved.read_again()
   look_for_rival()
   @current

@@ -119,8 +119,11 @@ test "a typed flood comes before whatever the press does" {
       expect tab.value("Flood loss") == "$400,000,000" and tab.is_enabled("Redo")
     }
     "Size of the flood" => {
-      tab.click("Size of the flood")
-      expect tab.value("Flood loss") == "$500,000,000"
+      tab.hover("Size of the flood")
+      tab.pointer_down()
+      tab.point_at("Size of the flood", 1.0, 8.0)
+      tab.pointer_up()
+      expect tab.value("Flood loss") == "$0"
     }
     else => {
       tab.click("What if it can't pay?")

@@ -1,4 +1,6 @@
+import page
 import ../model
+import ../press
 import ../rules/money
 
 const slider_steps = 200
@@ -14,19 +16,25 @@ pub view FloodControl() {
     @unreadable = none
   }
 
-  fn enter(typed: Str) {
-    if money.read(typed) is some(amount) {
-      @unreadable = none
-      model.set_flood(amount)
-    } else {
-      @unreadable = typed
-    }
+  // If a press has taken the focus from the field, the page holds still until that's over.
+  action enter(typed: Text) {
+    restart if running
+
+    amount = money.read(typed)
+    if amount is some(cents) { model.type_flood(cents) }
+    if not page.exists(".flood label input:focus") { await press.finish() }
+    model.apply_typed_flood()
+    @unreadable = if amount is none { typed } else { none }
   }
 
   <div class="flood">
     <label>
       "Flood loss"
-      <input autocomplete="off" value={money.plain(@flood)} on.change={enter(value)}/>
+      <input
+        autocomplete="off"
+        value={money.plain(model.typed_flood else @flood)}
+        on.change={enter(value)}
+      />
     </label>
     <div class="gauge">
       // `change` can't end a slide: it comes at each repeat of a key, and not after every drag.

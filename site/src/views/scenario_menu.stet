@@ -72,6 +72,7 @@ fn switch_to(next: Checked) {
 }
 
 fn download() {
+  model.apply_typed_flood()
   Files.download(File([json.encode(model.scenario)], "flood-scenario.json"))
 }
 
