@@ -6,7 +6,7 @@ import ./rules/checked { Checked }
 import ./rules/contracts { Contract }
 import ./rules/fixtures { share }
 import ./rules/market { Company }
-import ./views/reading { begin_contract, inspect }
+import ./views/reading { begin_contract, choose_file, enter_flood, inspect, resting, start_from }
 
 with test_tabs
 
@@ -156,4 +156,40 @@ test "a book doesn't go to a company that has taken the place of her choice" {
   tab.click("Hand over")
   expect tab.value("Who takes over") == "" and tab.count(css("form [role=alert]")) == 1
   expect tab.stored(:unsent, "scenario") == theirs
+}
+
+const outdated = "This has been changed in another tab. Cancel, and open it again."
+
+// Its one contract has the same id, parties' ids and terms as Prudent Mutual's.
+const mine = `{"flood":50000000000,"scale":100000000000,`
+  + `"companies":[{"id":0,"name":"Policyholders"},{"id":1,"name":"Mine"}],`
+  + `"contracts":[{"id":0,"buyer":0,"seller":1,"terms":{"kind":"share","rate":10000}}]}`
+
+fn open_prudents_contract() -> BrowserTab {
+  tab = open_tab("/")
+  start_from(tab, "All eggs in one basket")
+  inspect(tab, "Prudent Mutual")
+  tab.click("Edit: 100% of the loss, with Policyholders")
+  tab
+}
+
+test "a form that was left open can't remove or change another market's contract" {
+  (tab, other) = (open_prudents_contract(), open_tab("/"))
+  choose_file(other, mine)
+  tab.click("Remove")
+  expect tab.texts(css("form [role=alert]")) == [outdated]
+  tab.type("Who sells it", "Mine")
+  tab.type("Percentage", "50%")
+  tab.click("Save")
+  expect tab.texts(css("form [role=alert]")) == [outdated]
+  for it in [tab, other] {
+    expect it.texts(css("[data-company='1'] p")) == ["Mine", "keeps $500M of $500M"]
+  }
+}
+
+test "another tab's flood doesn't stop Remove" {
+  (tab, other) = (open_prudents_contract(), open_tab("/"))
+  enter_flood(other, "600m")
+  tab.click("Remove")
+  expect tab.count(css("form")) == 0 and resting(other)[0] == "Policyholders $600,000,000.00"
 }
