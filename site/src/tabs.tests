@@ -6,7 +6,10 @@ import ./rules/checked { Checked }
 import ./rules/contracts { Contract }
 import ./rules/fixtures { share }
 import ./rules/market { Company }
-import ./views/reading { begin_contract, choose_file, enter_flood, inspect, resting, start_from }
+import ./views/reading {
+  begin_contract, choose_file, enter_flood, inspect, resting, shared_layer, start_from,
+  store_program,
+}
 
 with test_tabs
 
@@ -192,4 +195,36 @@ test "another tab's flood doesn't stop Remove" {
   enter_flood(other, "600m")
   tab.click("Remove")
   expect tab.count(css("form")) == 0 and resting(other)[0] == "Policyholders $600,000,000.00"
+}
+
+test "a contract's form is refused just when its buyer or seller has another name" {
+  tab = open_tab("/")
+  store_program(tab, 0, shared_layer)
+  inspect(tab, "Cedant")
+  tab.click("Edit: 60% of the slice from $50M to $150M, with Lead")
+
+  // The contract is between companies 1 and 2, and every contract stays just as it is.
+  var theirs = Checked.read(tab.stored(:unsent, "scenario") else panic("it was stored")).scenario
+  (buyer, seller, bystander) = each(
+    ("Theirs", "Lead", "Follow"),
+    ("Cedant", "Theirs", "Follow"),
+    ("Lead", "Cedant", "Follow"),
+    ("Cedant", "Follow", "Lead"),
+    ("Cedant", "Lead", "Theirs"),
+  )
+  for at, name in [buyer, seller, bystander] {
+    theirs.companies[at + 1] = Company { id: at + 1, name, capital: 5 }
+  }
+
+  is_heard = each(true, false)
+  tab.store(:unsent, "scenario", json.encode(theirs), is_heard: is_heard)
+  tab.type("To", "160m")
+  button = each("Remove", "Save")
+  tab.click(button)
+
+  // A tab that slept has now caught up, and may try again.
+  is_renamed = (buyer, seller) != ("Cedant", "Lead")
+  if not is_heard and not is_renamed { tab.click(button) }
+  expect tab.texts(css("form [role=alert]")) == if is_renamed { [outdated] } else { [] }
+  expect (tab.stored(:unsent, "scenario") == json.encode(theirs)) == is_renamed
 }
