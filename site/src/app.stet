@@ -123,7 +123,7 @@ view OpenForm() {
   match editing.form {
     some(:company(original)) => <CompanyForm key={original?.id} original={original}/>
     some(:contract(start, original)) => {
-      <ContractForm key={original?.id} start={start} original={original}/>
+      <ContractForm key={original?.contract.id} start={start} original={original}/>
     }
     some(:handover(seller)) => <HandoverForm key={seller.id} seller={seller}/>
     none => {}

@@ -3,10 +3,11 @@ import ./model
 import ./rules/contracts { Contract }
 import ./rules/draft { ContractDraft }
 import ./rules/market { Company }
+import ./rules/scenario { NamedContract }
 
 pub type Form =
   | company(Company?)
-  | contract(start: ContractDraft, original: Contract?)
+  | contract(start: ContractDraft, original: NamedContract?)
   | handover(Company)
 
 pub var form: Form? = none
@@ -21,7 +22,8 @@ pub fn add_contract(buyer: Str = "", seller: Str = "") {
 
 pub fn change_contract(contract: Contract) {
   (buyer, seller) = (model.market.name(contract.buyer), model.market.name(contract.seller))
-  @form = :contract(ContractDraft.of(contract, buyer, seller), contract)
+  @form =
+    :contract(ContractDraft.of(contract, buyer, seller), NamedContract { contract, buyer, seller })
 }
 
 pub fn hand_over(seller: Company) { @form = :handover(seller) }

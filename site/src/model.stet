@@ -9,7 +9,7 @@ import ./rules/contracts { CompanyId, Contract, Step }
 import ./rules/forecast { Forecast, forecast }
 import ./rules/market { Company, policyholders }
 import ./rules/money { Cents }
-import ./rules/scenario { Refusal, Scenario }
+import ./rules/scenario { NamedContract, Refusal, Scenario }
 import ./rules/settlement { settle }
 
 pub var history = History<Checked>.new(max_steps: 200)
@@ -71,7 +71,7 @@ pub fn successors_to(id: CompanyId) -> List<Company> {
 }
 
 // What `put_contract` would lead to.
-pub fn forecast_with(contract: Contract, replacing: Contract?) -> Forecast {
+pub fn forecast_with(contract: Contract, replacing: NamedContract?) -> Forecast {
   var trial = copy @scenario
   trial.put_contract(contract, replacing)
   forecast(Checked.of(trial), contract)
@@ -109,11 +109,11 @@ pub fn put_company(company: Company, replacing: Company?) {
 
 pub fn remove_company(company: Company) { propose(it => it.remove_company(company)) }
 
-pub fn put_contract(contract: Contract, replacing: Contract?) {
+pub fn put_contract(contract: Contract, replacing: NamedContract?) {
   propose(it => it.put_contract(contract, replacing))
 }
 
-pub fn remove_contract(contract: Contract) { propose(it => it.remove_contract(contract)) }
+pub fn remove_contract(named: NamedContract) { propose(it => it.remove_contract(named)) }
 
 pub fn swap_steps(buyer: CompanyId, one: Step, other: Step) {
   propose(it => it.swap_steps(buyer, one, other))

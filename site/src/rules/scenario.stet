@@ -76,19 +76,45 @@ pub fn Scenario.new_contract_id(self) -> Int {
   unused_id(@contracts.map(it => it.id))
 }
 
-pub fn Scenario.put_contract(edit self, contract: Contract, replacing: Contract?) {
-  claim fails == (replacing is some(original) and not (old @contracts).has(original))
-  claim if succeeds { has_put(@contracts, old @contracts, contract, replacing) }
-  claim self == Scenario { ..old self, contracts: @contracts }
+// A contract as she was shown it. Its ids aren't enough, since another market can have the same.
+pub data NamedContract { contract: Contract, buyer: Text, seller: Text }
 
-  put(edit @contracts, contract, replacing)
+pub fn Scenario.has_parties_of(self, named: NamedContract) -> Bool {
+  @companies.any(it => it.id == named.contract.buyer and it.name == named.buyer)
+    and @companies.any(it => it.id == named.contract.seller and it.name == named.seller)
 }
 
-pub fn Scenario.remove_contract(edit self, contract: Contract) {
-  claim succeeds == (old @contracts).has(contract)
-  claim if succeeds { is_permutation(@contracts + [contract], old @contracts) }
+// The contract is still there, and its buyer and seller still have the names that she saw.
+pub spec fn is_as_shown(named: NamedContract, scenario: Scenario) -> Bool {
+  scenario.contracts.has(named.contract)
+    and every (id, name) in [
+      (named.contract.buyer, named.buyer),
+      (named.contract.seller, named.seller),
+    ] {
+      any company in scenario.companies { company.id == id and company.name == name }
+    }
+}
 
-  _ = @contracts.remove(@contracts.find(contract) else fail Refusal.outdated)
+pub fn Scenario.put_contract(edit self, contract: Contract, replacing: NamedContract?) {
+  claim fails == (replacing is some(original) and not is_as_shown(original, old self))
+  claim if succeeds {
+    has_put(@contracts, old @contracts, contract, replacing?.contract)
+  }
+
+  claim self == Scenario { ..old self, contracts: @contracts }
+
+  if replacing is some(original) and not @has_parties_of(original) { fail Refusal.outdated }
+  put(edit @contracts, contract, replacing?.contract)
+}
+
+pub fn Scenario.remove_contract(edit self, named: NamedContract) {
+  claim succeeds == is_as_shown(named, old self)
+  claim if succeeds {
+    is_permutation(@contracts + [named.contract], old @contracts)
+  }
+
+  if not @has_parties_of(named) { fail Refusal.outdated }
+  _ = @contracts.remove(@contracts.find(named.contract) else fail Refusal.outdated)
 }
 
 pub fn Scenario.swap_steps(edit self, buyer: CompanyId, one: Step, other: Step) {

@@ -1,25 +1,31 @@
 import widgets/dialog { AlertDialog }
 import ../editing
 import ../model
-import ../rules/contracts { CompanyId, Contract }
+import ../rules/contracts { CompanyId }
 import ../rules/draft { ContractDraft }
 import ../rules/market { Company }
 import ../rules/money
-import ../rules/scenario { Refusal }
+import ../rules/scenario { NamedContract, Refusal }
 import ../wording
 
 type Verdict = unfinished(Text) | refused(Text) | sound(Text)
 
 // Adds a contract, or changes `original`. It says what the contract would do before it's saved.
-pub view ContractForm(start: ContractDraft, original: Contract?) {
+pub view ContractForm(start: ContractDraft, original: NamedContract?) {
   var draft = start
   var has_tried = false
 
   // Why Save or Remove was refused. The preview can't foresee that, if another tab is the cause.
   var refusal: Text? = none
   live title = if original is none { "New contract" } else { "Edit contract" }
-  live id = original?.id else model.scenario.new_contract_id()
-  live verdict = @refusal.map(it => Verdict.refused(it)) else judge(@draft, @id, original)
+  live id = original?.contract.id else model.scenario.new_contract_id()
+
+  // This comes first, since no change to the draft would mend it.
+  live verdict = if original is some(named) and not model.scenario.has_parties_of(named) {
+    Verdict.refused(wording.refusal(:outdated, model.market))
+  } else {
+    @refusal.map(it => Verdict.refused(it)) else judge(@draft, @id, original)
+  }
 
   task clear_refusal {
     restart on @draft
@@ -34,8 +40,8 @@ pub view ContractForm(start: ContractDraft, original: Contract?) {
     editing.close()
   }
 
-  fn remove(contract: Contract) {
-    model.remove_contract(contract) catch reason { return explain(reason) }
+  fn remove(named: NamedContract) {
+    model.remove_contract(named) catch reason { return explain(reason) }
     editing.close()
   }
 
@@ -61,8 +67,8 @@ pub view ContractForm(start: ContractDraft, original: Contract?) {
         </p>
       }
       <footer>
-        if original is some(contract) {
-          <button type="button" class="ghost remove" on.click={remove(contract)}>"Remove"</button>
+        if original is some(named) {
+          <button type="button" class="ghost remove" on.click={remove(named)}>"Remove"</button>
         }
         <button type="button" on.click={editing.close()}>"Cancel"</button>
         <button class="primary">"Save"</button>
@@ -123,7 +129,7 @@ view Field(label: Str, hint: Str, edit text: Text) {
   <label>{label} <input autocomplete="off" placeholder={hint} value={edit @text}/></label>
 }
 
-fn judge(draft: ContractDraft, id: Int, original: Contract?) -> Verdict {
+fn judge(draft: ContractDraft, id: Int, original: NamedContract?) -> Verdict {
   contract = draft.finish(id, model.market.companies) catch gap { return :unfinished(gap.advice) }
   forecast = model.forecast_with(contract, original) catch refusal {
     return :refused(wording.refusal(refusal, model.market))
