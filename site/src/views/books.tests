@@ -94,6 +94,22 @@ test "the weak links are ranked one at a time, whoever is marked as failed" {
   expect rows(tab).has("Harbor Home | $400,000,000.00 | 1 | Nobody")
 }
 
+// Who's named in one row of Weak links.
+fn victims_of(tab: BrowserTab, name: Str) -> Text? {
+  rows(tab).first_where(it => it.starts_with("{name} |"))?.split_text(" | ").list().last()
+}
+
+test "a weak link names those that it falls back on, even if they're past their capital already" {
+  tab = open_tab("/")
+  tab.click(role(:tab, "Weak links"))
+  enter_flood(tab, "700m")
+  expect victims_of(tab, "Meridian Re") == "Riverside Mutual (already past), Levee & County"
+  expect victims_of(tab, "Northgate Re") == "Harbor Home, Levee & County"
+  expect victims_of(tab, "Harbor Home") == "Nobody"
+  enter_flood(tab, "900m")
+  expect victims_of(tab, "Northgate Re") == "Harbor Home (already past), Levee & County"
+}
+
 test "a weak link isn't relied on by those that this flood spares" {
   tab = open_tab("/")
   enter_flood(tab, "100m")
