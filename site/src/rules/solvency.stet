@@ -1,6 +1,6 @@
 // Compares what companies keep with their capital. That only warns, and never changes a payment.
 import ./market { Company, Market }
-import ./settlement { Settlement, left_with }
+import ./settlement { Settlement, denied_to, left_with }
 
 // How much more than its capital a company keeps, or 0 if it copes or its capital isn't known.
 pub fn shortfall(company: Company, settlement: Settlement) -> Int {
@@ -21,6 +21,33 @@ pub fn overwhelmed(market: Market, settlement: Settlement) -> List<Company> {
   market.companies
     .filter(it => shortfall(it, settlement) > 0)
     .sorted_by(it => -shortfall(it, settlement))
+}
+
+// Those that a failure hurts, worst first. `expected` is the same flood if everyone paid.
+pub fn victims(market: Market, failure: Settlement, expected: Settlement) -> List<Company> {
+  // Nobody that it falls back on, and leaves past their capital, goes unnamed.
+  claim every company in market.companies {
+    if denied_to(company.id, failure.payments) > 0 and excess_of(company, failure) > 0 {
+      result.has(company)
+    }
+  }
+
+  // Nor does anybody who would have coped if everyone paid.
+  claim every company in market.companies {
+    if excess_of(company, expected) == 0 and excess_of(company, failure) > 0 { result.has(company) }
+  }
+
+  // It isn't blamed for one that copes, or for one that's past anyway and has nothing fall back.
+  claim every company in result {
+    excess_of(company, failure) > 0
+      and (denied_to(company.id, failure.payments) > 0 or excess_of(company, expected) == 0)
+  }
+
+  claim every at in 1..result.size {
+    excess_of(result[at - 1], failure) >= excess_of(result[at], failure)
+  }
+
+  overwhelmed(market, failure).filter(it => shortfall(it, expected) == 0)
 }
 
 pub spec fn excess_of(company: Company, settlement: Settlement) -> Int {

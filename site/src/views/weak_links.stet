@@ -7,7 +7,7 @@ import ../rules/market { Company }
 import ../rules/money
 import ../rules/reliance { reliance_on }
 import ../rules/settlement { settle }
-import ../rules/solvency { overwhelmed, shortfall }
+import ../rules/solvency { victims }
 import ./company_link { CompanyLink }
 import ./paging { Paging }
 
@@ -21,14 +21,13 @@ pub data Trial is fields.Fields {
 
 fn trial_of(company: Company) -> Trial {
   without = settle(model.market, model.scenario.flood, [company.id])
-  victims = overwhelmed(model.market, without).filter(it => shortfall(it, model.expected) == 0)
   reliance = reliance_on(company.id, model.expected)
   Trial {
     id: company.id,
     name: company.name,
     unpaid: without.unpaid_by(company.id),
     dependents: reliance.dependents.count(it => it.amount > 0),
-    victims: victims.map(it => it.name).join(", "),
+    victims: victims(model.market, without, model.expected).map(it => it.name).join(", "),
   }
 }
 
