@@ -47,7 +47,8 @@ pub fn victims(market: Market, failure: Settlement, expected: Settlement) -> Lis
     excess_of(result[at - 1], failure) >= excess_of(result[at], failure)
   }
 
-  overwhelmed(market, failure).filter(it => shortfall(it, expected) == 0)
+  overwhelmed(market, failure)
+    .filter(it => failure.fell_back(it.id) > 0 or shortfall(it, expected) == 0)
 }
 
 pub spec fn excess_of(company: Company, settlement: Settlement) -> Int {

@@ -7,7 +7,7 @@ import ../rules/market { Company }
 import ../rules/money
 import ../rules/reliance { reliance_on }
 import ../rules/settlement { settle }
-import ../rules/solvency { victims }
+import ../rules/solvency { shortfall, victims }
 import ./company_link { CompanyLink }
 import ./paging { Paging }
 
@@ -27,8 +27,13 @@ fn trial_of(company: Company) -> Trial {
     name: company.name,
     unpaid: without.unpaid_by(company.id),
     dependents: reliance.dependents.count(it => it.amount > 0),
-    victims: victims(model.market, without, model.expected).map(it => it.name).join(", "),
+    victims: victims(model.market, without, model.expected).map(it => victim_name(it)).join(", "),
   }
+}
+
+fn victim_name(company: Company) -> Text {
+  note = if shortfall(company, model.expected) > 0 { " (already past)" } else { "" }
+  "{company.name}{note}"
 }
 
 pub view WeakLinks() {
