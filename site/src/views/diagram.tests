@@ -1,6 +1,7 @@
 import test_tabs { BrowserTab, css, open_blank_tab, open_tab, wait }
+import ../rules/fixtures { slice }
 import ../rules/money { million }
-import ./reading { enter_flood, shared_layer, start_from, store_program }
+import ./reading { Purchase, enter_flood, shared_layer, start_from, store_program }
 
 with test_tabs
 
@@ -50,6 +51,19 @@ test "a band gives its share of a slice, and the slice too if there's room" {
   store_program(tab, 500 * million, shared_layer)
   expect tab.texts(css("[data-company='1'] .passed text"))
     == ["60% of slice", "$50M–150M", "$60M", "35% of slice", "$35M"]
+}
+
+test "a band shows when its slice starts at dollars, and ends at thousands or more" {
+  (from, to, label) = each(
+    (50_00, 150 * million, "$50.00–$150M"),
+    (0, 150 * million, "$0–150M"),
+    (50_00, 150_00, "$50–150"),
+    (50_000_00, 150 * million, "$50K–150M"),
+    (50 * million, 150 * million, "$50M–150M"),
+  )
+  tab = open_tab("/")
+  store_program(tab, to, [Purchase { seller: "Lead", terms: slice(from, to) }])
+  expect tab.texts(css("[data-company='1'] .note")) == [label]
 }
 
 fn open_phone(width: Int, height: Int) -> BrowserTab {
