@@ -23,8 +23,14 @@ pub fn terms(contract: Contract, market: Market) -> Text {
 // left out. There may only be room for the first.
 pub fn terms_label(contract: Contract) -> List<Text> {
   :slice(slice) = contract.terms else return [money.percent(contract.terms.rate())]
-  range = "{money.rounded(slice.from)}–{money.rounded(slice.to).replace("$", "")}"
+  range = short_range(slice.from, slice.to)
   if slice_share(contract) is some(share) { ["{share} of slice", range] } else { [range] }
+}
+
+fn short_range(from: Int, to: Int) -> Text {
+  // A start that has no unit would seem to share the end's, as "$50–150M" does.
+  if 0 < from < money.thousand <= to { return "{money.exact(from)}–{money.rounded(to)}" }
+  "{money.rounded(from)}–{money.rounded(to).replace("$", "")}"
 }
 
 // A slice's share is only worth a mention if it's below 100%.

@@ -3,6 +3,7 @@
 
 // A trillion dollars is far beyond any flood, and its cents times a rate still fit in an Int.
 pub const max_cents = 100_000_000_000_000
+pub const thousand = 100_000
 pub const million = 100_000_000
 
 // A rate counts hundredths of a percent, so this is 100%.
@@ -70,7 +71,7 @@ pub fn plain(cents: Int) -> Text {
 
 // Writes "$1.25K" or "$12.5M", rounded to three figures for a label.
 pub fn rounded(cents: Int) -> Text {
-  if cents < 100_000 { return plain(cents) }
+  if cents < thousand { return plain(cents) }
   step = 10.pow("{cents}".size - 3)
   brief((cents + step / 2) / step * step)
 }
