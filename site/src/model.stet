@@ -155,20 +155,16 @@ fn propose(make_change: fn(edit Scenario) fails Refusal) {
 }
 
 // For a change that's about the market on her screen. In another, the same ids mean other things.
+// If the closure fails, nothing changes.
 fn change_as_shown(make_change: fn(edit Checked) fails Refusal) {
   shown = @market
-  if newest().market != shown { fail Refusal.missed_change }
-  change(make_change)
-}
-
-// If the closure fails, nothing changes.
-fn change<E>(make_change: fn(edit Checked) fails E) fails E {
   var changed = newest()
+  if changed.market != shown { fail Refusal.missed_change }
   @history.change(edit changed, make_change)
   keep(changed)
 }
 
-// Every change starts from this.
+// What a change starts from, with any typed flood applied.
 pub fn newest() -> Checked {
   apply_typed_flood()
   catch_up()

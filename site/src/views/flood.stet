@@ -17,6 +17,7 @@ pub view FloodControl() {
   }
 
   // If a press has taken the focus from the field, the page holds still until that's over.
+  // After Enter the field still has the focus, and there's nothing to wait for.
   action enter(typed: Text) {
     restart if running
 
