@@ -94,6 +94,33 @@ test "a yes only replaces the save that she was asked about" {
   expect tab.has_text(css(".toasts"), "Another tab has just changed this market.")
 }
 
+// She has agreed to replace the other tab's save, but there was no room. Now there is.
+fn fail_to_replace() -> (BrowserTab, BrowserTab) {
+  (tab, other) = (open_unsaved_tab(), open_mine())
+  tab.set_storage_full(true)
+  tab.click("Save this one instead")
+  tab.click("Replace")
+  tab.set_storage_full(false)
+  (tab, other)
+}
+
+test "a yes that found no room still holds for the next change" {
+  (tab, _) = fail_to_replace()
+  expect resting(open_tab("/")) == mine
+  expect tab.texts(css(".masthead .alert"))
+    == ["Your latest changes couldn't be saved in this browser. Download them before you leave."]
+  enter_flood(tab, "600m")
+  expect tab.count(css("dialog, .masthead .alert")) == 0 and in_storage(tab) == ("$600,000,000", 8)
+}
+
+test "a yes that found no room doesn't hold once the other tab has saved again" {
+  (tab, other) = fail_to_replace()
+  enter_flood(other, "700m")
+  enter_flood(tab, "600m")
+  expect resting(open_tab("/")) == ["Policyholders $700,000,000.00", "Mine $0.00"]
+  expect tab.is_visible("Save this one instead")
+}
+
 test "replacing this tab's market, or leaving it, doesn't replace the other's" {
   tab = open_unsaved_tab()
   _ = open_mine()

@@ -27,6 +27,25 @@ test "the companies' table compares a failure with everyone paying" {
   expect tab.texts(css("tbody b.danger")) == ["$210,000,000.00", "$100,000,000.00"]
 }
 
+test "the companies' table sorts by amount, and a second press reverses it" {
+  tab = open_tab("/")
+  enter_flood(tab, "300m")
+  rising = [
+    ("Atlas Fund", "$0.00"),
+    ("Harbor Home", "$60,000,000.00"),
+    ("Alpine Retro", "$62,000,000.00"),
+    ("Meridian Re", "$80,000,000.00"),
+    ("Northgate Re", "$84,000,000.00"),
+    ("Levee & County", "$90,000,000.00"),
+    ("Riverside Mutual", "$120,000,000.00"),
+    ("Policyholders", "$300,000,000.00"),
+  ].map(((name, received)) => "{name} | {received}")
+  for order in [rising, rising.reversed()] {
+    tab.click(role(:button, "Receives"))
+    expect rows(tab).map(it => it.split_text(" | ").list()[..2].join(" | ")) == order
+  }
+}
+
 test "the contracts' table shows each one stopping at its limit" {
   tab = open_tab("/")
   tab.click("Atlas Fund has failed")

@@ -1,5 +1,5 @@
 import test_tabs { css, open_tab, role }
-import ./reading { add_company, figures, inspect, resting, total_kept }
+import ./reading { add_company, figures, inspect, resting, start_from, total_kept }
 
 with test_tabs
 
@@ -55,6 +55,26 @@ test "removing a company takes its contracts and its failure too, until that's u
   expect total_kept(tab) == "$500,000,000.00" and tab.count(css(".failures li")) == 0
   tab.click("Undo")
   expect tab.count(css(".stream")) == 11 and tab.count(css(".failures li")) == 1
+}
+
+test "a company that has no contracts says so, and is removed alone" {
+  tab = open_tab("/")
+  add_company(tab, "Newco")
+  expect tab.texts(css(".incoming li")) == ["Nobody has bought its cover."]
+  tab.click("Edit Newco")
+  tab.click("Remove")
+  expect tab.is_visible("Removed Newco and 0 contracts. You can undo that.")
+}
+
+test "removing a seller leaves its slice with the buyer" {
+  tab = open_tab("/")
+  start_from(tab, "A tower of slices")
+  inspect(tab, "Second Floor Re")
+  tab.click("Edit Second Floor Re")
+  tab.click("Remove")
+  expect tab.is_visible("Removed Second Floor Re and 1 contract. You can undo that.")
+  expect resting(tab)[0] == "Delta Mutual $225,000,000.00"
+  expect tab.texts(css(".prompt p")) == ["Delta Mutual is left with $25M more than its capital."]
 }
 
 test "a form can't touch a company that another tab has changed since" {

@@ -94,6 +94,21 @@ test "a buyer with two contracts from a failed seller is told of both" {
   expect tab.is_visible("$137,000,000.00 of this fell back.")
 }
 
+test "“Restore all” clears every mark, as one change to undo" {
+  tab = open_tab("/")
+  enter_flood(tab, "100m")
+  for name in ["Atlas Fund", "Harbor Home"] { tab.click("{name} has failed") }
+  expect tab.has_text(css(".account"), "It pays nothing, so it has nothing to claim.")
+  expect tab.texts(css(".legend li")).has("Bound for Harbor Home")
+  tab.click("Restore all")
+  expect tab.texts(css(".prompt p"))
+    == ["Everyone pays, and Riverside Mutual is left holding $40M."]
+  tab.click("Undo")
+  expect tab.texts(css(".failures .name")) == ["Atlas Fund", "Harbor Home"]
+  expect tab.texts(css(".prompt p"))
+    == ["$20M falls back in all, and no insurer is known to be short of capital."]
+}
+
 test "two failed sellers each answer for their own part of what falls back on one buyer" {
   tab = open_tab("/")
   for name in ["Meridian Re", "Northgate Re"] { tab.click("{name} has failed") }

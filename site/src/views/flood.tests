@@ -62,6 +62,15 @@ test "the slider sets the flood, and its scale holds still" {
   expect total_kept(tab) == "$1,000,000,000.00"
 }
 
+test "leaving the field by Tab enters the flood, as one change to undo" {
+  tab = open_tab("/")
+  tab.type("Flood loss", "300m")
+  tab.press("tab")
+  expect tab.texts(css(".prompt p")) == ["Everyone pays, and Alpine Retro is left holding $62M."]
+  tab.click("Undo")
+  expect tab.value("Flood loss") == "$500,000,000" and tab.is_disabled("Undo")
+}
+
 test "a flood that can't be read is explained, and changes nothing" {
   tab = open_tab("/")
   enter_flood(tab, "lots")

@@ -1,7 +1,10 @@
 import test_tabs { BoundingBox, BrowserTab, css, open_tab }
 import ../rules/fixtures { share, slice }
 import ../rules/money { million }
-import ./reading { Purchase, choose_file, figures, inspect, shared_layer, store_program }
+import ./reading {
+  Purchase, add_company, begin_contract, choose_file, figures, inspect, shared_layer, start_from,
+  store_program,
+}
 
 with test_tabs
 
@@ -52,6 +55,17 @@ test "only those who have bought cover have a program" {
   expect steps(tab) == ["Step 2 | $120,000,000.00 | $120,000,000.00 | $0.00"]
   inspect(tab, "Lead")
   expect tab.count(css(".program")) == 0 and not tab.is_visible("See its program")
+}
+
+test "the policyholders have an account and a program, as a company does" {
+  tab = open_tab("/")
+  inspect(tab, "Policyholders")
+  expect tab.texts(css(".incoming li")) == ["The whole flood falls here first."]
+  expect steps(tab) == ["Step 2 | $500,000,000.00 | $450,000,000.00 | $50,000,000.00"]
+  expect tab.texts(css(".uncovered")) == ["Uncovered: 10% of any loss."]
+  start_from(tab, "All eggs in one basket")
+  inspect(tab, "Policyholders")
+  expect tab.texts(css(".uncovered")) == ["Nothing is uncovered."]
 }
 
 test "nothing goes into a failed company's program" {
@@ -159,6 +173,27 @@ test "each step is drawn with its own loss and gaps" {
     "Uncovered: 80% below $100M; 30% from $100M to $300M; 80% above $300M.",
     "Uncovered: all below $100M; all above $500M.",
   ]
+}
+
+test "what's uncovered above a percentage's limit can only be covered in another step" {
+  tab = open_program(500, [
+    Purchase { seller: "Capped", terms: share(10_000, limit: 100 * million), step: 1 },
+  ])
+  expect tab.texts(css(".uncovered")) == ["Uncovered: all above $100M."]
+  add_company(tab, "Layer")
+  begin_contract(tab, "Cedant", "Layer")
+  tab.click("A slice")
+  tab.type("From", "100m")
+  tab.type("To", "200m")
+  tab.click("Save")
+  expect tab.texts(css("form [role=alert]"))
+    == ["Cedant would have more than 100% cover in step 1: 200% from $100M."]
+
+  tab.type("Step (optional)", "2")
+  tab.click("Save")
+  inspect(tab, "Cedant")
+  expect steps(tab)[1] == "Step 2 | $400,000,000.00 | $100,000,000.00 | $300,000,000.00"
+  expect figures(tab)[2] == "$300,000,000.00"
 }
 
 test "a block marks a failed seller, and opens its contract" {

@@ -3,8 +3,11 @@ import test_tabs { css, open_tab }
 import ../rules/fixtures { disaster_from }
 import ../rules/market { Company }
 import ../rules/scenario { Scenario }
+import ./reading { enter_flood, start_from }
 
-test "each press fails one more company, until no insurer is short of capital" with test_tabs {
+with test_tabs
+
+test "each press fails one more company, until no insurer is short of capital" {
   disaster = disaster_from(u32(each(0..8)))
   scenario = Scenario {
     flood: disaster.flood,
@@ -23,4 +26,15 @@ test "each press fails one more company, until no insurer is short of capital" w
   }
 
   expect tab.count(css(".tank:not([data-company='0']) .warning-flag")) == 0
+}
+
+test "nobody is offered until a cent of the flood reaches an insurer" {
+  tab = open_tab("/")
+  start_from(tab, "A tower of slices")
+  enter_flood(tab, "25m")
+  expect tab.texts(css(".prompt p")) == ["None of this flood reaches an insurer. Try a larger one."]
+  expect tab.count(css(".prompt button")) == 0
+  enter_flood(tab, "25,000,000.01")
+  expect tab.texts(css(".prompt p")) == ["Everyone pays, and Delta Mutual is left holding $0.01."]
+  expect tab.texts(css(".prompt button")) == ["What if it can't pay?"]
 }
