@@ -7,6 +7,7 @@ import ./editing
 import ./examples
 import ./model
 import ./press
+import ./saving
 import ./selection
 import ./views/books { Books }
 import ./views/company_form { CompanyForm }
@@ -81,7 +82,7 @@ view Masthead() {
       <p>"Insurers pass a flood's cost on to other insurers. See where it finally rests."</p>
     </hgroup>
     <Toolbar/>
-    if model.is_unreadable {
+    if saving.is_unreadable {
       <p class="alert warning" role="alert">
         "What this browser had saved couldn't be read, so here is the example."
       </p>

@@ -1,9 +1,6 @@
 // The scenario that's open, all that follows from it, and the ways to change it.
-import json
 import locale
-import storage
 import extra/undo { History }
-import ./examples
 import ./rules/checked { Checked }
 import ./rules/contracts { CompanyId, Contract, Step }
 import ./rules/forecast { Forecast, forecast }
@@ -11,6 +8,7 @@ import ./rules/market { Company, policyholders }
 import ./rules/money { Cents }
 import ./rules/scenario { NamedContract, Refusal, Scenario }
 import ./rules/settlement { settle }
+import ./saving
 
 pub var history = History<Checked>.new(max_steps: 200)
 
@@ -20,43 +18,10 @@ var is_sliding = false
 // A flood that she has typed, while it waits for a press to end. It goes ahead of any other change.
 pub var typed_flood: Cents? = none
 
-// What an earlier version of the page saved. It stands in until her first change.
-live inherited = storage.slot("scenario", examples.river_valley(), from_text: read_saved)
-
-// `:unsent` outlasts a crash of the browser. Undo would erase another tab's work, so the history
-// ends where that begins.
-live saved = storage.slot(
-  "scenario",
-  @inherited.value,
-  from_text: read_saved,
-  area: :unsent,
-  on.outside_change: forget_history(),
-)
-
-// Once a save has failed, the slot keeps this tab's scenario and stops following the storage. So
-// another tab's save is found by comparing what's stored with this, the text that it may replace.
-var replaceable: Text? = none
-live other_tabs = storage.watch("scenario", on.outside_change: look_for_rival())
-
-// What another tab has saved while this one has changes that aren't saved. Both have to be kept.
-pub var rival: Text? = none
-
-// Her latest scenario, while a rival keeps it out of the slot.
-var withheld: Scenario? = none
-
-// The slot holds a plain scenario, so that the saved format doesn't depend on how it's checked.
-live sound = try_check(@withheld else @saved.value)
-live current = @sound else examples.Example.valley.checked()
-
-pub live scenario = @current.scenario
-
-pub live is_unreadable =
-  @saved.is_unreadable or (@saved.found is none and @inherited.is_unreadable) or @sound is none
-
-pub live is_unsaved = @saved.has_failed
-pub live market = @current.market
+pub live scenario = saving.current.scenario
+pub live market = saving.current.market
 pub live insurers = @market.companies.filter(it => it.id != policyholders)
-pub live outcome = @current.outcome()
+pub live outcome = saving.current.outcome()
 
 // How the flood would settle if everyone paid.
 pub live expected = settle(@market, @scenario.flood, [])
@@ -81,7 +46,8 @@ pub fn type_flood(flood: Cents) { @typed_flood = flood }
 
 pub fn apply_typed_flood() {
   flood = @typed_flood.take() else return
-  var changed = catch_up()
+  saving.catch_up()
+  var changed = copy saving.current
   @history.change(edit changed, it => it.set_flood(flood))
   keep(changed)
 }
@@ -92,7 +58,7 @@ pub fn slide_flood(flood: Cents) {
   if not @is_sliding { @history.record(slid) }
   @is_sliding = true
   slid.slide_flood(flood)
-  save(slid)
+  saving.save(slid)
 }
 
 pub fn end_slide() { @is_sliding = false }
@@ -130,9 +96,9 @@ pub fn replace_scenario(next: Checked) { change_as_shown(it => it = next) }
 
 // `agreed` is the rival as it was when she was asked.
 pub fn replace_rival(agreed: Str) {
-  @replaceable = agreed
+  saving.give_up_rival(agreed)
   keep(newest())
-  if @rival is not none { fail Refusal.missed_change }
+  if saving.rival is not none { fail Refusal.missed_change }
 }
 
 pub fn undo() {
@@ -167,45 +133,17 @@ fn change_as_shown(make_change: fn(edit Checked) fails Refusal) {
 // What a change starts from, with any typed flood applied.
 pub fn newest() -> Checked {
   apply_typed_flood()
-  catch_up()
-}
-
-// A tab that was asleep may not have heard of another tab's changes yet.
-fn catch_up() -> Checked {
-  @saved.read_again()
-  look_for_rival()
-  @current
+  saving.catch_up()
+  saving.current
 }
 
 fn keep(next: Checked) {
   end_slide()
-  save(next)
+  saving.save(next)
 }
 
-fn save(next: Checked) {
-  if @rival is not none {
-    @withheld = next.scenario
-    return
-  }
-
-  (@replaceable, @withheld) = (stored_text(), none)
-  @saved.set(next.scenario)
-}
-
-fn look_for_rival() {
-  @rival = if @saved.has_failed and stored_text() != @replaceable { stored_text() } else { none }
-}
-
-fn stored_text() -> Text? { Storage.get(:unsent, "scenario") }
-
-fn forget_history() {
+// Undo would erase another tab's work, so the history ends where that begins.
+pub fn forget_history() {
   end_slide()
   @history.clear()
-}
-
-// Unlike a file, this may have unknown fields, which a later version of the page would have saved.
-fn read_saved(text: Str) -> Scenario? { try_check(try json.try_decode<Scenario>(text))?.scenario }
-
-fn try_check(unchecked: Scenario) -> Checked? {
-  Checked.of(unchecked) catch _ { return none }
 }

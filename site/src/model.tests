@@ -1,5 +1,7 @@
+import json
 import test_tabs { BrowserTab, css, open_tab, role }
 import ./views/reading { add_company, begin_contract, enter_flood, resting, start_from, total_kept }
+import ./examples
 
 with test_tabs
 

@@ -1,10 +1,11 @@
 import widgets/dialog
 import ../marks
 import ../model
+import ../saving
 
 // Says that what this tab shows isn't what's saved.
 pub view SaveWarning() {
-  if model.rival is some(rival) {
+  if saving.rival is some(rival) {
     <div class="alert warning" role="alert">
       <p>
         "Your latest changes couldn't be saved, and another tab has saved since. "
@@ -12,7 +13,7 @@ pub view SaveWarning() {
       </p>
       <button on.click={ask_to_replace(rival)}>"Save this one instead"</button>
     </div>
-  } else if model.is_unsaved {
+  } else if saving.is_unsaved {
     <p class="alert warning" role="status">
       "Your latest changes couldn't be saved in this browser. Download them before you leave."
     </p>

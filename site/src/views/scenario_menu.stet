@@ -11,6 +11,7 @@ import ../marks
 import ../model
 import ../rules/checked { Checked }
 import ../rules/scenario { Refusal }
+import ../saving
 import ../selection
 import ../wording
 
@@ -59,7 +60,7 @@ action open_file(file: File) {
 fn switch_to(next: Checked) {
   shown = copy model.scenario
   newest = model.newest().scenario
-  if newest != shown or model.rival is not none or not examples.has_market_of(newest) {
+  if newest != shown or saving.rival is not none or not examples.has_market_of(newest) {
     detail =
       "Your companies and contracts will be replaced. To keep them, cancel and download them first."
     if not await dialog.confirm("Replace your market?", detail: detail, accept: "Replace") {
