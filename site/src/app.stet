@@ -3,6 +3,7 @@ import widgets/dialog { ConfirmDialog }
 import widgets/shortcuts { Command, Listener }
 import widgets/toasts { ToastList }
 import widgets/tooltips { Tooltips }
+import ./changes
 import ./editing
 import ./examples
 import ./model
@@ -26,16 +27,17 @@ import ./views/save_warning { SaveWarning }
 import ./views/toolbar { Toolbar }
 
 // A market is only replaced if she agrees, or if a fresh read finds that it's just an example.
-claim before model.replace_scenario(_) {
-  dialog.confirm returned true
-    or any model.newest returned saved { examples.has_market_of(saved.scenario) }
+claim before changes.replace_scenario(_) {
+  dialog.confirm returned true or any changes.apply_flood_and_catch_up returned saved {
+    examples.has_market_of(saved.scenario)
+  }
 }
 
 // What another tab saved, while this one couldn't, is only given up if she agrees.
-claim before model.replace_rival(_) { dialog.confirm returned true }
+claim before changes.replace_rival(_) { dialog.confirm returned true }
 
 // Whatever fails a company also opens its account, which lists those who were relying on it.
-claim before model.set_failed(id, is_failed) { not is_failed or selection.show(id) called }
+claim before changes.set_failed(id, is_failed) { not is_failed or selection.show(id) called }
 
 type Step = undo | redo
 
@@ -51,8 +53,8 @@ view Page() {
     class="page"
     on.mousedown={press.begin()}
     on.keydown={match @keys.press(event, commands) else return {
-      :undo => model.undo()
-      :redo => model.redo()
+      :undo => changes.undo()
+      :redo => changes.redo()
     }}
   >
     <Masthead/>

@@ -1,5 +1,6 @@
 // What each control that fails or restores a company does.
 import widgets/toasts
+import ./changes
 import ./model
 import ./rules/contracts { CompanyId }
 import ./rules/scenario { Refusal }
@@ -8,11 +9,11 @@ import ./wording
 
 pub fn set_failed(id: CompanyId, is_failed: Bool) {
   if is_failed { selection.show(id) }
-  model.set_failed(id, is_failed) catch refusal { explain(refusal) }
+  changes.set_failed(id, is_failed) catch refusal { explain(refusal) }
 }
 
 pub fn restore_all() {
-  model.restore_all() catch refusal { explain(refusal) }
+  changes.restore_all() catch refusal { explain(refusal) }
 }
 
 // For a control that has no form to show a refusal in.

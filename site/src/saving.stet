@@ -6,7 +6,7 @@
 import json
 import storage
 import ./examples
-import ./model
+import ./history
 import ./rules/checked { Checked }
 import ./rules/scenario { Scenario }
 
@@ -16,13 +16,14 @@ const storage_key = "scenario"
 live old_slot = storage.slot(storage_key, examples.river_valley(), from_text: read_saved)
 
 // `:unsent` outlasts a crash of the browser. The slot holds a plain scenario, so that the saved
-// format doesn't depend on how it's checked.
+// format doesn't depend on how it's checked. Undo would erase another tab's work, so the history
+// ends where that begins.
 live slot = storage.slot(
   storage_key,
   @old_slot.value,
   from_text: read_saved,
   area: :unsent,
-  on.outside_change: model.forget_history(),
+  on.outside_change: history.clear(),
 )
 
 // Once a save has failed, the slot keeps this tab's scenario and stops following the storage. So

@@ -1,6 +1,7 @@
 import unicode
 import widgets/dialog { AlertDialog }
 import widgets/toasts
+import ../changes
 import ../editing
 import ../model
 import ../rules/market { Company }
@@ -30,14 +31,14 @@ pub view CompanyForm(original: Company?) {
       capital: cents,
     }
 
-    model.put_company(company, original) catch refusal { return explain(refusal) }
+    changes.put_company(company, original) catch refusal { return explain(refusal) }
     editing.close()
     selection.show(company.id)
   }
 
   fn remove(company: Company) {
     count = model.market.contracts.count(it => it.involves(company.id))
-    model.remove_company(company) catch refusal { return explain(refusal) }
+    changes.remove_company(company) catch refusal { return explain(refusal) }
     toasts.show(
       "Removed {company.name} and {count.with_noun("contract", "contracts")}. You can undo that."
     )

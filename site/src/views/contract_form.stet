@@ -1,4 +1,5 @@
 import widgets/dialog { AlertDialog }
+import ../changes
 import ../editing
 import ../model
 import ../rules/contracts { CompanyId }
@@ -36,12 +37,12 @@ pub view ContractForm(start: ContractDraft, original: NamedContract?) {
   fn save() {
     (@has_tried, @refusal) = (true, none)
     contract = @draft.finish(@id, model.market.companies) catch _ { return }
-    model.put_contract(contract, original) catch reason { return explain(reason) }
+    changes.put_contract(contract, original) catch reason { return explain(reason) }
     editing.close()
   }
 
   fn remove(named: NamedContract) {
-    model.remove_contract(named) catch reason { return explain(reason) }
+    changes.remove_contract(named) catch reason { return explain(reason) }
     editing.close()
   }
 

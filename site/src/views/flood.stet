@@ -1,4 +1,6 @@
 import page
+import ../changes
+import ../history
 import ../model
 import ../press
 import ../rules/money
@@ -22,9 +24,9 @@ pub view FloodControl() {
     restart if running
 
     amount = money.read(typed)
-    if amount is some(cents) { model.type_flood(cents) }
+    if amount is some(cents) { changes.type_flood(cents) }
     if not page.exists(".flood label input:focus") { await press.finish() }
-    model.apply_typed_flood()
+    changes.apply_typed_flood()
     @unreadable = if amount is none { typed } else { none }
   }
 
@@ -33,7 +35,7 @@ pub view FloodControl() {
       "Flood loss"
       <input
         autocomplete="off"
-        value={money.plain(model.typed_flood else @flood)}
+        value={money.plain(changes.typed_flood else @flood)}
         on.change={enter(value)}
       />
     </label>
@@ -46,10 +48,10 @@ pub view FloodControl() {
         min="0"
         max={slider_steps}
         value={(@flood * slider_steps + @scale / 2) / @scale}
-        on.input={model.slide_flood(@scale * value / slider_steps)}
-        on.pointerup={model.end_slide()}
-        on.keyup={model.end_slide()}
-        on.blur={model.end_slide()}
+        on.input={changes.slide_flood(@scale * value / slider_steps)}
+        on.pointerup={history.end_slide()}
+        on.keyup={history.end_slide()}
+        on.blur={history.end_slide()}
       />
       <div class="ticks" aria-hidden="true">
         for quarter in 0..=4 { <span>{money.rounded(@scale * quarter / 4)}</span> }

@@ -1,5 +1,6 @@
 import widgets/dialog { AlertDialog }
 import widgets/toasts
+import ../changes
 import ../editing
 import ../model
 import ../rules/market { Company }
@@ -20,7 +21,7 @@ pub view HandoverForm(seller: Company) {
       return
     }
 
-    count = model.hand_over(seller, successor.id) catch refusal {
+    count = changes.hand_over(seller, successor.id) catch refusal {
       @problem = wording.refusal(refusal, model.market)
       return
     }

@@ -1,5 +1,6 @@
 // The cover that the chosen company has bought, in the order that it pays.
 import icons { Icon }
+import ../changes
 import ../editing
 import ../marks
 import ../model
@@ -52,7 +53,7 @@ pub view Program(buyer: Company) {
 
 // The focus follows the contracts that she moved.
 fn swap(buyer: CompanyId, step: Step, neighbor: Step) {
-  model.swap_steps(buyer, step, neighbor) catch refusal { return marks.explain(refusal) }
+  changes.swap_steps(buyer, step, neighbor) catch refusal { return marks.explain(refusal) }
   Window.focus("step-{neighbor}")
 }
 

@@ -6,6 +6,7 @@ import uploads { FileButton }
 import widgets/dialog
 import widgets/menus { Menu, MenuItem }
 import widgets/toasts
+import ../changes
 import ../examples { Example }
 import ../marks
 import ../model
@@ -59,8 +60,8 @@ action open_file(file: File) {
 // So does an example that this tab hasn't shown yet, or that another tab's save has left only here.
 fn switch_to(next: Checked) {
   shown = copy model.scenario
-  newest = model.newest().scenario
-  if newest != shown or saving.rival is not none or not examples.has_market_of(newest) {
+  latest = changes.apply_flood_and_catch_up().scenario
+  if latest != shown or saving.rival is not none or not examples.has_market_of(latest) {
     detail =
       "Your companies and contracts will be replaced. To keep them, cancel and download them first."
     if not await dialog.confirm("Replace your market?", detail: detail, accept: "Replace") {
@@ -69,11 +70,11 @@ fn switch_to(next: Checked) {
   }
 
   selection.clear()
-  model.replace_scenario(next) catch refusal { marks.explain(refusal) }
+  changes.replace_scenario(next) catch refusal { marks.explain(refusal) }
 }
 
 fn download() {
-  model.apply_typed_flood()
+  changes.apply_typed_flood()
   Files.download(File([json.encode(model.scenario)], "flood-scenario.json"))
 }
 

@@ -1,5 +1,6 @@
 import icons { Icon }
-import ../model
+import ../changes
+import ../history
 import ./scenario_menu { ScenarioMenu }
 
 pub view Toolbar() {
@@ -9,8 +10,8 @@ pub view Toolbar() {
       class="ghost icon"
       aria-label="Undo"
       data-tip="Undo"
-      disabled={not model.history.can_undo()}
-      on.click={model.undo()}
+      disabled={not history.can_undo}
+      on.click={changes.undo()}
     >
       <Icon name={icons.undo_2}/>
     </button>
@@ -18,8 +19,8 @@ pub view Toolbar() {
       class="ghost icon"
       aria-label="Redo"
       data-tip="Redo"
-      disabled={not model.history.can_redo()}
-      on.click={model.redo()}
+      disabled={not history.can_redo}
+      on.click={changes.redo()}
     >
       <Icon name={icons.redo_2}/>
     </button>
