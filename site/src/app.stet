@@ -7,9 +7,9 @@ import ./changes
 import ./editing
 import ./examples
 import ./model
-import ./press
 import ./saving
 import ./selection
+import ./typed_flood
 import ./views/books { Books }
 import ./views/company_form { CompanyForm }
 import ./views/contract_form { ContractForm }
@@ -36,6 +36,9 @@ claim before changes.replace_scenario(_) {
 // What another tab saved, while this one couldn't, is only given up if she agrees.
 claim before changes.replace_rival(_) { dialog.confirm returned true }
 
+// Nothing that's downloaded can leave out a flood that she has just typed.
+claim before Files.download(_) { typed_flood.apply called }
+
 // Whatever fails a company also opens its account, which lists those who were relying on it.
 claim before changes.set_failed(id, is_failed) { not is_failed or selection.show(id) called }
 
@@ -51,7 +54,7 @@ view Page() {
 
   <div
     class="page"
-    on.mousedown={press.begin()}
+    on.mousedown={typed_flood.follow_press()}
     on.keydown={match @keys.press(event, commands) else return {
       :undo => changes.undo()
       :redo => changes.redo()

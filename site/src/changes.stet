@@ -1,5 +1,5 @@
-// The ways to change the scenario. Each starts from the latest one, goes into the history, and is
-// saved.
+// The ways to change the scenario. Each starts from the latest one, with any typed flood applied,
+// and then goes into the history and is saved.
 import ./history
 import ./model
 import ./rules/checked { Checked }
@@ -8,19 +8,7 @@ import ./rules/market { Company }
 import ./rules/money { Cents }
 import ./rules/scenario { NamedContract, Refusal, Scenario }
 import ./saving
-
-// A flood that she has typed, while it waits for a press to end. It goes ahead of any other change.
-pub var typed_flood: Cents? = none
-
-pub fn type_flood(flood: Cents) { @typed_flood = flood }
-
-pub fn apply_typed_flood() {
-  flood = @typed_flood.take() else return
-  saving.catch_up()
-  var changed = copy saving.current
-  history.change(edit changed, it => it.set_flood(flood))
-  saving.save(changed)
-}
+import ./typed_flood
 
 pub fn slide_flood(flood: Cents) {
   var slid = apply_flood_and_catch_up()
@@ -79,6 +67,12 @@ pub fn redo() {
   if history.redo(edit later) { saving.save(later) }
 }
 
+// Returns the scenario on her screen, with any typed flood applied.
+pub fn prepare_download() -> Scenario {
+  typed_flood.apply()
+  model.scenario
+}
+
 // Makes a change only if the scenario would still keep every rule.
 fn propose(make_change: fn(edit Scenario) fails Refusal) {
   change_as_shown(it => {
@@ -101,7 +95,7 @@ fn change_as_shown(make_change: fn(edit Checked) fails Refusal) {
 // Returns the scenario that a change has to start from. Getting there can itself change the flood
 // and save it, or replace what's on the screen with another tab's work.
 pub fn apply_flood_and_catch_up() -> Checked {
-  apply_typed_flood()
+  typed_flood.apply()
   saving.catch_up()
   saving.current
 }

@@ -74,8 +74,7 @@ fn switch_to(next: Checked) {
 }
 
 fn download() {
-  changes.apply_typed_flood()
-  Files.download(File([json.encode(model.scenario)], "flood-scenario.json"))
+  Files.download(File([json.encode(changes.prepare_download())], "flood-scenario.json"))
 }
 
 const not_a_scenario = "it isn't a flood scenario, or it's damaged"

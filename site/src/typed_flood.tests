@@ -3,7 +3,7 @@ import json
 import test_tabs { BrowserTab, css, open_blank_tab }
 import ./examples
 import ./rules/checked { Checked }
-import ./views/reading { enter_flood, inspect, resting }
+import ./views/reading { enter_flood, inspect, resting, total_kept }
 
 with test_tabs
 
@@ -131,4 +131,24 @@ test "a typed flood comes before whatever the press does" {
       expect tab.value("Flood loss") == "$300,000,000" and tab.count(css(".tank.failed")) == 0
     }
   }
+}
+
+test "Enter doesn't wait for a press, and leaving the field does" {
+  (key, total) = each(("enter", "$300,000,000.00"), ("tab", "$500,000,000.00"))
+  tab = open_page()
+  tab.hover("Flood loss")
+  tab.pointer_down()
+  tab.press("ctrl+a")
+  for digit in ["3", "0", "0", "m", key] { tab.press(digit) }
+  expect total_kept(tab) == total
+  tab.pointer_up()
+  expect total_kept(tab) == "$300,000,000.00"
+}
+
+// A browser moves the slider before it leaves the field.
+test "one click on the slider leaves the typed flood" {
+  tab = open_page()
+  tab.type("Flood loss", "300m")
+  tab.click("Size of the flood")
+  expect tab.value("Flood loss") == "$300,000,000"
 }
