@@ -1,10 +1,10 @@
-import json
 import test_tabs { css, open_tab, role }
-import ./rules/fixtures { Deal, contracts_of, share, slice }
-import ./rules/market { Company }
+import ./rules/fixtures { Deal, market_of, scenario_of, share, slice }
 import ./rules/money { million }
 import ./rules/scenario { Scenario }
-import ./views/reading { add_company, enter_flood, total_kept }
+import ./testing/driving { add_company, enter_flood }
+import ./testing/reading { total_kept }
+import ./testing/storing { store_scenario }
 
 with test_tabs
 
@@ -39,18 +39,13 @@ fn large_market() -> Scenario {
     deals.push((id, (id + 9) / 10 * 10 + id * 7 % 10 + 1, slice(3 * million, 30 * million)))
   }
 
-  Scenario {
-    flood: 500 * million,
-    scale: 1000 * million,
-    companies: List.filled_by(61, id => Company { id, name: "Company {id}" }),
-    contracts: contracts_of(deals),
-  }
+  scenario_of(market_of(deals, insurers: 60), flood: 500 * million, scale: 1000 * million)
 }
 
 test "a large market can be explored, and adds up" {
   set_time_limit(120s)
   tab = open_tab("/")
-  tab.store(:unsent, "scenario", json.encode(large_market()))
+  store_scenario(tab, large_market())
   tab.press_in("Inspect Company 55", "enter")
   tab.click("Mark as failed")
   for position in 101..=120 { tab.type("Size of the flood", "{position}") }
@@ -61,7 +56,7 @@ test "a large market can be explored, and adds up" {
 test "every row of a large market's tables can be reached" {
   set_time_limit(120s)
   tab = open_tab("/")
-  tab.store(:unsent, "scenario", json.encode(large_market()))
+  store_scenario(tab, large_market())
   for (book, rows) in [("Companies", 61), ("Contracts", 150), ("Weak links", 60)] {
     tab.click(role(:tab, book))
     var seen: Int = tab.count(css("tbody tr"))

@@ -1,11 +1,11 @@
 import json
 import test_tabs { BrowserTab, css, open_tab, role }
-import ./views/reading { add_company, begin_contract, enter_flood, resting, start_from, total_kept }
 import ./examples
+import ./testing/driving { add_company, begin_contract, enter_flood, start_from }
+import ./testing/reading { resting, total_kept }
+import ./testing/storing { scenario_key, small_town, store_text, stored_text }
 
 with test_tabs
-
-const small_town = `{"flood":700,"scale":900,"companies":[{"id":0,"name":"Town"}]}`
 
 test "the flood and its failures outlast a reload" {
   tab = open_tab("/")
@@ -22,27 +22,28 @@ test "what an earlier version saved is read, and saved again in the same form" {
       + `"contracts":[{"id":7,"buyer":0,"seller":1,"terms":{"kind":"slice","from":1,"to":4}},`
       + `{"id":8,"buyer":0,"seller":1,"terms":{"kind":"share","rate":50,"limit":2}}],"failed":[1]}`
   tab = open_tab("/")
-  tab.store(:local, "scenario", text)
+  tab.store(:local, scenario_key, text)
   tab.reload()
   enter_flood(tab, "6")
-  expect tab.stored(:unsent, "scenario") == text.replace("500", "600")
-  expect tab.stored(:local, "scenario") == text
+  expect stored_text(tab) == text.replace("500", "600")
+  expect tab.stored(:local, scenario_key) == text
   tab.reload()
   expect tab.value("Flood loss") == "$6"
 }
 
 test "what an earlier version left unreadable is reported until her first change, and kept" {
   tab = open_tab("/")
-  tab.store(:local, "scenario", "Dear diary")
+  tab.store(:local, scenario_key, "Dear diary")
   tab.reload()
   expect tab.has_text(role(:alert), "couldn't be read")
   enter_flood(tab, "600m")
-  expect tab.count(css(".masthead .alert")) == 0 and tab.stored(:local, "scenario") == "Dear diary"
+  expect tab.count(css(".masthead .alert")) == 0
+    and tab.stored(:local, scenario_key) == "Dear diary"
 }
 
 test "what a later version saved is still read" {
   tab = open_tab("/")
-  tab.store(:unsent, "scenario", small_town.replace(`"flood"`, `"river":"Avon","flood"`))
+  store_text(tab, small_town.replace(`"flood"`, `"river":"Avon","flood"`))
   expect resting(tab) == ["Town $7.00"]
 }
 
@@ -145,8 +146,8 @@ test "two tabs share the scenario, and neither can undo the other's work" {
 test "a tab that missed another's change doesn't overwrite it" {
   tab = open_tab("/")
   enter_flood(tab, "400m")
-  text = tab.stored(:unsent, "scenario") else panic("the flood was saved")
-  tab.store(:unsent, "scenario", text.replace("Atlas Fund", "Titan"), is_heard: false)
+  text = stored_text(tab) else panic("the flood was saved")
+  store_text(tab, text.replace("Atlas Fund", "Titan"), is_heard: false)
   if each(true, false) { enter_flood(tab, "500m") } else { tab.type("Size of the flood", "100") }
   tab.reload()
   expect resting(tab)[0] == "Titan $160,000,000.00"
@@ -156,7 +157,7 @@ test "a tab that missed another's change can't undo or redo over it" {
   tab = open_tab("/")
   for flood in ["400m", "300m"] { enter_flood(tab, flood) }
   tab.click("Undo")
-  tab.store(:unsent, "scenario", small_town, is_heard: false)
+  store_text(tab, small_town, is_heard: false)
   tab.click(each("Undo", "Redo"))
   tab.reload()
   expect resting(tab) == ["Town $7.00"]
@@ -164,7 +165,7 @@ test "a tab that missed another's change can't undo or redo over it" {
 
 test "failing a company that another tab has just removed doesn't spoil what's saved" {
   tab = open_tab("/")
-  tab.store(:unsent, "scenario", small_town, is_heard: false)
+  store_text(tab, small_town, is_heard: false)
   tab.click("Atlas Fund has failed")
   expect resting(tab) == ["Town $7.00"]
   tab.reload()
@@ -174,7 +175,7 @@ test "failing a company that another tab has just removed doesn't spoil what's s
 test "a tab that missed a change of market doesn't act on a company that she didn't choose" {
   tab = open_tab("/")
   tower = json.encode(examples.Example.tower.checked().scenario)
-  tab.store(:unsent, "scenario", tower, is_heard: false)
+  store_text(tab, tower, is_heard: false)
   if each(true, false) {
     tab.click("Harbor Home has failed")
   } else {
@@ -188,14 +189,14 @@ test "a tab that missed a change of market doesn't act on a company that she did
 
 test "a saved scenario that breaks the rules isn't used" {
   tab = open_tab("/")
-  tab.store(:unsent, "scenario", `{"flood":1,"scale":9,"companies":[]}`)
+  store_text(tab, `{"flood":1,"scale":9,"companies":[]}`)
   tab.reload()
   expect tab.has_text(role(:alert), "couldn't be read")
   expect total_kept(tab) == "$500,000,000.00"
 
   // The next save sets it aside, and doesn't erase it.
   enter_flood(tab, "600m")
-  expect tab.stored(:unsent, "scenario.unread") == `{"flood":1,"scale":9,"companies":[]}`
+  expect tab.stored(:unsent, "{scenario_key}.unread") == `{"flood":1,"scale":9,"companies":[]}`
 }
 
 test "the page still works when nothing can be saved" {
@@ -220,7 +221,7 @@ test "the page warns just while what it shows isn't what's saved" {
     tab.set_storage_full(each(false, true))
     enter_flood(tab, "{dollars}")
     tab.click("Download")
-    is_saved = tab.stored(:unsent, "scenario") == tab.downloads().last()?.text()
+    is_saved = stored_text(tab) == tab.downloads().last()?.text()
     expect tab.has_text(css(".masthead"), "couldn't be saved") == not is_saved
   }
 }

@@ -6,9 +6,12 @@ import ./rules/checked { Checked }
 import ./rules/contracts { Contract }
 import ./rules/fixtures { share }
 import ./rules/market { Company }
-import ./views/reading {
-  begin_contract, choose_file, enter_flood, inspect, resting, shared_layer, start_from,
-  store_program,
+import ./testing/driving {
+  add_company, begin_contract, choose_file, enter_flood, inspect, start_from,
+}
+import ./testing/reading { resting }
+import ./testing/storing {
+  shared_layer, store_program, store_scenario, store_text, stored_scenario, stored_text,
 }
 
 with test_tabs
@@ -74,9 +77,9 @@ test "a form either saves and closes, or changes nothing and says why" {
   tab = open_tab("/")
   button = each(Edit.all).begin(tab)
   (elsewhere, is_heard) = (each(Elsewhere.all), each(true, false))
-  tab.store(:unsent, "scenario", elsewhere.saved(), is_heard: is_heard)
+  store_text(tab, elsewhere.saved(), is_heard: is_heard)
   tab.click(button)
-  is_refused = tab.stored(:unsent, "scenario") == elsewhere.saved()
+  is_refused = stored_text(tab) == elsewhere.saved()
   if is_refused {
     expect tab.count(css("form [role=alert]")) == 1
   } else {
@@ -87,7 +90,7 @@ test "a form either saves and closes, or changes nothing and says why" {
   if not is_heard { expect is_refused == (elsewhere != :new_flood) }
 
   // A contract is only saved between the companies that she named.
-  market = Checked.read(tab.stored(:unsent, "scenario") else panic("it was stored")).market
+  market = Checked.of(stored_scenario(tab)).market
   theirs = Checked.read(elsewhere.saved()).market.contracts
   for hers in market.contracts.filter(it => not theirs.has(it)) {
     expect market.name(hers.buyer) == "Harbor Home" and market.name(hers.seller) == "Northgate Re"
@@ -109,11 +112,11 @@ test "a mark is changed only in the market that she was shown" {
 
   elsewhere = each(Elsewhere.all)
   theirs = elsewhere.saved().replace(`"failed":[]`, `"failed":[1]`)
-  tab.store(:unsent, "scenario", theirs, is_heard: false)
+  store_text(tab, theirs, is_heard: false)
   tab.click(control)
   is_refused = tab.has_text(css("body"), "Another tab has just changed this market.")
   expect is_refused == (elsewhere != :new_flood)
-  if is_refused { expect tab.stored(:unsent, "scenario") == theirs }
+  if is_refused { expect stored_text(tab) == theirs }
 }
 
 test "a handover moves only the book that she was shown, and keeps another tab's work" {
@@ -122,14 +125,14 @@ test "a handover moves only the book that she was shown, and keeps another tab's
   tab.click("Hand over its book")
   tab.type("Who takes over", "Meridian Re")
   (elsewhere, is_heard) = (each(Elsewhere.all), each(true, false))
-  tab.store(:unsent, "scenario", elsewhere.saved(), is_heard: is_heard)
+  store_text(tab, elsewhere.saved(), is_heard: is_heard)
   tab.click("Hand over")
 
   is_harbor_gone = elsewhere is :harbor_removed | :harbor_replaced | :new_market
   is_refused = is_harbor_gone or (not is_heard and elsewhere != :new_flood)
   expect tab.count(css("form [role=alert]")) == if is_refused { 1 } else { 0 }
   theirs = elsewhere.saved()
-  expect tab.stored(:unsent, "scenario")
+  expect stored_text(tab)
     == if is_refused { theirs } else { theirs.replace(`"seller":3`, `"seller":4`) }
 }
 
@@ -142,11 +145,11 @@ test "two tabs can't both hand over the same book" {
   }
 
   first.click("Hand over")
-  saved = first.stored(:unsent, "scenario")
+  saved = stored_text(first)
   second.click("Hand over")
   expect second.texts(css("form .alert"))
     == ["This has been changed in another tab. Cancel, and open it again."]
-  expect second.stored(:unsent, "scenario") == saved
+  expect stored_text(second) == saved
 }
 
 test "a book doesn't go to a company that has taken the place of her choice" {
@@ -155,16 +158,16 @@ test "a book doesn't go to a company that has taken the place of her choice" {
   tab.click("Hand over its book")
   tab.type("Who takes over", "Harbor Home")
   theirs = Elsewhere.harbor_replaced.saved()
-  tab.store(:unsent, "scenario", theirs, is_heard: each(true, false))
+  store_text(tab, theirs, is_heard: each(true, false))
   tab.click("Hand over")
   expect tab.value("Who takes over") == "" and tab.count(css("form [role=alert]")) == 1
-  expect tab.stored(:unsent, "scenario") == theirs
+  expect stored_text(tab) == theirs
 }
 
 const outdated = "This has been changed in another tab. Cancel, and open it again."
 
 // Its one contract has the same id, parties' ids and terms as Prudent Mutual's.
-const mine = `{"flood":50000000000,"scale":100000000000,`
+const lookalike_file = `{"flood":50000000000,"scale":100000000000,`
   + `"companies":[{"id":0,"name":"Policyholders"},{"id":1,"name":"Mine"}],`
   + `"contracts":[{"id":0,"buyer":0,"seller":1,"terms":{"kind":"share","rate":10000}}]}`
 
@@ -178,7 +181,7 @@ fn open_prudents_contract() -> BrowserTab {
 
 test "a form that was left open can't remove or change another market's contract" {
   (tab, other) = (open_prudents_contract(), open_tab("/"))
-  choose_file(other, mine)
+  choose_file(other, lookalike_file)
   tab.click("Remove")
   expect tab.texts(css("form [role=alert]")) == [outdated]
   tab.type("Who sells it", "Mine")
@@ -204,7 +207,7 @@ test "a contract's form is refused just when its buyer or seller has another nam
   tab.click("Edit: 60% of the slice from $50M to $150M, with Lead")
 
   // The contract is between companies 1 and 2, and every contract stays just as it is.
-  var theirs = Checked.read(tab.stored(:unsent, "scenario") else panic("it was stored")).scenario
+  var theirs = stored_scenario(tab)
   (buyer, seller, bystander) = each(
     ("Theirs", "Lead", "Follow"),
     ("Cedant", "Theirs", "Follow"),
@@ -217,7 +220,7 @@ test "a contract's form is refused just when its buyer or seller has another nam
   }
 
   is_heard = each(true, false)
-  tab.store(:unsent, "scenario", json.encode(theirs), is_heard: is_heard)
+  store_scenario(tab, theirs, is_heard: is_heard)
   tab.type("To", "160m")
   button = each("Remove", "Save")
   tab.click(button)
@@ -226,5 +229,5 @@ test "a contract's form is refused just when its buyer or seller has another nam
   is_renamed = (buyer, seller) != ("Cedant", "Lead")
   if not is_heard and not is_renamed { tab.click(button) }
   expect tab.texts(css("form [role=alert]")) == if is_renamed { [outdated] } else { [] }
-  expect (tab.stored(:unsent, "scenario") == json.encode(theirs)) == is_renamed
+  expect (stored_text(tab) == json.encode(theirs)) == is_renamed
 }

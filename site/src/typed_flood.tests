@@ -1,21 +1,15 @@
 // A flood that's typed without Enter, and then a press on some other control.
 import json
-import test_tabs { BrowserTab, css, open_blank_tab }
+import test_tabs { BrowserTab, css }
 import ./examples
 import ./rules/checked { Checked }
-import ./views/reading { enter_flood, inspect, resting, total_kept }
+import ./testing/driving { enter_flood, inspect, open_touch_screen }
+import ./testing/reading { resting, total_kept }
+import ./testing/storing { store_text, stored_text }
 
 with test_tabs
 
 type Pointer = mouse | finger
-
-// A touch screen also moves the test to Chromium, where a control can slide from under a press.
-fn open_page() -> BrowserTab {
-  tab = open_blank_tab()
-  tab.add_touch_screen()
-  tab.visit("/")
-  tab
-}
 
 fn Pointer.press(self, tab: BrowserTab, target: Str) {
   if self == :mouse { tab.click(target) } else { tab.tap(target) }
@@ -28,7 +22,7 @@ test "“What if it can't pay?” fails the company that it named, in the flood 
     ("0", "$0", "$0", "$0"),
     ("oops", "$500,000,000", "$160M", "$200M"),
   )
-  tab = open_page()
+  tab = open_touch_screen()
   tab.type("Flood loss", typed)
   each(Pointer.all).press(tab, "What if it can't pay?")
   expect tab.texts(css(".tank.failed p")) == ["Atlas Fund", "can't pay {unpaid}"]
@@ -38,7 +32,7 @@ test "“What if it can't pay?” fails the company that it named, in the flood 
 }
 
 test "so does “Let it fail”" {
-  tab = open_page()
+  tab = open_touch_screen()
   enter_flood(tab, "600m")
   tab.type("Flood loss", "900m")
   each(Pointer.all).press(tab, "Let it fail")
@@ -71,19 +65,19 @@ fn Control.reach(self, tab: BrowserTab) -> Text {
 // All that's saved, whose account is open, and what any form holds.
 fn upshot(tab: BrowserTab) -> (Text?, List<Text>, Text) {
   form = if tab.count(css("form")) > 0 { tab.value("Who buys the cover") } else { "" }
-  (tab.stored(:unsent, "scenario"), tab.texts(css("#inspector")), form)
+  (stored_text(tab), tab.texts(css("#inspector")), form)
 }
 
 test "a typed flood never changes what a press does, and still applies" {
   (control, pointer, typed) = (each(Control.all), each(Pointer.all), each("90m", "oops"))
-  tab = open_page()
+  tab = open_touch_screen()
   enter_flood(tab, "501m")
-  before = tab.stored(:unsent, "scenario")
+  before = stored_text(tab)
   tab.click(control.reach(tab))
   (saved, account, form) = upshot(tab)
   flood = if typed == "oops" { "50100000000" } else { "9000000000" }
 
-  tab.store(:unsent, "scenario", before)
+  store_text(tab, before)
   tab.reload()
   target = control.reach(tab)
   tab.type("Flood loss", typed)
@@ -93,20 +87,20 @@ test "a typed flood never changes what a press does, and still applies" {
 }
 
 test "a typed flood doesn't let a press through to a market that she wasn't shown" {
-  tab = open_page()
+  tab = open_touch_screen()
   target = each(Control.offer, Control.switch, Control.row, Control.later).reach(tab)
   tab.type("Flood loss", "90m")
 
   // It has the same ids, and they're other companies.
   theirs = json.encode(examples.river_valley()).replace(`"name":"`, `"name":"New `)
-  tab.store(:unsent, "scenario", theirs, is_heard: false)
+  store_text(tab, theirs, is_heard: false)
   tab.click(target)
-  expect tab.stored(:unsent, "scenario") == theirs.replace("50000000000", "9000000000")
+  expect stored_text(tab) == theirs.replace("50000000000", "9000000000")
   expect tab.has_text(css(".toasts"), "Another tab has just changed this market.")
 }
 
 test "a typed flood comes before whatever the press does" {
-  tab = open_page()
+  tab = open_touch_screen()
   enter_flood(tab, "400m")
   tab.type("Flood loss", "300m")
   match each("Download", "Undo", "Size of the flood", "What if it can't pay?") {
@@ -135,7 +129,7 @@ test "a typed flood comes before whatever the press does" {
 
 test "Enter doesn't wait for a press, and leaving the field does" {
   (key, total) = each(("enter", "$300,000,000.00"), ("tab", "$500,000,000.00"))
-  tab = open_page()
+  tab = open_touch_screen()
   tab.hover("Flood loss")
   tab.pointer_down()
   tab.press("ctrl+a")
@@ -147,7 +141,7 @@ test "Enter doesn't wait for a press, and leaving the field does" {
 
 // A browser moves the slider before it leaves the field.
 test "one click on the slider leaves the typed flood" {
-  tab = open_page()
+  tab = open_touch_screen()
   tab.type("Flood loss", "300m")
   tab.click("Size of the flood")
   expect tab.value("Flood loss") == "$300,000,000"

@@ -6,7 +6,9 @@ import ./examples
 import ./rules/checked { Checked }
 import ./rules/money
 import ./rules/scenario { Scenario }
-import ./views/reading { add_company, choose_file, enter_flood, resting, start_from }
+import ./testing/driving { add_company, choose_file, enter_flood, start_from }
+import ./testing/reading { resting }
+import ./testing/storing { store_text, stored_scenario, stored_text }
 
 with test_tabs
 
@@ -19,14 +21,15 @@ fn open_unsaved_tab() -> BrowserTab {
   tab
 }
 
-fn open_mine() -> BrowserTab {
+// It has saved a market whose only company is Mine.
+fn open_tab_with_mine() -> BrowserTab {
   tab = open_tab("/")
   start_from(tab, "An empty market")
   add_company(tab, "Mine")
   tab
 }
 
-const mine: List<Text> = ["Policyholders $500,000,000.00", "Mine $0.00"]
+const resting_with_mine: List<Text> = ["Policyholders $500,000,000.00", "Mine $0.00"]
 
 fn decline(tab: BrowserTab) {
   if tab.is_visible("Cancel") { tab.click("Cancel") }
@@ -41,7 +44,7 @@ fn download(tab: BrowserTab) -> Text {
 
 test "a tab that couldn't save keeps its own market, and another tab's stays saved" {
   tab = open_unsaved_tab()
-  _ = open_mine()
+  _ = open_tab_with_mine()
   attempt = each("flood", "slider", "example", "file", "undo")
   match attempt {
     "flood" => enter_flood(tab, "600m")
@@ -52,7 +55,7 @@ test "a tab that couldn't save keeps its own market, and another tab's stays sav
   }
 
   decline(tab)
-  expect resting(open_tab("/")) == mine
+  expect resting(open_tab("/")) == resting_with_mine
   if attempt == "undo" { tab.click("Redo") }
   hers = Checked.read(download(tab))
   expect hers.scenario.failed.map(id => hers.market.name(id)) == ["Atlas Fund"]
@@ -69,7 +72,7 @@ test "with no other tab, the next change is saved without a question" {
 
 test "she's told of the other tab's save at once, and it's only replaced if she agrees" {
   tab = open_unsaved_tab()
-  other = open_mine()
+  other = open_tab_with_mine()
   expect tab.has_text(css(".masthead"), "another tab has saved since")
   enter_flood(tab, "600m")
   tab.click("Save this one instead")
@@ -86,7 +89,7 @@ test "she's told of the other tab's save at once, and it's only replaced if she 
 
 test "a yes only replaces the save that she was asked about" {
   tab = open_unsaved_tab()
-  other = open_mine()
+  other = open_tab_with_mine()
   tab.click("Save this one instead")
   add_company(other, "Later")
   tab.click("Replace")
@@ -96,7 +99,7 @@ test "a yes only replaces the save that she was asked about" {
 
 // She has agreed to replace the other tab's save, but there was no room. Now there is.
 fn fail_to_replace() -> (BrowserTab, BrowserTab) {
-  (tab, other) = (open_unsaved_tab(), open_mine())
+  (tab, other) = (open_unsaved_tab(), open_tab_with_mine())
   tab.set_storage_full(true)
   tab.click("Save this one instead")
   tab.click("Replace")
@@ -106,7 +109,7 @@ fn fail_to_replace() -> (BrowserTab, BrowserTab) {
 
 test "a yes that found no room still holds for the next change" {
   (tab, _) = fail_to_replace()
-  expect resting(open_tab("/")) == mine
+  expect resting(open_tab("/")) == resting_with_mine
   expect tab.texts(css(".masthead .alert"))
     == ["Your latest changes couldn't be saved in this browser. Download them before you leave."]
   enter_flood(tab, "600m")
@@ -123,7 +126,7 @@ test "a yes that found no room doesn't hold once the other tab has saved again" 
 
 test "replacing this tab's market, or leaving it, doesn't replace the other's" {
   tab = open_unsaved_tab()
-  _ = open_mine()
+  _ = open_tab_with_mine()
   start_from(tab, "A tower of slices")
   tab.click("Replace")
   expect on_screen(tab) == ("$450,000,000", 6)
@@ -131,7 +134,7 @@ test "replacing this tab's market, or leaving it, doesn't replace the other's" {
   wait(1m)
   tab.show()
   tab.reload()
-  expect resting(tab) == mine and tab.count(css(".masthead .alert")) == 0
+  expect resting(tab) == resting_with_mine and tab.count(css(".masthead .alert")) == 0
 }
 
 type Change = type_flood | slide | add | start | open | undo | redo
@@ -155,7 +158,7 @@ fn Change.make(self, tab: BrowserTab, turn: Int) {
 fn on_screen(tab: BrowserTab) -> (Text, Int) { (tab.value("Flood loss"), tab.count(css(".tank"))) }
 
 fn in_storage(tab: BrowserTab) -> (Text, Int) {
-  saved = Checked.read(tab.stored(:unsent, "scenario") else panic("it was saved")).scenario
+  saved = stored_scenario(tab)
   (money.plain(saved.flood), saved.companies.size)
 }
 
@@ -189,16 +192,16 @@ test "no change undoes what another tab saved while this one slept, even a mark 
   tab.set_storage_full(false)
 
   theirs = json.encode(Scenario { ..examples.river_valley(), failed: [3] })
-  tab.store(:unsent, "scenario", theirs, is_heard: false)
+  store_text(tab, theirs, is_heard: false)
   each(Change.all).make(tab, 0)
-  expect tab.stored(:unsent, "scenario")?.contains(`"failed":[3]`) == true
+  expect stored_text(tab)?.contains(`"failed":[3]`) == true
 }
 
 test "a yes doesn't replace a market that was saved, unseen, after the question" {
-  tab = open_mine()
+  tab = open_tab_with_mine()
   start_from(tab, "A tower of slices")
   theirs = json.encode(examples.river_valley()).replace("Atlas Fund", "Titan")
-  tab.store(:unsent, "scenario", theirs, is_heard: false)
+  store_text(tab, theirs, is_heard: false)
   tab.click("Replace")
-  expect tab.stored(:unsent, "scenario") == theirs
+  expect stored_text(tab) == theirs
 }

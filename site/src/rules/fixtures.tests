@@ -3,6 +3,7 @@ import random
 import ./contracts { CompanyId, Contract, Share, Slice, Step, Terms }
 import ./market { Company, Market }
 import ./money { Cents, Rate }
+import ./scenario { Scenario }
 
 // A buyer, its seller and their terms.
 pub type Deal = (CompanyId, CompanyId, Terms)
@@ -21,9 +22,26 @@ pub fn contracts_of(deals: [Deal]) -> List<Contract> {
   })
 }
 
-// The policyholders are 0, and there are five companies, 1 to 5.
-pub fn market_of(deals: [Deal]) -> Market {
-  Market.of(List.filled_by(6, id => Company { id, name: "Company {id}" }), contracts_of(deals))
+// The policyholders are 0, and the insurers are numbered from 1.
+pub fn market_of(deals: [Deal], insurers: Int = 5) -> Market {
+  companies = List.filled_by(insurers + 1, id => Company { id, name: "Company {id}" })
+  Market.of(companies, contracts_of(deals))
+}
+
+// The slider ends at the flood, unless there's a `scale`.
+pub fn scenario_of(
+  market: Market,
+  flood: Cents = 0,
+  scale: Cents? = none,
+  failed: [CompanyId] = [],
+) -> Scenario {
+  Scenario {
+    flood,
+    scale: scale else max(flood, 1),
+    companies: market.companies,
+    contracts: market.contracts,
+    failed,
+  }
 }
 
 pub type Party = Int where 0 <= it <= 5

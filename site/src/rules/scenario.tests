@@ -1,5 +1,5 @@
 import ./checked { Checked }
-import ./fixtures { crowded_market, disaster_from, market_of, share }
+import ./fixtures { crowded_market, disaster_from, market_of, scenario_of, share }
 import ./market { Market, policyholders }
 import ./settlement { settle }
 
@@ -21,10 +21,6 @@ test "swapping two steps never makes too much cover" (seed: u32, one: Step, othe
   var scenario = scenario_of(crowded_market(seed))
   scenario.swap_steps(0, one, other)
   expect Market.of(scenario.companies, scenario.contracts).contracts == scenario.contracts
-}
-
-fn scenario_of(market: Market, failed: [CompanyId] = []) -> Scenario {
-  Scenario { flood: 0, scale: 1, companies: market.companies, contracts: market.contracts, failed }
 }
 
 // Everyone whose cover leads to this company, found the slow way.

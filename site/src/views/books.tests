@@ -1,10 +1,8 @@
-import json
 import test_tabs { BrowserTab, css, open_tab, role }
-import ../rules/fixtures { contracts_of, share }
-import ../rules/market { Company }
+import ../rules/fixtures { market_of, scenario_of, share }
 import ../rules/money { million }
-import ../rules/scenario { Scenario }
-import ./reading { enter_flood, shared_layer, start_from, store_program }
+import ../testing/driving { enter_flood, start_from }
+import ../testing/storing { shared_layer, store_program, store_scenario }
 
 with test_tabs
 
@@ -139,14 +137,8 @@ test "a weak link isn't relied on by those that this flood spares" {
 
 // Every insurer has one contract, with the policyholders.
 fn store_insurers(tab: BrowserTab, count: Int) {
-  scenario = Scenario {
-    flood: 1000,
-    scale: 1000,
-    companies: List.filled_by(count + 1, id => Company { id, name: "Company {id}" }),
-    contracts: contracts_of(List.filled_by(count, at => (0, at + 1, share(100)))),
-  }
-
-  tab.store(:unsent, "scenario", json.encode(scenario))
+  market = market_of(List.filled_by(count, at => (0, at + 1, share(100))), insurers: count)
+  store_scenario(tab, scenario_of(market, flood: 1000))
 }
 
 test "short pages can still be turned once the market shrinks" {

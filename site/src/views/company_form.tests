@@ -1,5 +1,7 @@
-import test_tabs { css, open_tab, role }
-import ./reading { add_company, figures, inspect, resting, start_from, total_kept }
+import test_tabs { css, open_tab }
+import ../testing/driving { add_company, inspect, start_from }
+import ../testing/reading { figures, resting, total_kept }
+import ../testing/storing { store_text, stored_text }
 
 with test_tabs
 
@@ -115,9 +117,9 @@ test "a company can be added after another is removed, and inherits nothing" {
 test "a tab that missed another's new company says so, and then keeps both" {
   tab = open_tab("/")
   add_company(tab, "Delta Re")
-  with_delta = tab.stored(:unsent, "scenario") else panic("the company was saved")
+  with_delta = stored_text(tab) else panic("the company was saved")
   tab.click("Undo")
-  tab.store(:unsent, "scenario", with_delta, is_heard: false)
+  store_text(tab, with_delta, is_heard: false)
   add_company(tab, "Estuary Re")
   expect tab.texts(css("form .alert"))
     == ["Another tab has just changed this market. Check, and try again."]

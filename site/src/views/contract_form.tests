@@ -1,13 +1,10 @@
 import test_tabs { BrowserTab, css, open_tab }
 import ../rules/money { million }
-import ./reading {
-  add_company, begin_contract, enter_flood, figures, inspect, resting, shared_layer, start_from,
-  store_program,
-}
+import ../testing/driving { add_company, begin_contract, enter_flood, inspect, start_from }
+import ../testing/reading { figures, form_notice, resting }
+import ../testing/storing { shared_layer, store_program, store_text, stored_text }
 
 with test_tabs
-
-fn verdict(tab: BrowserTab) -> Text { tab.texts(css("form .alert")).join("") }
 
 fn enter_slice(tab: BrowserTab, from: Str, to: Str) {
   tab.click("A slice")
@@ -19,7 +16,7 @@ test "a percentage is previewed, and then pays up to its limit" {
   tab = open_tab("/")
   begin_contract(tab, "Harbor Home", "Atlas Fund")
   tab.type("Percentage", "50")
-  expect verdict(tab)
+  expect form_notice(tab)
     == "In this flood $100M reaches Harbor Home, and Atlas Fund would owe $15M of it."
   tab.type("Limit (optional)", "12m")
   tab.click("Save")
@@ -32,7 +29,7 @@ test "the preview says what a failed seller would owe, though it would pay nothi
   tab.click("Atlas Fund has failed")
   begin_contract(tab, "Harbor Home", "Atlas Fund")
   tab.type("Percentage", "50")
-  expect verdict(tab)
+  expect form_notice(tab)
     == "In this flood $100M reaches Harbor Home, and Atlas Fund would owe $15M of it."
 }
 
@@ -43,7 +40,7 @@ test "the preview allows for a failure upstream of the buyer" {
   tab.type("Percentage", "25")
 
   // Northgate gets Levee's $60M, but not Harbor's $70M.
-  expect verdict(tab)
+  expect form_notice(tab)
     == "In this flood $60M reaches Northgate Re, and Meridian Re would owe $15M of it."
 }
 
@@ -55,7 +52,7 @@ test "the preview of a change leaves out the old terms, and the pair's other con
   inspect(tab, "Harbor Home")
   tab.click("Edit: Slice from $30M to $130M, with Northgate Re")
   tab.type("To", "70m")
-  expect verdict(tab)
+  expect form_notice(tab)
     == "In this flood $100M reaches Harbor Home, and Northgate Re would owe $40M of it."
 }
 
@@ -64,11 +61,11 @@ test "circular cover is refused, and the circle is named" {
   begin_contract(tab, "Alpine Retro", "Riverside Mutual")
   tab.type("Percentage", "10")
   tab.click("Save")
-  expect verdict(tab)
+  expect form_notice(tab)
     == "That's circular cover: Riverside Mutual covers Alpine Retro, which covers Meridian Re, which covers Riverside Mutual."
   tab.type("Who sells it", "Alpine Retro")
   tab.click("Save")
-  expect verdict(tab) == "That's circular cover: Alpine Retro can't cover itself."
+  expect form_notice(tab) == "That's circular cover: Alpine Retro can't cover itself."
   tab.press("escape")
   expect tab.count(css(".stream")) == 11 and tab.is_disabled("Undo")
 }
@@ -78,11 +75,11 @@ test "a dollar can't be covered twice" {
   begin_contract(tab, "Levee & County", "Atlas Fund")
   tab.type("Percentage", "40.01")
   tab.click("Save")
-  expect verdict(tab)
+  expect form_notice(tab)
     == "Levee & County would have more than 100% cover in step 2: 100.01% from $0."
   enter_slice(tab, "150m", "300m")
   tab.click("Save")
-  expect verdict(tab)
+  expect form_notice(tab)
     == "Levee & County would have more than 100% cover in step 1: 200% from $150M."
   tab.type("From", "200m")
   tab.click("Save")
@@ -97,17 +94,17 @@ test "a half-filled form says what it lacks, and keeps what it has" {
   tab.click("Save")
   expect tab.texts(css("form [role=alert]")) == ["Choose who sells the cover."]
   tab.type("Who sells it", "Atlas Fund")
-  expect verdict(tab).starts_with("Give a percentage")
+  expect form_notice(tab).starts_with("Give a percentage")
   tab.type("Percentage", "5")
   tab.type("Limit (optional)", "none")
-  expect verdict(tab).starts_with("Give the limit")
+  expect form_notice(tab).starts_with("Give the limit")
   enter_slice(tab, "5m", "5m")
-  expect verdict(tab) == "The slice has to end above where it starts."
+  expect form_notice(tab) == "The slice has to end above where it starts."
   tab.click("A percentage")
   expect tab.value("Percentage") == "5"
   tab.click("Cancel")
   tab.click("Sell cover")
-  expect verdict(tab) == "Choose who buys the cover." and tab.value("Percentage") == ""
+  expect form_notice(tab) == "Choose who buys the cover." and tab.value("Percentage") == ""
 }
 
 test "a slice can be changed without overlapping its old self, and removed" {
@@ -128,7 +125,7 @@ test "two tabs can't each add half of a circle" {
   begin_contract(second, "Northgate Re", "Meridian Re")
   for tab in [first, second] { tab.type("Percentage", "10") }
   for tab in [first, second] { tab.click("Save") }
-  expect verdict(second).starts_with("That's circular cover")
+  expect form_notice(second).starts_with("That's circular cover")
   expect first.count(css(".stream")) == 12
 }
 
@@ -142,7 +139,7 @@ test "a form can't touch a contract that another tab has changed since" {
   second.type("To", "80m")
   second.click("Save")
   first.click(each("Save", "Remove"))
-  expect verdict(first) == "This has been changed in another tab. Cancel, and open it again."
+  expect form_notice(first) == "This has been changed in another tab. Cancel, and open it again."
   expect figures(second) == ["$100,000,000.00", "$50,000,000.00", "$50,000,000.00"]
 }
 
@@ -151,15 +148,15 @@ test "a tab that missed another's new contract says so, and then keeps both" {
   begin_contract(tab, "Harbor Home", "Atlas Fund")
   tab.type("Percentage", "5")
   tab.click("Save")
-  with_atlas = tab.stored(:unsent, "scenario") else panic("the contract was saved")
+  with_atlas = stored_text(tab) else panic("the contract was saved")
   tab.click("Undo")
-  tab.store(:unsent, "scenario", with_atlas, is_heard: false)
+  store_text(tab, with_atlas, is_heard: false)
   begin_contract(tab, "Harbor Home", "Alpine Retro")
   tab.type("Percentage", "5")
   tab.click("Save")
-  expect verdict(tab) == "Another tab has just changed this market. Check, and try again."
+  expect form_notice(tab) == "Another tab has just changed this market. Check, and try again."
   tab.type("Percentage", "10")
-  expect verdict(tab).ends_with("Alpine Retro would owe $3M of it.")
+  expect form_notice(tab).ends_with("Alpine Retro would owe $3M of it.")
   tab.click("Save")
   expect tab.count(css(".stream")) == 13
 }
@@ -175,7 +172,7 @@ test "a half-filled form says why its contract wasn't removed" {
   second.click("Save")
   first.type("To", "")
   first.click("Remove")
-  expect verdict(first) == "This has been changed in another tab. Cancel, and open it again."
+  expect form_notice(first) == "This has been changed in another tab. Cancel, and open it again."
 }
 
 test "the companies that she chose don't turn into others when another tab opens a new market" {
@@ -185,7 +182,7 @@ test "the companies that she chose don't turn into others when another tab opens
   start_from(second, "A tower of slices")
   first.click("Save")
   expect second.count(css(".stream")) == 5
-  expect verdict(first) == "Choose who buys the cover." and first.value("Percentage") == "5"
+  expect form_notice(first) == "Choose who buys the cover." and first.value("Percentage") == "5"
   expect first.value("Who buys the cover") == "" and first.value("Who sells it") == ""
 }
 
@@ -207,7 +204,8 @@ test "two reinsurers share a layer" {
   begin_purchase(tab, "Follow")
   enter_slice(tab, "50m", "150m")
   tab.type("Share (optional)", "35")
-  expect verdict(tab) == "In this flood $120M reaches Cedant, and Follow would owe $24.5M of it."
+  expect form_notice(tab)
+    == "In this flood $120M reaches Cedant, and Follow would owe $24.5M of it."
   expect kept_after_saving(tab)[..3]
     == ["Cedant $53,500,000.00", "Lead $42,000,000.00", "Follow $24,500,000.00"]
   enter_flood(tab, "300m")
@@ -222,13 +220,13 @@ test "a third contract can't take a shared layer past 100%" {
   enter_slice(tab, "100m", "200m")
   tab.type("Share (optional)", "10%")
   tab.click("Save")
-  expect verdict(tab) == "Cedant would have more than 100% cover in step 1: 105% from $100M."
+  expect form_notice(tab) == "Cedant would have more than 100% cover in step 1: 105% from $100M."
   tab.click("A percentage")
   tab.type("Percentage", "6")
   tab.type("Limit (optional)", "1m")
   tab.type("Step (optional)", "1")
   tab.click("Save")
-  expect verdict(tab) == "Cedant would have more than 100% cover in step 1: 101% from $50M."
+  expect form_notice(tab) == "Cedant would have more than 100% cover in step 1: 101% from $50M."
   expect tab.count(css(".stream")) == 3
 }
 
@@ -265,14 +263,14 @@ test "a share or a step that's out of range isn't saved" {
   for typed in ["0", "10", "1.5", "-1", "first"] {
     tab.type("Step (optional)", typed)
     tab.click("Save")
-    expect verdict(tab) == "Give the step as a whole number from 1 to 9, or leave it blank."
+    expect form_notice(tab) == "Give the step as a whole number from 1 to 9, or leave it blank."
   }
 
   tab.type("Step (optional)", " 9 ")
   for typed in ["0", "100.01", "0.001", "half"] {
     tab.type("Share (optional)", typed)
     tab.click("Save")
-    expect verdict(tab) == "Give a share from 0.01 to 100, with up to two decimals."
+    expect form_notice(tab) == "Give a share from 0.01 to 100, with up to two decimals."
   }
 
   expect tab.is_disabled("Undo")

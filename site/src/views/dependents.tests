@@ -1,7 +1,8 @@
 import json
 import test_tabs { BrowserTab, css, open_tab }
 import ../examples
-import ./reading { enter_flood, inspect }
+import ../testing/driving { enter_flood, inspect }
+import ../testing/storing { store_text }
 
 with test_tabs
 
@@ -44,11 +45,7 @@ test "ties go by name, and those that the flood spares are listed beneath" {
 
 test "a name's place in a tie doesn't depend on its case" {
   tab = open_tab("/")
-  tab.store(
-    :unsent,
-    "scenario",
-    json.encode(examples.river_valley()).replace("Northgate", "eFlood"),
-  )
+  store_text(tab, json.encode(examples.river_valley()).replace("Northgate", "eFlood"))
   enter_flood(tab, "100m")
   inspect(tab, "Alpine Retro")
   expect tab.texts(css(".dependents .name"))[..3]
@@ -68,11 +65,7 @@ test "a route follows its arrows, in whichever direction its names are written" 
   (meridian, alpine) = each(("מגדל", "הראל"), ("الوطنية", "الخليج"), ("מגדל", "2003"))
   text = json.encode(examples.river_valley())
   tab = open_tab("/")
-  tab.store(
-    :unsent,
-    "scenario",
-    text.replace("Meridian Re", meridian).replace("Alpine Retro", alpine),
-  )
+  store_text(tab, text.replace("Meridian Re", meridian).replace("Alpine Retro", alpine))
   tab.click("What if it can't pay?")
 
   // Riverside's route goes through Meridian, and then Alpine.

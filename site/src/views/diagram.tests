@@ -1,7 +1,8 @@
-import test_tabs { BrowserTab, css, open_blank_tab, open_tab, wait }
+import test_tabs { BrowserTab, css, open_tab, wait }
 import ../rules/fixtures { slice }
 import ../rules/money { million }
-import ./reading { Purchase, enter_flood, shared_layer, start_from, store_program }
+import ../testing/driving { enter_flood, open_touch_screen, start_from }
+import ../testing/storing { Purchase, shared_layer, store_program }
 
 with test_tabs
 
@@ -66,14 +67,6 @@ test "a band shows when its slice starts at dollars, and ends at thousands or mo
   expect tab.texts(css("[data-company='1'] .note")) == [label]
 }
 
-fn open_phone(width: Int, height: Int) -> BrowserTab {
-  tab = open_blank_tab()
-  tab.resize(width, height)
-  tab.add_touch_screen()
-  tab.visit("/")
-  tab
-}
-
 // Whether a company's label is inside the frame, once the picture has come to rest.
 fn is_in_frame(tab: BrowserTab, name: Str) -> Bool {
   wait(1s)
@@ -83,8 +76,7 @@ fn is_in_frame(tab: BrowserTab, name: Str) -> Bool {
 }
 
 test "a phone opens the diagram at full size, and can still show all of it" {
-  (width, height) = each((360, 740), (844, 390))
-  tab = open_phone(width, height)
+  tab = open_touch_screen(size: each((360, 740), (844, 390)))
   expect is_in_frame(tab, "Policyholders") and not is_in_frame(tab, "Atlas Fund")
   expect (tab.bounding_box("Inspect Policyholders").width - tank_width).abs() < 2.0
   tab.click("Show all")
@@ -92,7 +84,7 @@ test "a phone opens the diagram at full size, and can still show all of it" {
 }
 
 test "a finger or the Tab key moves along the diagram, and a new market starts over" {
-  tab = open_phone(360, 740)
+  tab = open_touch_screen(size: (360, 740))
   if each(true, false) {
     for _ in 0..4 {
       tab.finger_down(css(".picture"), 280.0, 100.0)

@@ -1,7 +1,8 @@
-import json
 import test_tabs { css, open_tab }
 import ../examples
-import ./reading { begin_contract, enter_flood, figures, inspect, resting, total_kept }
+import ../testing/driving { begin_contract, enter_flood, inspect }
+import ../testing/reading { figures, resting, total_kept }
+import ../testing/storing { store_scenario }
 
 with test_tabs
 
@@ -124,7 +125,7 @@ test "the policyholders aren't offered as the next to fail, though a file gives 
   tab = open_tab("/")
   var scenario = examples.river_valley()
   scenario.companies[0].capital = 0
-  tab.store(:unsent, "scenario", json.encode(scenario))
+  store_scenario(tab, scenario)
   enter_flood(tab, "600m")
   tab.click("Let it fail")
   expect tab.texts(css(".tank.failed .name")) == ["Atlas Fund"]

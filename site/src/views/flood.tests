@@ -1,5 +1,6 @@
 import test_tabs { css, open_tab, role }
-import ./reading { enter_flood, resting, total_kept }
+import ../testing/driving { enter_flood }
+import ../testing/reading { resting, total_kept }
 
 with test_tabs
 

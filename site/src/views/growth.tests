@@ -1,6 +1,7 @@
 import test_tabs { BrowserTab, css, open_tab }
 import ../rules/fixtures { slice }
-import ./reading { Purchase, enter_flood, start_from, store_program }
+import ../testing/driving { enter_flood, start_from }
+import ../testing/storing { Purchase, store_program }
 
 with test_tabs
 

@@ -2,9 +2,9 @@ import json
 import test_tabs { BrowserTab, css, open_tab }
 import ../examples
 import ../rules/money { million }
-import ./reading {
-  add_company, choose_file, figures, inspect, resting, start_from, store_program, total_kept,
-}
+import ../testing/driving { add_company, choose_file, inspect, start_from }
+import ../testing/reading { figures, resting, total_kept }
+import ../testing/storing { store_program, store_text, stored_text }
 
 with test_tabs
 
@@ -67,7 +67,7 @@ test "a handover is one change to undo, and outlasts a reload and a download" {
   tab.click("Back to the overview")
   tab.click("Undo")
   expect keeps(tab, "Meridian Re", 60) and keeps(tab, "Northgate Re", 50)
-  expect tab.stored(:unsent, "scenario") == json.encode(examples.river_valley())
+  expect stored_text(tab) == json.encode(examples.river_valley())
   expect tab.is_disabled("Undo")
   tab.click("Redo")
   expect keeps(tab, "Meridian Re", 140)
@@ -163,7 +163,7 @@ test "a handover to nobody, or one that would make a circle, is refused and can 
     expect tab.count(css("form .alert")) == 0
     tab.click("Hand over")
     expect tab.texts(css("form .alert")) == ["That's circular cover: {circle}."]
-    expect tab.stored(:unsent, "scenario") is none and tab.is_disabled("Undo")
+    expect stored_text(tab) is none and tab.is_disabled("Undo")
   }
 
   // Atlas Fund covers Alpine Retro, which is no circle once nobody buys from Alpine Retro.
@@ -176,7 +176,7 @@ test "a long name fits the form and the message on a phone" {
   tab = open_tab("/")
   tab.resize(360, 740)
   long = "Hochwasserrückversicherungsaktiengesellschaftsverband"
-  tab.store(:unsent, "scenario", json.encode(examples.river_valley()).replace("Atlas Fund", long))
+  store_text(tab, json.encode(examples.river_valley()).replace("Atlas Fund", long))
   tab.press_in("Inspect {long}", "enter")
   tab.click("Hand over its book")
   expect not tab.overflows_horizontally(css("dialog"))

@@ -1,6 +1,8 @@
 import test_tabs { css, open_tab }
 import ../rules/fixtures { share, slice }
-import ./reading { Purchase, figures, inspect, store_program, total_kept }
+import ../testing/driving { inspect }
+import ../testing/reading { figures, total_kept }
+import ../testing/storing { Purchase, store_program }
 
 with test_tabs
 

@@ -1,9 +1,10 @@
 import test_tabs { BoundingBox, BrowserTab, css, open_tab }
 import ../rules/fixtures { share, slice }
 import ../rules/money { million }
-import ./reading {
-  Purchase, add_company, begin_contract, choose_file, figures, inspect, shared_layer, start_from,
-  store_program,
+import ../testing/driving { add_company, begin_contract, choose_file, inspect, start_from }
+import ../testing/reading { figures }
+import ../testing/storing {
+  Purchase, shared_layer, small_town, store_program, store_text, stored_text,
 }
 
 with test_tabs
@@ -77,7 +78,7 @@ test "nothing goes into a failed company's program" {
 
 test "a program goes when its buyer is removed" {
   tab = open_program(120, shared_layer)
-  tab.store(:unsent, "scenario", `{"flood":7,"scale":9,"companies":[{"id":0,"name":"Town"}]}`)
+  store_text(tab, small_town)
   expect tab.count(css(".program")) == 0 and tab.count(css(".tank")) == 1
 }
 
@@ -138,12 +139,12 @@ test "a whole step swaps with its neighbor in use, if it has one" {
 test "a tab that missed another's swap doesn't swap it back" {
   tab = open_program(200, quota_and_layer)
   tab.click("Move step 2 earlier")
-  swapped = tab.stored(:unsent, "scenario") else panic("the swap was saved")
+  swapped = stored_text(tab) else panic("the swap was saved")
   tab.click("Undo")
-  tab.store(:unsent, "scenario", swapped, is_heard: false)
+  store_text(tab, swapped, is_heard: false)
   tab.click("Move step 2 earlier")
   expect tab.has_text(css(".toasts"), "Another tab has just changed this market.")
-  expect tab.stored(:unsent, "scenario") == swapped
+  expect stored_text(tab) == swapped
 }
 
 fn is_near(drawn: F64, expected: F64) -> Bool { (drawn - expected).abs() < 2.0 }

@@ -1,23 +1,17 @@
-import json
 import test_tabs { css, open_tab }
-import ../rules/fixtures { disaster_from }
-import ../rules/market { Company }
-import ../rules/scenario { Scenario }
-import ./reading { enter_flood, start_from }
+import ../rules/fixtures { disaster_from, scenario_of }
+import ../testing/driving { enter_flood, start_from }
+import ../testing/storing { store_scenario }
 
 with test_tabs
 
 test "each press fails one more company, until no insurer is short of capital" {
   disaster = disaster_from(u32(each(0..8)))
-  scenario = Scenario {
-    flood: disaster.flood,
-    scale: max(disaster.flood, 1),
-    companies: disaster.market.companies.map(it => Company { ..it, capital: disaster.flood / 10 }),
-    contracts: disaster.market.contracts,
-  }
+  var scenario = scenario_of(disaster.market, flood: disaster.flood)
+  for edit company in scenario.companies { company.capital = disaster.flood / 10 }
 
   tab = open_tab("/")
-  tab.store(:unsent, "scenario", json.encode(scenario))
+  store_scenario(tab, scenario)
   var presses = 0
   while tab.is_visible("Let it fail") {
     tab.click("Let it fail")

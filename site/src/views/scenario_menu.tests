@@ -1,8 +1,9 @@
-import test_tabs { BrowserTab, css, open_tab }
-import ./reading {
-  add_company, begin_contract, choose_file, enter_flood, figures, inspect, resting, start_from,
-  total_kept,
+import test_tabs { css, open_tab }
+import ../testing/driving {
+  add_company, begin_contract, choose_file, enter_flood, inspect, start_from,
 }
+import ../testing/reading { figures, resting, total_kept }
+import ../testing/storing { store_text, stored_text }
 
 with test_tabs
 
@@ -84,14 +85,14 @@ test "a contract of her own counts as her work, even between an example's compan
 test "a tab that missed her work in another still asks before replacing it" {
   tab = open_tab("/")
   her_work = json.encode(examples.river_valley()).replace("Atlas Fund", "Titan")
-  tab.store(:unsent, "scenario", her_work, is_heard: false)
+  store_text(tab, her_work, is_heard: false)
   if each(true, false) {
     start_from(tab, "An empty market")
   } else {
     choose_file(tab, json.encode(examples.river_valley()))
   }
 
-  expect tab.stored(:unsent, "scenario") == her_work
+  expect stored_text(tab) == her_work
   tab.click("Cancel")
   tab.click("Download")
   expect tab.downloads()[0].text() == her_work
@@ -152,7 +153,7 @@ test "a file isn't opened with part of it ignored" {
     (`"failed":[]`, `"failures":[7]`),
   )
   choose_file(tab, json.encode(examples.river_valley()).replace(sound, flawed))
-  expect tab.stored(:unsent, "scenario") is none
+  expect stored_text(tab) is none
   expect tab.has_text(css(".toasts"), "wasn't opened")
     and tab.has_text(css(".toasts"), "isn't allowed here")
 }
@@ -200,7 +201,7 @@ test "a file from before shares and steps opens with the same amounts" {
 test "a file's step or share that's out of range is refused, and her market stays" {
   tab = open_tab("/")
   add_company(tab, "Delta Re")
-  hers = tab.stored(:unsent, "scenario")
+  hers = stored_text(tab)
   (place, field) = each(
     (`"id":10,`, `"step":0,`),
     (`"id":10,`, `"step":10,`),
@@ -211,7 +212,7 @@ test "a file's step or share that's out of range is refused, and her market stay
   choose_file(tab, old_valley.replace(place, "{place}{field}"))
   expect tab.has_text(css(".toasts"), "wasn't opened")
     and tab.has_text(css(".toasts"), "contracts[10]")
-  expect tab.stored(:unsent, "scenario") == hers and tab.count(css(".tank")) == 9
+  expect stored_text(tab) == hers and tab.count(css(".tank")) == 9
 }
 
 test "a file may give steps and shares" {
