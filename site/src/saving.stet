@@ -64,7 +64,7 @@ pub fn save(next: Checked) {
     return
   }
 
-  (@replaceable, @held_back) = (stored_text(), none)
+  (@replaceable, @held_back) = (text_in_storage(), none)
   @slot.set(next.scenario)
 }
 
@@ -72,10 +72,11 @@ pub fn save(next: Checked) {
 pub fn give_up_rival(agreed: Str) { @replaceable = agreed }
 
 fn look_for_rival() {
-  @rival = if @slot.has_failed and stored_text() != @replaceable { stored_text() } else { none }
+  has_rival = @slot.has_failed and text_in_storage() != @replaceable
+  @rival = if has_rival { text_in_storage() } else { none }
 }
 
-fn stored_text() -> Text? { Storage.get(:unsent, storage_key) }
+fn text_in_storage() -> Text? { Storage.get(:unsent, storage_key) }
 
 // Unlike a file, this may have unknown fields, which a later version of the page would have saved.
 fn read_saved(text: Str) -> Scenario? { try_check(try json.try_decode<Scenario>(text))?.scenario }

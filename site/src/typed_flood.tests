@@ -1,9 +1,8 @@
 // A flood that's typed without Enter, and then a press on some other control.
-import json
 import test_tabs { BrowserTab, css }
-import ./examples
 import ./rules/checked { Checked }
-import ./testing/driving { enter_flood, inspect, open_touch_screen }
+import ./testing/controls { Control }
+import ./testing/driving { enter_flood, open_touch_screen }
 import ./testing/reading { resting, total_kept }
 import ./testing/storing { store_text, stored_text }
 
@@ -43,25 +42,6 @@ test "so does “Let it fail”" {
   }
 }
 
-// Each kind of control that's about one company or contract.
-type Control = offer | restore | switch | row | name | tank | terms | later
-
-// Brings the control onto the page, and returns it.
-fn Control.reach(self, tab: BrowserTab) -> Text {
-  if self == :restore { tab.click("Atlas Fund has failed") }
-  if self is :switch | :terms | :later { inspect(tab, "Northgate Re") }
-  match self {
-    :offer => "What if it can't pay?"
-    :restore => "Restore Atlas Fund"
-    :switch => "Mark as failed"
-    :row => "Harbor Home has failed"
-    :name => css(".resting .name", text: "Atlas Fund")
-    :tank => "Inspect Harbor Home"
-    :terms => "Edit: Slice from $30M to $130M, with Harbor Home"
-    :later => "Move step 1 later"
-  }
-}
-
 // All that's saved, whose account is open, and what any form holds.
 fn upshot(tab: BrowserTab) -> (Text?, List<Text>, Text) {
   form = if tab.count(css("form")) > 0 { tab.value("Who buys the cover") } else { "" }
@@ -84,19 +64,6 @@ test "a typed flood never changes what a press does, and still applies" {
   pointer.press(tab, target)
   expect upshot(tab) == (saved?.replace("50100000000", flood), account, form)
   expect tab.has_text(css(".flood"), "isn't an amount") == (typed == "oops")
-}
-
-test "a typed flood doesn't let a press through to a market that she wasn't shown" {
-  tab = open_touch_screen()
-  target = each(Control.offer, Control.switch, Control.row, Control.later).reach(tab)
-  tab.type("Flood loss", "90m")
-
-  // It has the same ids, and they're other companies.
-  theirs = json.encode(examples.river_valley()).replace(`"name":"`, `"name":"New `)
-  store_text(tab, theirs, is_heard: false)
-  tab.click(target)
-  expect stored_text(tab) == theirs.replace("50000000000", "9000000000")
-  expect tab.has_text(css(".toasts"), "Another tab has just changed this market.")
 }
 
 test "a typed flood comes before whatever the press does" {

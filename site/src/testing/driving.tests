@@ -1,5 +1,7 @@
 // What a page test does to the page, as a person would.
-import test_tabs { BrowserTab, css, open_blank_tab }
+import test_tabs { BrowserTab, css, open_blank_tab, open_tab }
+import ../rules/money { million }
+import ./storing { Purchase, store_program }
 
 // A touch screen also moves the test to Chromium, where a control can slide from under a press.
 pub fn open_touch_screen(size: (Int, Int)? = none) -> BrowserTab {
@@ -37,4 +39,12 @@ pub fn start_from(tab: BrowserTab, title: Str) {
 pub fn choose_file(tab: BrowserTab, text: Str) {
   tab.add_file("chosen.json", "application/json", text.bytes)
   tab.type(css("input[type=file]"), "chosen.json")
+}
+
+// Opens a tab on Cedant's program, in a flood of this many millions.
+pub fn open_program(millions: Int, purchases: [Purchase]) -> BrowserTab {
+  tab = open_tab("/")
+  store_program(tab, millions * million, purchases)
+  inspect(tab, "Cedant")
+  tab
 }

@@ -52,3 +52,8 @@ pub const shared_layer: List<Purchase> = [
   Purchase { seller: "Lead", terms: slice(50 * million, 150 * million, rate: 6000) },
   Purchase { seller: "Follow", terms: slice(50 * million, 150 * million, rate: 3500) },
 ]
+
+pub const quota_and_layer: List<Purchase> = [
+  Purchase { seller: "Quota", terms: share(5000) },
+  Purchase { seller: "Layer", terms: slice(50 * million, 150 * million) },
+]

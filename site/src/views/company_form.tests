@@ -1,7 +1,6 @@
 import test_tabs { css, open_tab }
 import ../testing/driving { add_company, inspect, start_from }
 import ../testing/reading { figures, resting, total_kept }
-import ../testing/storing { store_text, stored_text }
 
 with test_tabs
 
@@ -79,20 +78,6 @@ test "removing a seller leaves its slice with the buyer" {
   expect tab.texts(css(".prompt p")) == ["Delta Mutual is left with $25M more than its capital."]
 }
 
-test "a form can't touch a company that another tab has changed since" {
-  (first, second) = (open_tab("/"), open_tab("/"))
-  for tab in [first, second] {
-    inspect(tab, "Atlas Fund")
-    tab.click("Edit Atlas Fund")
-  }
-
-  second.type("Name", "Titan")
-  second.click("Save")
-  first.click(each("Save", "Remove"))
-  expect first.has_text(css("form .alert"), "another tab")
-  expect first.texts(css("[data-company='7'] .name")) == ["Titan"]
-}
-
 test "opening a company and saving it doesn't round its capital" {
   tab = open_tab("/")
   inspect(tab, "Atlas Fund")
@@ -112,18 +97,4 @@ test "a company can be added after another is removed, and inherits nothing" {
   add_company(tab, "Delta Re")
   expect tab.texts(css("#inspector")) == ["Delta Re"]
   expect figures(tab) == ["$0.00", "$0.00", "$0.00"]
-}
-
-test "a tab that missed another's new company says so, and then keeps both" {
-  tab = open_tab("/")
-  add_company(tab, "Delta Re")
-  with_delta = stored_text(tab) else panic("the company was saved")
-  tab.click("Undo")
-  store_text(tab, with_delta, is_heard: false)
-  add_company(tab, "Estuary Re")
-  expect tab.texts(css("form .alert"))
-    == ["Another tab has just changed this market. Check, and try again."]
-  tab.click("Save")
-  expect tab.texts(css(":is([data-company='8'], [data-company='9']) .name"))
-    == ["Delta Re", "Estuary Re"]
 }

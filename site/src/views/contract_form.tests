@@ -1,8 +1,8 @@
 import test_tabs { BrowserTab, css, open_tab }
 import ../rules/money { million }
-import ../testing/driving { add_company, begin_contract, enter_flood, inspect, start_from }
+import ../testing/driving { add_company, begin_contract, enter_flood, inspect }
 import ../testing/reading { figures, form_notice, resting }
-import ../testing/storing { shared_layer, store_program, store_text, stored_text }
+import ../testing/storing { shared_layer, store_program }
 
 with test_tabs
 
@@ -117,73 +117,6 @@ test "a slice can be changed without overlapping its old self, and removed" {
   tab.click("Edit: Slice from $30M to $80M, with Northgate Re")
   tab.click("Remove")
   expect figures(tab) == ["$100,000,000.00", "$0.00", "$100,000,000.00"]
-}
-
-test "two tabs can't each add half of a circle" {
-  (first, second) = (open_tab("/"), open_tab("/"))
-  begin_contract(first, "Meridian Re", "Northgate Re")
-  begin_contract(second, "Northgate Re", "Meridian Re")
-  for tab in [first, second] { tab.type("Percentage", "10") }
-  for tab in [first, second] { tab.click("Save") }
-  expect form_notice(second).starts_with("That's circular cover")
-  expect first.count(css(".stream")) == 12
-}
-
-test "a form can't touch a contract that another tab has changed since" {
-  (first, second) = (open_tab("/"), open_tab("/"))
-  for tab in [first, second] {
-    inspect(tab, "Harbor Home")
-    tab.click("Edit: Slice from $30M to $130M, with Northgate Re")
-  }
-
-  second.type("To", "80m")
-  second.click("Save")
-  first.click(each("Save", "Remove"))
-  expect form_notice(first) == "This has been changed in another tab. Cancel, and open it again."
-  expect figures(second) == ["$100,000,000.00", "$50,000,000.00", "$50,000,000.00"]
-}
-
-test "a tab that missed another's new contract says so, and then keeps both" {
-  tab = open_tab("/")
-  begin_contract(tab, "Harbor Home", "Atlas Fund")
-  tab.type("Percentage", "5")
-  tab.click("Save")
-  with_atlas = stored_text(tab) else panic("the contract was saved")
-  tab.click("Undo")
-  store_text(tab, with_atlas, is_heard: false)
-  begin_contract(tab, "Harbor Home", "Alpine Retro")
-  tab.type("Percentage", "5")
-  tab.click("Save")
-  expect form_notice(tab) == "Another tab has just changed this market. Check, and try again."
-  tab.type("Percentage", "10")
-  expect form_notice(tab).ends_with("Alpine Retro would owe $3M of it.")
-  tab.click("Save")
-  expect tab.count(css(".stream")) == 13
-}
-
-test "a half-filled form says why its contract wasn't removed" {
-  (first, second) = (open_tab("/"), open_tab("/"))
-  for tab in [first, second] {
-    inspect(tab, "Harbor Home")
-    tab.click("Edit: Slice from $30M to $130M, with Northgate Re")
-  }
-
-  second.type("To", "80m")
-  second.click("Save")
-  first.type("To", "")
-  first.click("Remove")
-  expect form_notice(first) == "This has been changed in another tab. Cancel, and open it again."
-}
-
-test "the companies that she chose don't turn into others when another tab opens a new market" {
-  (first, second) = (open_tab("/"), open_tab("/"))
-  begin_contract(first, "Harbor Home", "Northgate Re")
-  first.type("Percentage", "5")
-  start_from(second, "A tower of slices")
-  first.click("Save")
-  expect second.count(css(".stream")) == 5
-  expect form_notice(first) == "Choose who buys the cover." and first.value("Percentage") == "5"
-  expect first.value("Who buys the cover") == "" and first.value("Who sells it") == ""
 }
 
 // Begins a contract between Cedant and a new company.

@@ -1,11 +1,11 @@
 import test_tabs { BoundingBox, BrowserTab, css, open_tab }
 import ../rules/fixtures { share, slice }
 import ../rules/money { million }
-import ../testing/driving { add_company, begin_contract, choose_file, inspect, start_from }
-import ../testing/reading { figures }
-import ../testing/storing {
-  Purchase, shared_layer, small_town, store_program, store_text, stored_text,
+import ../testing/driving {
+  add_company, begin_contract, choose_file, inspect, open_program, start_from,
 }
+import ../testing/reading { figures }
+import ../testing/storing { Purchase, quota_and_layer, shared_layer }
 
 with test_tabs
 
@@ -15,13 +15,6 @@ const three_steps: List<Purchase> = [
   Purchase { seller: "Capped", terms: share(2500, limit: 80 * million), step: 1 },
   Purchase { seller: "Fifth", terms: share(2000), step: 4 },
 ]
-
-fn open_program(millions: Int, purchases: [Purchase]) -> BrowserTab {
-  tab = open_tab("/")
-  store_program(tab, millions * million, purchases)
-  inspect(tab, "Cedant")
-  tab
-}
 
 // Each step, and then what goes into it, what it owes and what it leaves.
 fn steps(tab: BrowserTab) -> List<Text> {
@@ -76,17 +69,6 @@ test "nothing goes into a failed company's program" {
   expect tab.is_visible("Cedant has failed, so it claims nothing.")
 }
 
-test "a program goes when its buyer is removed" {
-  tab = open_program(120, shared_layer)
-  store_text(tab, small_town)
-  expect tab.count(css(".program")) == 0 and tab.count(css(".tank")) == 1
-}
-
-const quota_and_layer: List<Purchase> = [
-  Purchase { seller: "Quota", terms: share(5000) },
-  Purchase { seller: "Layer", terms: slice(50 * million, 150 * million) },
-]
-
 test "a swap is one change to undo, and outlasts a reload and a download" {
   tab = open_program(200, quota_and_layer)
   layer_first: List<Text> = ["Layer $100,000,000.00", "Quota $50,000,000.00"]
@@ -134,17 +116,6 @@ test "a whole step swaps with its neighbor in use, if it has one" {
   expect debts(tab)
     == ["Capped $80,000,000.00", "Top $220,000,000.00", "Half $0.00", "Fifth $20,000,000.00"]
   expect tab.is_focused(css("#step-9"))
-}
-
-test "a tab that missed another's swap doesn't swap it back" {
-  tab = open_program(200, quota_and_layer)
-  tab.click("Move step 2 earlier")
-  swapped = stored_text(tab) else panic("the swap was saved")
-  tab.click("Undo")
-  store_text(tab, swapped, is_heard: false)
-  tab.click("Move step 2 earlier")
-  expect tab.has_text(css(".toasts"), "Another tab has just changed this market.")
-  expect stored_text(tab) == swapped
 }
 
 fn is_near(drawn: F64, expected: F64) -> Bool { (drawn - expected).abs() < 2.0 }

@@ -3,7 +3,7 @@ import ../testing/driving {
   add_company, begin_contract, choose_file, enter_flood, inspect, start_from,
 }
 import ../testing/reading { figures, resting, total_kept }
-import ../testing/storing { store_text, stored_text }
+import ../testing/storing { stored_text }
 
 with test_tabs
 
@@ -80,22 +80,6 @@ test "a contract of her own counts as her work, even between an example's compan
   start_from(tab, "An empty market")
   tab.click("Cancel")
   expect tab.count(css(".stream")) == 12
-}
-
-test "a tab that missed her work in another still asks before replacing it" {
-  tab = open_tab("/")
-  her_work = json.encode(examples.river_valley()).replace("Atlas Fund", "Titan")
-  store_text(tab, her_work, is_heard: false)
-  if each(true, false) {
-    start_from(tab, "An empty market")
-  } else {
-    choose_file(tab, json.encode(examples.river_valley()))
-  }
-
-  expect stored_text(tab) == her_work
-  tab.click("Cancel")
-  tab.click("Download")
-  expect tab.downloads()[0].text() == her_work
 }
 
 test "a download opens in another browser" {

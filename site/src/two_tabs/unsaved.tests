@@ -1,14 +1,15 @@
-// A tab that couldn't save, beside one that could.
+// A tab that couldn't save, beside one that could. elsewhere.tests lists the clashes.
 import json
 import random
 import test_tabs { BrowserTab, becomes_true, css, open_tab, wait }
-import ./examples
-import ./rules/checked { Checked }
-import ./rules/money
-import ./rules/scenario { Scenario }
-import ./testing/driving { add_company, choose_file, enter_flood, start_from }
-import ./testing/reading { resting }
-import ./testing/storing { store_text, stored_scenario, stored_text }
+import ../examples
+import ../rules/checked { Checked }
+import ../rules/money
+import ../rules/scenario { Scenario }
+import ../testing/driving { add_company, choose_file, enter_flood, start_from }
+import ../testing/reading { resting }
+import ../testing/storing { store_text, stored_scenario, stored_text }
+import ./elsewhere { open_tab_with_mine }
 
 with test_tabs
 
@@ -18,14 +19,6 @@ fn open_unsaved_tab() -> BrowserTab {
   tab.set_storage_full(true)
   tab.click("What if it can't pay?")
   tab.set_storage_full(false)
-  tab
-}
-
-// It has saved a market whose only company is Mine.
-fn open_tab_with_mine() -> BrowserTab {
-  tab = open_tab("/")
-  start_from(tab, "An empty market")
-  add_company(tab, "Mine")
   tab
 }
 
@@ -195,13 +188,4 @@ test "no change undoes what another tab saved while this one slept, even a mark 
   store_text(tab, theirs, is_heard: false)
   each(Change.all).make(tab, 0)
   expect stored_text(tab)?.contains(`"failed":[3]`) == true
-}
-
-test "a yes doesn't replace a market that was saved, unseen, after the question" {
-  tab = open_tab_with_mine()
-  start_from(tab, "A tower of slices")
-  theirs = json.encode(examples.river_valley()).replace("Atlas Fund", "Titan")
-  store_text(tab, theirs, is_heard: false)
-  tab.click("Replace")
-  expect stored_text(tab) == theirs
 }
