@@ -1,4 +1,5 @@
-// The phrases that the page uses for contracts, and for the changes that it refuses.
+// The phrases that the page uses for contracts, and for the changes and files that it refuses.
+import json
 import ./rules/contracts { Contract, step_of }
 import ./rules/market { Market, TooMuchCover }
 import ./rules/money
@@ -51,6 +52,21 @@ pub fn refusal(reason: Refusal, market: Market) -> Text {
   }
 }
 
+pub fn refused_file(reason: Refusal) -> Text {
+  not_opened(match reason {
+    :circular(_) => "its cover is circular"
+    :too_much_cover(found) => too_much_cover(found)
+    :name_taken(_) => "two companies have the same name"
+    else => not_a_scenario
+  })
+}
+
+pub fn unreadable_file(error: json.Error) -> Text { not_opened("{not_a_scenario} ({error})") }
+
+const not_a_scenario = "it isn't a flood scenario, or it's damaged"
+
+fn not_opened(reason: Str) -> Text { "That file wasn't opened, because {reason}." }
+
 fn circular(names: [Text]) -> Text {
   if names.size == 2 {
     return "That's circular cover: {names[0]} can't cover itself."
@@ -59,7 +75,7 @@ fn circular(names: [Text]) -> Text {
   "That's circular cover: {names[0]} covers {names[1..].join(", which covers ")}."
 }
 
-pub fn too_much_cover(found: TooMuchCover) -> Text {
+fn too_much_cover(found: TooMuchCover) -> Text {
   (total, from) = (money.percent(found.excess.rate), money.brief(found.excess.from))
   "{found.buyer.name} would have more than 100% cover in step {found.excess.step}: {total} from {from}"
 }

@@ -1,94 +1,57 @@
-import widgets/dialog { AlertDialog }
 import ../changes
-import ../editing
+import ../editing { Notice }
 import ../model
-import ../rules/contracts { CompanyId }
+import ../refusals
 import ../rules/draft { ContractDraft }
-import ../rules/market { Company }
 import ../rules/money
 import ../rules/scenario { NamedContract, Refusal }
 import ../wording
-
-type Verdict = unfinished(Text) | refused(Text) | sound(Text)
+import ./company_picker { CompanyPicker }
+import ./form_dialog { FormDialog }
 
 // Adds a contract, or changes `original`. It says what the contract would do before it's saved.
 pub view ContractForm(start: ContractDraft, original: NamedContract?) {
   var draft = start
-  var has_tried = false
-
-  // Why Save or Remove was refused. The preview can't foresee that, if another tab is the cause.
-  var refusal: Text? = none
-  live title = if original is none { "New contract" } else { "Edit contract" }
   live id = original?.contract.id else model.scenario.new_contract_id()
-
-  // This comes first, since no change to the draft would mend it.
-  live verdict = if original is some(named) and not model.scenario.has_parties_of(named) {
-    Verdict.refused(wording.refusal(:outdated, model.market))
-  } else {
-    @refusal.map(it => Verdict.refused(it)) else judge(@draft, @id, original)
-  }
+  live notice = judge(@draft, @id, original)
 
   task clear_refusal {
     restart on @draft
 
-    @refusal = none
+    editing.clear_refusal()
   }
 
   fn save() {
-    (@has_tried, @refusal) = (true, none)
+    // The notice already says what's unfinished.
     contract = @draft.finish(@id, model.market.companies) catch _ { return }
-    changes.put_contract(contract, original) catch reason { return explain(reason) }
+    changes.put_contract(contract, original) catch refusal { return refusals.show_in_form(refusal) }
     editing.close()
   }
 
-  fn remove(named: NamedContract) {
-    changes.remove_contract(named) catch reason { return explain(reason) }
+  fn remove() {
+    named = original else return
+    changes.remove_contract(named) catch refusal { return refusals.show_in_form(refusal) }
     editing.close()
   }
 
-  fn explain(reason: Refusal) { @refusal = wording.refusal(reason, model.market) }
-
-  <AlertDialog aria-label={@title} on.close={editing.close()}>
-    <form on.submit={save()}>
-      <h2>{@title}</h2>
-      <div class="pair">
-        <Party
-          label="Who buys the cover"
-          among={model.market.companies}
-          chosen={edit @draft.buyer}
-        />
-        <Party label="Who sells it" among={model.insurers} chosen={edit @draft.seller}/>
-      </div>
-      <TermFields draft={edit @draft}/>
-      match @verdict {
-        :sound(forecast) => <p class="alert" role="status">{forecast}</p>
-        :unfinished(advice) if not @has_tried => <p class="alert muted">{advice}</p>
-        :unfinished(problem) | :refused(problem) => <p class="alert danger" role="alert">
-          {problem}
-        </p>
-      }
-      <footer>
-        if original is some(named) {
-          <button type="button" class="ghost remove" on.click={remove(named)}>"Remove"</button>
-        }
-        <button type="button" on.click={editing.close()}>"Cancel"</button>
-        <button class="primary">"Save"</button>
-      </footer>
-    </form>
-  </AlertDialog>
-}
-
-pub view Party(label: Str, among: [Company], edit chosen: Text) {
-  // Another tab may have removed or renamed her choice.
-  live shown = among.first_where(it => it.name == @chosen)?.name else ""
-
-  <label>
-    {label}
-    <select value={@shown} on.change={@chosen = value}>
-      <option value="">"Choose…"</option>
-      for company in among { <option value={company.name}>{company.name}</option> }
-    </select>
-  </label>
+  <FormDialog
+    class="contract"
+    title={if original is none { "New contract" } else { "Edit contract" }}
+    notice={@notice}
+    can_remove={original is not none}
+    on.submit={save()}
+    on.remove={remove()}
+  >
+    <div class="pair">
+      <CompanyPicker
+        label="Who buys the cover"
+        among={model.market.companies}
+        chosen={edit @draft.buyer}
+      />
+      <CompanyPicker label="Who sells it" among={model.insurers} chosen={edit @draft.seller}/>
+    </div>
+    <TermFields draft={edit @draft}/>
+  </FormDialog>
 }
 
 view TermFields(edit draft: ContractDraft) {
@@ -130,13 +93,21 @@ view Field(label: Str, hint: Str, edit text: Text) {
   <label>{label} <input autocomplete="off" placeholder={hint} value={edit @text}/></label>
 }
 
-fn judge(draft: ContractDraft, id: Int, original: NamedContract?) -> Verdict {
-  contract = draft.finish(id, model.market.companies) catch gap { return :unfinished(gap.advice) }
-  forecast = model.forecast_with(contract, original) catch refusal {
-    return :refused(wording.refusal(refusal, model.market))
+// The first thing that stands in the way of saving, or else what the contract would do.
+fn judge(draft: ContractDraft, id: Int, original: NamedContract?) -> Notice {
+  // No change to the draft would mend a party that has been renamed.
+  if original is some(named) and not model.scenario.has_parties_of(named) {
+    return refused(:outdated)
   }
 
+  // A forecast can't foresee a refusal that another tab has caused.
+  if editing.refusal is some(notice) { return notice }
+
+  contract = draft.finish(id, model.market.companies) catch gap { return :unfinished(gap.advice) }
+  forecast = model.forecast_with(contract, original) catch refusal { return refused(refusal) }
   (loss, owed) = (money.rounded(forecast.loss), money.rounded(forecast.owed))
   (buyer, seller) = (model.market.name(contract.buyer), model.market.name(contract.seller))
-  :sound("In this flood {loss} reaches {buyer}, and {seller} would owe {owed} of it.")
+  :preview("In this flood {loss} reaches {buyer}, and {seller} would owe {owed} of it.")
 }
+
+fn refused(refusal: Refusal) -> Notice { :refused(wording.refusal(refusal, model.market)) }

@@ -1,29 +1,24 @@
-import widgets/dialog { AlertDialog }
 import widgets/toasts
 import ../changes
 import ../editing
 import ../model
+import ../refusals
 import ../rules/market { Company }
 import ../selection
-import ../wording
-import ./contract_form { Party }
+import ./company_picker { CompanyPicker }
+import ./form_dialog { FormDialog }
 
 // Makes another company the seller of every contract that `seller` has sold.
 pub view HandoverForm(seller: Company) {
   var chosen = ""
-  var problem: Text? = none
-  live title = "Hand over the book of {seller.name}"
   live successors = model.successors_to(seller.id)
 
   fn hand_over() {
-    successor = @successors.first_where(it => it.name == @chosen) else {
-      @problem = "Choose the company that takes over."
-      return
-    }
+    successor = @successors.first_where(it => it.name == @chosen)
+      else return editing.refuse("Choose the company that takes over.")
 
     count = changes.hand_over(seller, successor.id) catch refusal {
-      @problem = wording.refusal(refusal, model.market)
-      return
+      return refusals.show_in_form(refusal)
     }
 
     contracts = count.with_noun("contract", "contracts")
@@ -32,18 +27,17 @@ pub view HandoverForm(seller: Company) {
     selection.choose(successor.id)
   }
 
-  <AlertDialog aria-label={@title} on.close={editing.close()}>
-    <form class="handover" on.submit={hand_over()} on.change={@problem = none}>
-      <h2>{@title}</h2>
-      <Party label="Who takes over" among={@successors} chosen={edit @chosen}/>
-      <small class="muted">
-        "It becomes the seller of every contract that {seller.name} has sold. Nothing else changes."
-      </small>
-      if @problem is some(message) { <p class="alert danger" role="alert">{message}</p> }
-      <footer>
-        <button type="button" on.click={editing.close()}>"Cancel"</button>
-        <button class="primary">"Hand over"</button>
-      </footer>
-    </form>
-  </AlertDialog>
+  <FormDialog
+    class="handover"
+    title="Hand over the book of {seller.name}"
+    notice={editing.refusal}
+    submit_label="Hand over"
+    on.change={editing.clear_refusal()}
+    on.submit={hand_over()}
+  >
+    <CompanyPicker label="Who takes over" among={@successors} chosen={edit @chosen}/>
+    <small class="muted">
+      "It becomes the seller of every contract that {seller.name} has sold. Nothing else changes."
+    </small>
+  </FormDialog>
 }

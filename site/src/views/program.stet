@@ -2,8 +2,8 @@
 import icons { Icon }
 import ../changes
 import ../editing
-import ../marks
 import ../model
+import ../refusals
 import ../rules/contracts { CompanyId, Contract, Step }
 import ../rules/market { Company }
 import ../rules/money { Cents }
@@ -53,7 +53,7 @@ pub view Program(buyer: Company) {
 
 // The focus follows the contracts that she moved.
 fn swap(buyer: CompanyId, step: Step, neighbor: Step) {
-  changes.swap_steps(buyer, step, neighbor) catch refusal { return marks.explain(refusal) }
+  changes.swap_steps(buyer, step, neighbor) catch refusal { return refusals.show_in_toast(refusal) }
   Window.focus("step-{neighbor}")
 }
 

@@ -1,6 +1,6 @@
 import widgets/dialog
 import ../changes
-import ../marks
+import ../refusals
 import ../saving
 
 // Says that what this tab shows isn't what's saved.
@@ -26,6 +26,6 @@ action ask_to_replace(rival: Text) {
   title = "Replace what the other tab saved?"
   detail = "You can't undo that. To keep it, cancel and download it from a new tab first."
   if await dialog.confirm(title, detail: detail, accept: "Replace", is_destructive: true) {
-    changes.replace_rival(rival) catch refusal { marks.explain(refusal) }
+    changes.replace_rival(rival) catch refusal { refusals.show_in_toast(refusal) }
   }
 }

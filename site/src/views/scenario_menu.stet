@@ -8,8 +8,8 @@ import widgets/menus { Menu, MenuItem }
 import widgets/toasts
 import ../changes
 import ../examples { Example }
-import ../marks
 import ../model
+import ../refusals
 import ../rules/checked { Checked }
 import ../rules/scenario { Refusal }
 import ../saving
@@ -45,12 +45,12 @@ action open_file(file: File) {
 
   text = await Files.read_text(file) else ""
   opened = Checked.read(text) catch problem {
-    reason = match problem {
-      Refusal(refusal) => flaw(refusal)
-      json.Error(error) => "{not_a_scenario} ({error})"
+    message = match problem {
+      Refusal(refusal) => wording.refused_file(refusal)
+      json.Error(error) => wording.unreadable_file(error)
     }
 
-    return toasts.show("That file wasn't opened, because {reason}.", kind: :error)
+    return toasts.show(message, kind: :error)
   }
 
   await switch_to(opened)
@@ -70,20 +70,9 @@ fn switch_to(next: Checked) {
   }
 
   selection.clear()
-  changes.replace_scenario(next) catch refusal { marks.explain(refusal) }
+  changes.replace_scenario(next) catch refusal { refusals.show_in_toast(refusal) }
 }
 
 fn download() {
   Files.download(File([json.encode(changes.prepare_download())], "flood-scenario.json"))
-}
-
-const not_a_scenario = "it isn't a flood scenario, or it's damaged"
-
-fn flaw(refusal: Refusal) -> Text {
-  match refusal {
-    :circular(_) => "its cover is circular"
-    :too_much_cover(found) => wording.too_much_cover(found)
-    :name_taken(_) => "two companies have the same name"
-    else => not_a_scenario
-  }
 }
