@@ -1,5 +1,5 @@
 import test_tabs { css, open_tab, role }
-import ./rules/fixtures { Deal, market_of, scenario_of, share, slice }
+import ./rules/fixtures { Deal, market_of, percentage, scenario_of, slice }
 import ./rules/money { million }
 import ./rules/scenario { Scenario }
 import ./testing/driving { add_company, enter_flood }
@@ -33,9 +33,9 @@ test "whatever is clicked and typed, what's kept adds up to the flood" {
 fn large_market() -> Scenario {
   var deals = List<Deal>()
   for id in 1..=50 {
-    if id <= 10 { deals.push((0, id, share(999))) }
-    if id <= 40 { deals.push((id, id + 20, share(1111))) }
-    deals.push((id, id + 10, share(3333)))
+    if id <= 10 { deals.push((0, id, percentage(999))) }
+    if id <= 40 { deals.push((id, id + 20, percentage(1111))) }
+    deals.push((id, id + 10, percentage(3333)))
     deals.push((id, (id + 9) / 10 * 10 + id * 7 % 10 + 1, slice(3 * million, 30 * million)))
   }
 

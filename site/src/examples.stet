@@ -1,6 +1,6 @@
 // Markets to start from. The companies are made up.
 import ./rules/checked { Checked }
-import ./rules/contracts { CompanyId, Contract, Share, Slice, Step, Terms }
+import ./rules/contracts { CompanyId, Contract, Percentage, Slice, Step, Terms }
 import ./rules/market { Company, policyholders }
 import ./rules/money { million }
 import ./rules/scenario { Scenario }
@@ -44,15 +44,15 @@ pub fn river_valley() -> Scenario {
   northgate = company(edit it, "Northgate Re", 110)
   alpine = company(edit it, "Alpine Retro", 120)
   atlas = company(edit it, "Atlas Fund", 200)
-  buy(edit it, policyholders, riverside, share(40))
-  buy(edit it, policyholders, levee, share(30))
-  buy(edit it, policyholders, harbor, share(20))
+  buy(edit it, policyholders, riverside, percentage(40))
+  buy(edit it, policyholders, levee, percentage(30))
+  buy(edit it, policyholders, harbor, percentage(20))
   buy(edit it, riverside, meridian, slice(40, 220))
   buy(edit it, levee, meridian, slice(100, 200))
-  buy(edit it, levee, northgate, share(60))
+  buy(edit it, levee, northgate, percentage(60))
   buy(edit it, harbor, northgate, slice(30, 130))
   buy(edit it, meridian, alpine, slice(60, 260))
-  buy(edit it, northgate, alpine, share(50, up_to: 80))
+  buy(edit it, northgate, alpine, percentage(50, up_to: 80))
   buy(edit it, northgate, atlas, slice(100, 160))
   buy(edit it, alpine, atlas, slice(70, 270))
   it
@@ -83,8 +83,8 @@ fn shared_layers() -> Scenario {
   lighthouse = company(edit it, "Lighthouse Re", 160)
   ferry = company(edit it, "Ferry Re", 60)
   summit = company(edit it, "Summit Re", 180)
-  buy(edit it, policyholders, estuary, share(90), step: 1)
-  buy(edit it, estuary, quay, share(30), step: 1)
+  buy(edit it, policyholders, estuary, percentage(90), step: 1)
+  buy(edit it, estuary, quay, percentage(30), step: 1)
   buy(edit it, estuary, lighthouse, slice(50, 150, percent: 60), step: 2)
   buy(edit it, estuary, ferry, slice(50, 150, percent: 35), step: 2)
   buy(edit it, estuary, lighthouse, slice(150, 400, percent: 40), step: 2)
@@ -100,12 +100,12 @@ fn one_basket() -> Scenario {
   birch = company(edit it, "Birch Re", 90)
   cedar = company(edit it, "Cedar Re", 120)
   keystone = company(edit it, "Keystone Retro", 350)
-  buy(edit it, policyholders, prudent, share(100))
-  buy(edit it, prudent, ash, share(30))
-  buy(edit it, prudent, birch, share(30))
-  buy(edit it, prudent, cedar, share(20))
+  buy(edit it, policyholders, prudent, percentage(100))
+  buy(edit it, prudent, ash, percentage(30))
+  buy(edit it, prudent, birch, percentage(30))
+  buy(edit it, prudent, cedar, percentage(20))
   buy(edit it, ash, keystone, slice(30, 230))
-  buy(edit it, birch, keystone, share(80))
+  buy(edit it, birch, keystone, percentage(80))
   buy(edit it, cedar, keystone, slice(20, 170))
   it
 }
@@ -135,8 +135,8 @@ fn buy(
   scenario.contracts.push(Contract { id: scenario.contracts.size, buyer, seller, terms, step })
 }
 
-fn share(percent: Int, up_to: Int? = none) -> Terms {
-  :share(Share { rate: percent * 100, limit: up_to.map(it => it * million) })
+fn percentage(percent: Int, up_to: Int? = none) -> Terms {
+  :percentage(Percentage { rate: percent * 100, limit: up_to.map(it => it * million) })
 }
 
 fn slice(from: Int, to: Int, percent: Int? = none) -> Terms {

@@ -13,9 +13,9 @@ pub fn terms(contract: Contract, market: Market) -> Text {
       part = slice_share(contract).map(it => "{it} of the slice") else "Slice"
       "{part} from {money.brief(slice.from)} to {money.brief(slice.to)}{base else ""}"
     }
-    :share(share) => {
-      limit = share.limit.map(it => ", up to {money.brief(it)}") else ""
-      "{money.percent(share.rate)}{base else " of the loss"}{limit}"
+    :percentage(percentage) => {
+      limit = percentage.limit.map(it => ", up to {money.brief(it)}") else ""
+      "{money.percent(percentage.rate)}{base else " of the loss"}{limit}"
     }
   }
 }

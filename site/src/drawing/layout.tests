@@ -1,10 +1,10 @@
-import ../rules/fixtures { Offer, Party, Small, market_from, market_of, share }
+import ../rules/fixtures { Offer, Party, Small, market_from, market_of, percentage }
 import ../rules/settlement { settle }
 
 fn is_near(a: F64, b: F64) -> Bool { (a - b).abs() < 0.001 }
 
 test "tanks and streams are drawn to the flood's scale, and stack without a gap" {
-  market = market_of([(0, 1, share(5000)), (0, 2, share(2000))])
+  market = market_of([(0, 1, percentage(5000)), (0, 2, percentage(2000))])
   layout = lay_out(market, settle(market, 1000, [2]))
   expect layout.tanks.map(it => it.depth) == [300.0, 150.0, 60.0, 0.0, 0.0, 0.0]
   [first, second] = layout.streams else panic("there are two contracts")
@@ -16,12 +16,12 @@ test "tanks and streams are drawn to the flood's scale, and stack without a gap"
 
 test "streams arrive one below another, and don't cross needlessly" {
   market = market_of([
-    (0, 1, share(6000)),
-    (0, 2, share(4000)),
-    (1, 4, share(10_000)),
-    (2, 3, share(10_000)),
-    (3, 5, share(10_000)),
-    (4, 5, share(10_000)),
+    (0, 1, percentage(6000)),
+    (0, 2, percentage(4000)),
+    (1, 4, percentage(10_000)),
+    (2, 3, percentage(10_000)),
+    (3, 5, percentage(10_000)),
+    (4, 5, percentage(10_000)),
   ])
   layout = lay_out(market, settle(market, 1000, []))
   expect layout.tanks[4].top < layout.tanks[3].top
@@ -30,7 +30,7 @@ test "streams arrive one below another, and don't cross needlessly" {
 }
 
 test "a band runs down the middle of its stream" {
-  market = market_of([(0, 1, share(5000))])
+  market = market_of([(0, 1, percentage(5000))])
   edge: List<Point> = [Point { x: 0.0, y: 0.0 }, Point { x: 8.0, y: 2.0 }]
   stream = Stream { payment: settle(market, 0, []).payments[0], thickness: 6.0, edge }
   expect stream.outline(2.0)

@@ -30,7 +30,7 @@ pub fn stack(contracts: [Contract]) -> List<Block> {
 fn end_of(contract: Contract) -> Cents? {
   match contract.terms {
     :slice(slice) => slice.to
-    :share(share) => Cents.of(((try share.limit) * whole).ceil_div(share.rate))
+    :percentage(percentage) => Cents.of(((try percentage.limit) * whole).ceil_div(percentage.rate))
   }
 }
 

@@ -1,4 +1,4 @@
-import ../rules/fixtures { contracts_of, crowded_market, share, slice }
+import ../rules/fixtures { contracts_of, crowded_market, percentage, slice }
 import ../rules/contracts { Terms }
 import ../rules/program { stages_of }
 
@@ -26,7 +26,8 @@ test "a block goes on both sides of one that's in its way" {
 }
 
 test "a percentage ends where its limit is used up" {
-  blocks = blocks_of([share(2500, limit: 80), share(1), share(1, limit: money.max_cents)])
+  blocks =
+    blocks_of([percentage(2500, limit: 80), percentage(1), percentage(1, limit: money.max_cents)])
   expect blocks.map(it => it.to) == [some(320), none, none]
 }
 

@@ -13,13 +13,18 @@ pub const last_step = 9
 pub type Step = Int where 1 <= it <= last_step
 
 // A percentage of a loss, up to a limit if there is one.
-pub data Share is Json { rate: Rate, limit: Cents? = none }
+pub data Percentage is Json { rate: Rate, limit: Cents? = none }
 
 // The part of a loss that lies between two amounts, or a share of that part if there's a `rate`.
 pub data Slice is Json { from: Cents, to: Cents, rate: Rate? = none } where from < to
 
-pub type Terms = share(Share) | slice(Slice)
-pub Terms is Json { tag = :member("kind") }
+pub type Terms = percentage(Percentage) | slice(Slice)
+
+// What has been saved and downloaded calls a percentage a "share", so that has to stay.
+pub Terms is Json {
+  tag = :member("kind")
+  percentage as "share"
+}
 
 // The buyer passes part of its loss to the seller.
 pub data Contract is Json {
@@ -35,7 +40,7 @@ pub fn Contract.involves(self, id: CompanyId) -> Bool { @buyer == id or @seller 
 pub fn step_of(contract: Contract) -> Step {
   claim if contract.step is some(given) { result == given }
   claim if contract.step is none and contract.terms is :slice(_) { result == 1 }
-  claim if contract.step is none and contract.terms is :share(_) { result == 2 }
+  claim if contract.step is none and contract.terms is :percentage(_) { result == 2 }
 
   contract.step else if contract.terms is :slice(_) { 1 } else { 2 }
 }
@@ -43,7 +48,7 @@ pub fn step_of(contract: Contract) -> Step {
 // How much the seller takes of each dollar that it covers.
 pub fn Terms.rate(self) -> Rate {
   match self {
-    :share(share) => share.rate
+    :percentage(percentage) => percentage.rate
     :slice(slice) => slice.rate else whole
   }
 }
@@ -55,7 +60,7 @@ pub fn Terms.limit(self) -> Cents? {
   }
 
   match self {
-    :share(share) => share.limit
+    :percentage(percentage) => percentage.limit
     :slice(slice) => (slice.to - slice.from) * @rate() / whole
   }
 }
@@ -66,7 +71,7 @@ pub fn Terms.owed(self, loss: Cents) -> Cents {
   claim never panics
 
   match self {
-    :share(share) => min(loss * share.rate / whole, share.limit else loss)
+    :percentage(percentage) => min(loss * percentage.rate / whole, percentage.limit else loss)
     :slice(slice) => (loss.clamp(slice.from, slice.to) - slice.from) * @rate() / whole
   }
 }
@@ -188,13 +193,17 @@ pub spec fn promised(contract: Contract, loss: Int, cover: [Contract]) -> Int {
 // What some terms owe on the loss that they see.
 pub spec fn due(terms: Terms, loss: Int) -> Int {
   part = unrounded(terms, loss) / 10_000
-  if terms is :share(share) and share.limit is some(limit) and part > limit { limit } else { part }
+  if terms is :percentage(percentage) and percentage.limit is some(limit) and part > limit {
+    limit
+  } else {
+    part
+  }
 }
 
 // This counts in ten-thousandths of a cent, and leaves out a percentage's limit.
 pub spec fn unrounded(terms: Terms, loss: Int) -> Int {
   match terms {
-    :share(share) => loss * share.rate
+    :percentage(percentage) => loss * percentage.rate
     :slice(slice) =>
       min(max(loss - slice.from, 0), slice.to - slice.from) * (slice.rate else 10_000)
   }
@@ -229,7 +238,7 @@ pub spec fn cover_over(cent: Int, step: Int, cover: [Contract]) -> Int {
 
 pub spec fn rate_over(cent: Int, terms: Terms) -> Int {
   match terms {
-    :share(share) => share.rate
+    :percentage(percentage) => percentage.rate
     :slice(slice) => if slice.from <= cent < slice.to { slice.rate else 10_000 } else { 0 }
   }
 }

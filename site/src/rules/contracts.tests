@@ -1,4 +1,4 @@
-import ./fixtures { contracts_of, share, slice }
+import ./fixtures { contracts_of, percentage, slice }
 
 fn cover(all_terms: [Terms]) -> Cover {
   Cover.of(1, contracts_of(all_terms.map(terms => (1, 2, terms))))
@@ -13,27 +13,27 @@ test "a slice pays nothing up to its start, and no more past its end" {
 }
 
 test "a percentage stops at its limit" {
-  quota = cover([share(2500, limit: 300)])
+  quota = cover([percentage(2500, limit: 300)])
   expect quota.owed(1000) == [250]
   expect quota.owed(2000) == [300]
 }
 
 test "percentages apply to what the slices leave, whichever was written first" {
-  expect cover([share(5000), slice(100, 300), share(1000)]).owed(1000) == [400, 200, 80]
+  expect cover([percentage(5000), slice(100, 300), percentage(1000)]).owed(1000) == [400, 200, 80]
 }
 
 test "an odd cent stays with the buyer" {
-  expect cover([share(5000), share(5000)]).owed(101) == [50, 50]
+  expect cover([percentage(5000), percentage(5000)]).owed(101) == [50, 50]
 }
 
 test "the largest loss is shared to the cent" {
-  expect cover([share(9999)]).owed(money.max_cents - 1) == [99_989_999_999_999]
+  expect cover([percentage(9999)]).owed(money.max_cents - 1) == [99_989_999_999_999]
 }
 
 test "slices may touch, but not overlap" {
   expect cover([slice(200, 300), slice(100, 200)]).owed(260) == [60, 100]
   expect cover([slice(199, 300), slice(100, 200)]) fails Excess { step: 1, from: 199, rate: 20_000 }
-  expect cover([slice(0, 900), share(1), slice(100, 200)]) fails Excess {
+  expect cover([slice(0, 900), percentage(1), slice(100, 200)]) fails Excess {
     step: 1,
     from: 100,
     rate: 20_000,
@@ -41,7 +41,7 @@ test "slices may touch, but not overlap" {
 }
 
 test "percentages may not add up to more than everything" {
-  expect cover([share(6000), share(4001)]) fails Excess { step: 2, from: 0, rate: 10_001 }
+  expect cover([percentage(6000), percentage(4001)]) fails Excess { step: 2, from: 0, rate: 10_001 }
 }
 
 fn in_steps(lines: [(Step, Terms)]) -> Cover {
@@ -52,7 +52,7 @@ test "a share of a slice rounds down, and so does its limit" {
   thirds: List<Terms> = [3333, 3333, 3334].map(rate => slice(0, 1000, rate: rate))
   expect thirds.all(it => it.limit() == 333)
   expect cover(thirds).owed(100) == [33, 33, 33]
-  expect cover(thirds + [share(10_000)]).owed(100) == [33, 33, 33, 1]
+  expect cover(thirds + [percentage(10_000)]).owed(100) == [33, 33, 33, 1]
 }
 
 test "the widest slice is shared to the cent" {
@@ -64,8 +64,8 @@ test "each step sees what the earlier ones leave, and all of one step see the sa
   program = in_steps([
     (9, slice(100, 500)),
     (4, slice(100, 300, rate: 5000)),
-    (1, share(2500, limit: 80)),
-    (4, share(2000)),
+    (1, percentage(2500, limit: 80)),
+    (4, percentage(2000)),
   ])
   expect program.owed(400) == [56, 100, 80, 64]
   expect program.owed(0) == [0, 0, 0, 0]
@@ -80,7 +80,7 @@ test "shares and percentages in one step may come to 100%, and no more" {
     rate: 10_001,
   }
 
-  expect in_steps(layer + [(1, share(600, limit: 0))]) fails Excess {
+  expect in_steps(layer + [(1, percentage(600, limit: 0))]) fails Excess {
     step: 1,
     from: 50,
     rate: 10_100,

@@ -1,16 +1,16 @@
 // A contract as it's being typed.
-import ./contracts { CompanyId, Contract, Share, Slice, Step, Terms }
+import ./contracts { CompanyId, Contract, Percentage, Slice, Step, Terms }
 import ./market { Company }
 import ./money { Cents, Rate }
 
-pub type Kind = share | slice
+pub type Kind = percentage | slice
 
 // It has the fields of both kinds, so that switching between them loses nothing.
 pub data ContractDraft {
   // These are names, since another tab may give an id to a different company while she types.
   buyer: Text = "",
   seller: Text = "",
-  kind: Kind = :share,
+  kind: Kind = :percentage,
   rate: Text = "",
   limit: Text = "",
   from: Text = "",
@@ -24,10 +24,10 @@ pub data Unfinished { advice: Text }
 pub fn ContractDraft.of(contract: Contract, buyer: Str, seller: Str) -> ContractDraft {
   common = ContractDraft { buyer, seller, step: contract.step.map(it => "{it}") else "" }
   match contract.terms {
-    :share(share) => ContractDraft {
+    :percentage(percentage) => ContractDraft {
       ..common,
-      rate: money.percent(share.rate),
-      limit: share.limit.map(it => money.brief(it)) else "",
+      rate: money.percent(percentage.rate),
+      limit: percentage.limit.map(it => money.brief(it)) else "",
     }
     :slice(slice) => ContractDraft {
       ..common,
@@ -47,7 +47,7 @@ pub fn ContractDraft.finish(self, id: Int, companies: [Company]) -> Contract {
 
   buyer = id_of(@buyer, companies) else fail Unfinished { advice: "Choose who buys the cover." }
   seller = id_of(@seller, companies) else fail Unfinished { advice: "Choose who sells the cover." }
-  terms = if @kind == :share { @read_share() } else { @read_slice() }
+  terms = if @kind == :percentage { @read_percentage() } else { @read_slice() }
   Contract { id, buyer, seller, terms, step: @read_step() }
 }
 
@@ -55,9 +55,10 @@ fn id_of(name: Str, companies: [Company]) -> CompanyId? {
   companies.first_where(it => it.name == name)?.id
 }
 
-fn ContractDraft.read_share(self) -> Terms {
-  rate = percentage(@rate, "a percentage")
-  :share(Share { rate, limit: if @limit.is_blank() { none } else { amount(@limit, "the limit") } })
+fn ContractDraft.read_percentage(self) -> Terms {
+  rate = rate_of(@rate, "a percentage")
+  limit: Cents? = if @limit.is_blank() { none } else { amount(@limit, "the limit") }
+  :percentage(Percentage { rate, limit })
 }
 
 fn ContractDraft.read_slice(self) -> Terms {
@@ -66,7 +67,7 @@ fn ContractDraft.read_slice(self) -> Terms {
     fail Unfinished { advice: "The slice has to end above where it starts." }
   }
 
-  rate: Rate? = if @slice_rate.is_blank() { none } else { percentage(@slice_rate, "a share") }
+  rate: Rate? = if @slice_rate.is_blank() { none } else { rate_of(@slice_rate, "a share") }
   :slice(Slice { from, to, rate })
 }
 
@@ -76,7 +77,7 @@ fn ContractDraft.read_step(self) -> Step? {
   fail Unfinished { advice: "Give the step as a whole number from 1 to 9, or leave it blank." }
 }
 
-fn percentage(typed: Str, what: Str) -> Rate {
+fn rate_of(typed: Str, what: Str) -> Rate {
   money.read_rate(typed)
     else fail Unfinished { advice: "Give {what} from 0.01 to 100, with up to two decimals." }
 }

@@ -1,6 +1,6 @@
 // Short ways to write a market in a test.
 import random
-import ./contracts { CompanyId, Contract, Share, Slice, Step, Terms }
+import ./contracts { CompanyId, Contract, Percentage, Slice, Step, Terms }
 import ./market { Company, Market }
 import ./money { Cents, Rate }
 import ./scenario { Scenario }
@@ -8,7 +8,9 @@ import ./scenario { Scenario }
 // A buyer, its seller and their terms.
 pub type Deal = (CompanyId, CompanyId, Terms)
 
-pub fn share(rate: Rate, limit: Cents? = none) -> Terms { :share(Share { rate, limit }) }
+pub fn percentage(rate: Rate, limit: Cents? = none) -> Terms {
+  :percentage(Percentage { rate, limit })
+}
 
 pub fn slice(from: Cents, to: Cents, rate: Rate? = none) -> Terms {
   :slice(Slice { from, to, rate })
@@ -63,7 +65,7 @@ pub fn market_from(offers: [Offer]) -> Market {
   var accepted = market_of([])
   for id, offer in offers {
     terms = match offer.rate {
-      some(rate) => share(rate, limit: offer.limit)
+      some(rate) => percentage(rate, limit: offer.limit)
       none => slice(offer.from, offer.from + 1 + (offer.limit else 0), rate: offer.slice_rate)
     }
 
@@ -83,8 +85,8 @@ pub fn crowded_offers(seed: u32) -> List<Contract> {
     rate = if dice.below(4) == 0 { 1 + dice.below(10_000) } else { 1000 * (1 + dice.below(5)) }
     from = 10 * dice.below(6)
     terms = match dice.below(8) {
-      0 => share(rate)
-      1 => share(rate, limit: dice.below(20))
+      0 => percentage(rate)
+      1 => percentage(rate, limit: dice.below(20))
       2 => slice(from, from + 1 + dice.below(20))
       else => slice(from, from + 10 * (1 + dice.below(4)), rate: rate)
     }
@@ -135,7 +137,10 @@ pub fn disaster_from(seed: u32) -> Disaster {
           (
             buyer,
             seller,
-            share(rate, limit: if dice.below(4) == 0 { dice.below(flood / 2 + 1) } else { none }),
+            percentage(
+              rate,
+              limit: if dice.below(4) == 0 { dice.below(flood / 2 + 1) } else { none },
+            ),
           )
         )
       } else {

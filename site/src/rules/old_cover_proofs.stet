@@ -22,7 +22,8 @@ spec fn has_no_new_terms(cover: [Contract]) -> Bool {
 // Slices couldn't overlap, and percentages came to 100% at most.
 spec fn was_accepted(cover: [Contract]) -> Bool {
   are_apart(cover)
-    and cover.sum(it => if it.terms is :share(share) { share.rate } else { 0 }) <= 10_000
+    and cover.sum(it => if it.terms is :percentage(percentage) { percentage.rate } else { 0 })
+      <= 10_000
 }
 
 spec fn are_apart(cover: [Contract]) -> Bool {
@@ -37,9 +38,9 @@ spec fn are_apart(cover: [Contract]) -> Bool {
 
 // Slices paid first, and percentages applied to what they left.
 spec fn was_promised(terms: Terms, loss: Int, cover: [Contract]) -> Int {
-  :share(share) = terms else return in_slice(terms, loss)
-  part = (loss - cover.sum(it => in_slice(it.terms, loss))) * share.rate / 10_000
-  if share.limit is some(limit) and part > limit { limit } else { part }
+  :percentage(percentage) = terms else return in_slice(terms, loss)
+  part = (loss - cover.sum(it => in_slice(it.terms, loss))) * percentage.rate / 10_000
+  if percentage.limit is some(limit) and part > limit { limit } else { part }
 }
 
 spec fn in_slice(terms: Terms, loss: Int) -> Int {

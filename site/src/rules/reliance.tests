@@ -1,4 +1,4 @@
-import ./fixtures { Offer, Party, Small, disaster_from, market_from, market_of, share, slice }
+import ./fixtures { Offer, Party, Small, disaster_from, market_from, market_of, percentage, slice }
 import ./market { Market }
 import ./settlement { settle }
 import ./money
@@ -6,12 +6,12 @@ import ./market
 
 test "reliance is shared out in proportion, through every intermediary" {
   market = market_of([
-    (0, 1, share(6000)),
-    (0, 2, share(2000)),
-    (1, 3, share(5000)),
-    (2, 3, share(5000)),
+    (0, 1, percentage(6000)),
+    (0, 2, percentage(2000)),
+    (1, 3, percentage(5000)),
+    (2, 3, percentage(5000)),
     (3, 4, slice(200, 900)),
-    (4, 5, share(4000)),
+    (4, 5, percentage(4000)),
   ])
   expect reliance_on(5, settle(market, 1000, [])).dependents == [
     Dependent { id: 4, amount: 80, through: [], has_other_routes: false },
@@ -54,10 +54,10 @@ test "everyone with a route is found, and no cent is invented" (
 
 test "the largest flood is traced to the cent" {
   market = market_of([
-    (0, 1, share(3333)),
-    (0, 2, share(6667)),
-    (1, 3, share(10_000)),
-    (2, 3, share(10_000)),
+    (0, 1, percentage(3333)),
+    (0, 2, percentage(6667)),
+    (1, 3, percentage(10_000)),
+    (2, 3, percentage(10_000)),
     (3, 4, slice(1, money.max_cents)),
   ])
 
@@ -70,7 +70,7 @@ test "the largest flood is traced to the cent" {
 }
 
 test "two contracts with one seller are one route, and both count" {
-  market = market_of([(0, 1, share(1000)), (0, 1, slice(900, 1000))])
+  market = market_of([(0, 1, percentage(1000)), (0, 1, slice(900, 1000))])
   expect reliance_on(1, settle(market, 1000, [])).dependents
     == [Dependent { id: 0, amount: 190, through: [], has_other_routes: false }]
 }

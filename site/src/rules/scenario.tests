@@ -1,5 +1,5 @@
 import ./checked { Checked }
-import ./fixtures { crowded_market, disaster_from, market_of, scenario_of, share }
+import ./fixtures { crowded_market, disaster_from, market_of, percentage, scenario_of }
 import ./market { Market, policyholders }
 import ./settlement { settle }
 
@@ -65,7 +65,7 @@ test "no buyer loses by a handover, in shared layers or in steps" (seed: u32, fl
 }
 
 test "a handover is refused if its seller has changed, or has no book" {
-  market = market_of([(0, 1, share(5000))])
+  market = market_of([(0, 1, percentage(5000))])
   var scenario = scenario_of(market)
   seller = each(Company { id: 1, name: "Renamed" }, Company { id: 2, name: "Company 2" })
   expect scenario.hand_over(seller, 3) fails Refusal.outdated

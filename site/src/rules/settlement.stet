@@ -243,7 +243,11 @@ pub spec fn denied_by(seller: CompanyId, payments: [Payment]) -> Int {
 pub spec fn is_within_limit(payment: Payment) -> Bool {
   match payment.contract.terms {
     :slice(slice) => payment.paid <= (slice.to - slice.from) * (slice.rate else 10_000) / 10_000
-    :share(share) => if share.limit is some(limit) { payment.paid <= limit } else { true }
+    :percentage(percentage) => if percentage.limit is some(limit) {
+      payment.paid <= limit
+    } else {
+      true
+    }
   }
 }
 

@@ -1,11 +1,11 @@
 import ./fixtures {
-  Offer, Party, Small, crowded_market, crowded_offers, market_from, market_of, share, slice,
+  Offer, Party, Small, crowded_market, crowded_offers, market_from, market_of, percentage, slice,
 }
 
 // The policyholders insure 80% with 1. It buys a slice from 2, which shares half with 3.
 fn down_the_chain(flood: Cents, failed: [CompanyId]) -> Settlement {
   settle(
-    market_of([(2, 3, share(5000)), (1, 2, slice(100, 700)), (0, 1, share(8000))]),
+    market_of([(2, 3, percentage(5000)), (1, 2, slice(100, 700)), (0, 1, percentage(8000))]),
     flood,
     failed,
   )
@@ -27,12 +27,12 @@ test "a failed company's share falls back on its buyer" {
 
 test "what falls back is added up over contracts, sellers and buyers" {
   market = market_of([
-    (0, 1, share(5000)),
-    (0, 2, share(1000)),
+    (0, 1, percentage(5000)),
+    (0, 2, percentage(1000)),
     (1, 2, slice(400, 430)),
     (1, 2, slice(430, 900)),
-    (1, 3, share(1000)),
-    (1, 4, share(2000)),
+    (1, 3, percentage(1000)),
+    (1, 4, percentage(2000)),
   ])
   settlement = settle(market, 1000, [2, 3])
   expect List.filled_by(5, id => settlement.fell_back(id)) == [100, 140, 0, 0, 0]
@@ -57,7 +57,8 @@ test "a failed insurer's share falls back on the policyholders" {
 
 test "a slice applies to everything that reaches its buyer, by any route" {
   market = market_of([
-    (2, 3, slice(500, 900)), (0, 2, share(4000)), (0, 1, share(6000)), (1, 2, share(5000)),
+    (2, 3, slice(500, 900)), (0, 2, percentage(4000)), (0, 1, percentage(6000)),
+    (1, 2, percentage(5000)),
   ])
   expect kept(settle(market, 1000, [])) == [0, 300, 500, 200]
 }
@@ -82,7 +83,7 @@ fn model_owed(contract: Contract, cover: [Contract], loss: Int) -> Int {
   for next in cover.sorted_by(model_step) {
     seen = loss - debts.sum(((step, debt)) => if step < model_step(next) { debt } else { 0 })
     var owed = List.filled_by(seen, cent => taken_of(cent, next)).sum() / 10_000
-    if next.terms is :share(terms) and terms.limit is some(limit) { owed = min(owed, limit) }
+    if next.terms is :percentage(terms) and terms.limit is some(limit) { owed = min(owed, limit) }
     if next == contract { return owed }
     debts.push((model_step(next), owed))
   }
@@ -94,14 +95,14 @@ fn model_step(contract: Contract) -> Int {
   match (contract.step, contract.terms) {
     (some(step), _) => step
     (none, :slice(_)) => 1
-    (none, :share(_)) => 2
+    (none, :percentage(_)) => 2
   }
 }
 
 // In hundredths of a percent.
 fn taken_of(cent: Int, contract: Contract) -> Int {
   match contract.terms {
-    :share(terms) => terms.rate
+    :percentage(terms) => terms.rate
     :slice(layer) if layer.from <= cent < layer.to => layer.rate else 10_000
     :slice(_) => 0
   }

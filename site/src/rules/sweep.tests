@@ -1,4 +1,4 @@
-import ./fixtures { contracts_of, share }
+import ./fixtures { contracts_of, percentage }
 
 test "floods are sampled at each hundredth, even of a scale that doesn't divide evenly" {
   market = Market.of(
@@ -7,7 +7,7 @@ test "floods are sampled at each hundredth, even of a scale that doesn't divide 
       Company { id: 1, name: "A", capital: 99 },
       Company { id: 2, name: "B", capital: 0 },
     ],
-    contracts_of([(0, 1, share(10_000)), (1, 2, share(5000))]),
+    contracts_of([(0, 1, percentage(10_000)), (1, 2, percentage(5000))]),
   )
   curves = sweep(market, 199, [2])
   samples = curves[1].samples

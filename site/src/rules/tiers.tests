@@ -1,4 +1,4 @@
-import ./contracts { Share }
+import ./contracts { Percentage }
 
 // Each pair is a buyer and its seller.
 fn tiers_of(pairs: [(Int, Int)]) -> List<Int> {
@@ -6,7 +6,7 @@ fn tiers_of(pairs: [(Int, Int)]) -> List<Int> {
     id: 0,
     buyer,
     seller,
-    terms: :share(Share { rate: 1 }),
+    terms: :percentage(Percentage { rate: 1 }),
   })
 
   tiers = rank([4, 3, 2, 1, 0], all, 0)

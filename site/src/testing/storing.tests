@@ -3,7 +3,7 @@ import json
 import test_tabs { BrowserTab }
 import ../rules/checked { Checked }
 import ../rules/contracts { Contract, Step, Terms }
-import ../rules/fixtures { contracts_of, share, slice }
+import ../rules/fixtures { contracts_of, percentage, slice }
 import ../rules/market { Company }
 import ../rules/money { Cents, million }
 import ../rules/scenario { Scenario }
@@ -36,7 +36,7 @@ pub fn store_program(tab: BrowserTab, flood: Cents, purchases: [Purchase]) {
     flood,
     scale: max(flood, 1),
     companies: [Company { id: 0, name: "Policyholders" }, Company { id: 1, name: "Cedant" }],
-    contracts: contracts_of([(0, 1, share(10_000))]),
+    contracts: contracts_of([(0, 1, percentage(10_000))]),
   }
 
   for it in purchases {
@@ -54,6 +54,6 @@ pub const shared_layer: List<Purchase> = [
 ]
 
 pub const quota_and_layer: List<Purchase> = [
-  Purchase { seller: "Quota", terms: share(5000) },
+  Purchase { seller: "Quota", terms: percentage(5000) },
   Purchase { seller: "Layer", terms: slice(50 * million, 150 * million) },
 ]

@@ -18,7 +18,7 @@ import json
 import test_tabs { BrowserTab, open_tab }
 import ../examples { Example }
 import ../rules/contracts { Contract }
-import ../rules/fixtures { share }
+import ../rules/fixtures { percentage }
 import ../rules/market { Company }
 import ../testing/driving { add_company, start_from }
 
@@ -39,9 +39,14 @@ pub fn Elsewhere.saved(self) -> Text {
     :new_flood => it.set_flood(it.flood / 2)
     :new_company => it.companies.push(Company { id: it.new_company_id(), name: "Theirs" })
     :new_contract => {
-      it.contracts.push(Contract { id: it.new_contract_id(), buyer: 3, seller: 6, terms: share(1) })
+      it.contracts.push(Contract {
+        id: it.new_contract_id(),
+        buyer: 3,
+        seller: 6,
+        terms: percentage(1),
+      })
     }
-    :new_terms => it.contracts[6].terms = share(1)
+    :new_terms => it.contracts[6].terms = percentage(1)
     :harbor_removed => it.remove_company(it.companies[3])
     :harbor_replaced => it.companies[3].name = "Theirs"
     :new_market => it = Example.tower.checked().scenario

@@ -1,5 +1,5 @@
 import test_tabs { BrowserTab, css, open_tab, role }
-import ../rules/fixtures { market_of, scenario_of, share }
+import ../rules/fixtures { market_of, percentage, scenario_of }
 import ../rules/money { million }
 import ../testing/driving { enter_flood, start_from }
 import ../testing/storing { shared_layer, store_program, store_scenario }
@@ -137,7 +137,7 @@ test "a weak link isn't relied on by those that this flood spares" {
 
 // Every insurer has one contract, with the policyholders.
 fn store_insurers(tab: BrowserTab, count: Int) {
-  market = market_of(List.filled_by(count, at => (0, at + 1, share(100))), insurers: count)
+  market = market_of(List.filled_by(count, at => (0, at + 1, percentage(100))), insurers: count)
   store_scenario(tab, scenario_of(market, flood: 1000))
 }
 

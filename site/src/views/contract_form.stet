@@ -56,14 +56,18 @@ pub view ContractForm(start: ContractDraft, original: NamedContract?) {
 
 view TermFields(edit draft: ContractDraft) {
   <div class="segmented" role="group" aria-label="What the seller takes">
-    <button type="button" aria-pressed={@draft.kind == :share} on.click={@draft.kind = :share}>
+    <button
+      type="button"
+      aria-pressed={@draft.kind == :percentage}
+      on.click={@draft.kind = :percentage}
+    >
       "A percentage"
     </button>
     <button type="button" aria-pressed={@draft.kind == :slice} on.click={@draft.kind = :slice}>
       "A slice"
     </button>
   </div>
-  if @draft.kind == :share {
+  if @draft.kind == :percentage {
     <div class="pair">
       <Field label="Percentage" hint="such as 25%" text={edit @draft.rate}/>
       <Field label="Limit (optional)" hint="such as 80m" text={edit @draft.limit}/>

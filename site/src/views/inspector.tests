@@ -1,5 +1,5 @@
 import test_tabs { css, open_tab }
-import ../rules/fixtures { share, slice }
+import ../rules/fixtures { percentage, slice }
 import ../testing/driving { inspect }
 import ../testing/reading { figures, total_kept }
 import ../testing/storing { Purchase, store_program }
@@ -57,10 +57,10 @@ test "a tank opens from the keyboard" {
 test "a contract's wording gives a share below 100%, and the loss that it applies to" {
   tab = open_tab("/")
   store_program(tab, 1000, [
-    Purchase { seller: "A", terms: share(1000) },
+    Purchase { seller: "A", terms: percentage(1000) },
     Purchase { seller: "B", terms: slice(100, 200, rate: 1), step: 2 },
     Purchase { seller: "C", terms: slice(100, 200, rate: 9999), step: 5 },
-    Purchase { seller: "D", terms: share(1, limit: 300), step: 5 },
+    Purchase { seller: "D", terms: percentage(1, limit: 300), step: 5 },
     Purchase { seller: "E", terms: slice(100, 200, rate: 10_000), step: 8 },
   ])
   inspect(tab, "Cedant")

@@ -1,5 +1,5 @@
 import test_tabs { BoundingBox, BrowserTab, css, open_tab }
-import ../rules/fixtures { share, slice }
+import ../rules/fixtures { percentage, slice }
 import ../rules/money { million }
 import ../testing/driving {
   add_company, begin_contract, choose_file, inspect, open_program, start_from,
@@ -12,8 +12,8 @@ with test_tabs
 const three_steps: List<Purchase> = [
   Purchase { seller: "Top", terms: slice(100 * million, 500 * million), step: 9 },
   Purchase { seller: "Half", terms: slice(100 * million, 300 * million, rate: 5000), step: 4 },
-  Purchase { seller: "Capped", terms: share(2500, limit: 80 * million), step: 1 },
-  Purchase { seller: "Fifth", terms: share(2000), step: 4 },
+  Purchase { seller: "Capped", terms: percentage(2500, limit: 80 * million), step: 1 },
+  Purchase { seller: "Fifth", terms: percentage(2000), step: 4 },
 ]
 
 // Each step, and then what goes into it, what it owes and what it leaves.
@@ -149,7 +149,7 @@ test "each step is drawn with its own loss and gaps" {
 
 test "what's uncovered above a percentage's limit can only be covered in another step" {
   tab = open_program(500, [
-    Purchase { seller: "Capped", terms: share(10_000, limit: 100 * million), step: 1 },
+    Purchase { seller: "Capped", terms: percentage(10_000, limit: 100 * million), step: 1 },
   ])
   expect tab.texts(css(".uncovered")) == ["Uncovered: all above $100M."]
   add_company(tab, "Layer")
@@ -245,7 +245,7 @@ test "a program with long names, a sliver and the largest amounts fits a phone" 
       seller: "Hochwasserrückversicherungsaktiengesellschaftsverband",
       terms: slice(1, money.max_cents - 1, rate: 9999),
     },
-    Purchase { seller: "Sliver", terms: share(1, limit: 0), step: 1 },
+    Purchase { seller: "Sliver", terms: percentage(1, limit: 0), step: 1 },
   ])
   tab.resize(360, 740)
   tab.click("Sliver: 0.01% of the loss, up to $0")
