@@ -42,11 +42,11 @@ claim before Files.download(_) { typed_flood.apply called }
 // Whatever fails a company also opens its account, which lists those who were relying on it.
 claim before changes.set_failed(id, is_failed) { not is_failed or selection.show(id) called }
 
-type Step = undo | redo
+type Shortcut = undo | redo
 
 const commands = [
-  Command { id: Step.undo, label: "Undo", keys: "mod+z" },
-  Command { id: Step.redo, label: "Redo", keys: "mod+shift+z" },
+  Command { id: Shortcut.undo, label: "Undo", keys: "mod+z" },
+  Command { id: Shortcut.redo, label: "Redo", keys: "mod+shift+z" },
 ]
 
 view Page() {

@@ -77,7 +77,7 @@ pub fn Terms.owed(self, loss: Cents) -> Cents {
 }
 
 // In this step, cover first passes 100% at the amount `from`, where it comes to `rate`.
-pub data Excess { step: Step, from: Cents, rate: Int }
+pub data ExcessCover { step: Step, from: Cents, rate: Int }
 
 // All the contracts that one company has bought. They never cover a dollar twice.
 pub type Cover { pub readonly contracts: List<Contract> }
@@ -87,7 +87,7 @@ pub fn Cover.of(buyer: CompanyId, all: [Contract]) -> Cover {
   spec own = all.filter(it => it.buyer == buyer)
   claim succeeds == has_sound_cover(buyer, all)
   claim if succeeds { result.contracts == own }
-  claim if fails Excess(excess) { is_first_excess(excess, own) }
+  claim if fails ExcessCover(excess) { is_first_excess(excess, own) }
 
   contracts = all.filter(it => it.buyer == buyer)
   for step in 1..=last_step {
@@ -97,7 +97,7 @@ pub fn Cover.of(buyer: CompanyId, all: [Contract]) -> Cover {
   Cover { contracts }
 }
 
-fn find_excess(step: Step, contracts: [Contract]) -> Excess? {
+fn find_excess(step: Step, contracts: [Contract]) -> ExcessCover? {
   claim if result is some(excess) { excess.step == step and is_first_excess(excess, contracts) }
   claim if result is none {
     every cent: Cents { cover_over(cent, step, contracts) <= 10_000 }
@@ -113,7 +113,7 @@ fn find_excess(step: Step, contracts: [Contract]) -> Excess? {
   first = try contracts
     .filter(it => step_of(it) == step and total_rate(start_of(it), step, contracts) > whole)
     .min_by(start_of)
-  Excess { step, from: start_of(first), rate: total_rate(start_of(first), step, contracts) }
+  ExcessCover { step, from: start_of(first), rate: total_rate(start_of(first), step, contracts) }
 }
 
 // The lowest amount that a contract covers.
@@ -243,7 +243,7 @@ pub spec fn rate_over(cent: Int, terms: Terms) -> Int {
   }
 }
 
-pub spec fn is_first_excess(excess: Excess, cover: [Contract]) -> Bool {
+pub spec fn is_first_excess(excess: ExcessCover, cover: [Contract]) -> Bool {
   excess.rate == cover_over(excess.from, excess.step, cover)
     and excess.rate > 10_000
     and every cent in 0..excess.from { cover_over(cent, excess.step, cover) <= 10_000 }

@@ -32,8 +32,13 @@ test "the largest loss is shared to the cent" {
 
 test "slices may touch, but not overlap" {
   expect cover([slice(200, 300), slice(100, 200)]).owed(260) == [60, 100]
-  expect cover([slice(199, 300), slice(100, 200)]) fails Excess { step: 1, from: 199, rate: 20_000 }
-  expect cover([slice(0, 900), percentage(1), slice(100, 200)]) fails Excess {
+  expect cover([slice(199, 300), slice(100, 200)]) fails ExcessCover {
+    step: 1,
+    from: 199,
+    rate: 20_000,
+  }
+
+  expect cover([slice(0, 900), percentage(1), slice(100, 200)]) fails ExcessCover {
     step: 1,
     from: 100,
     rate: 20_000,
@@ -41,7 +46,11 @@ test "slices may touch, but not overlap" {
 }
 
 test "percentages may not add up to more than everything" {
-  expect cover([percentage(6000), percentage(4001)]) fails Excess { step: 2, from: 0, rate: 10_001 }
+  expect cover([percentage(6000), percentage(4001)]) fails ExcessCover {
+    step: 2,
+    from: 0,
+    rate: 10_001,
+  }
 }
 
 fn in_steps(lines: [(Step, Terms)]) -> Cover {
@@ -74,13 +83,13 @@ test "each step sees what the earlier ones leave, and all of one step see the sa
 test "shares and percentages in one step may come to 100%, and no more" {
   layer: List<(Step, Terms)> = [(1, slice(50, 150, rate: 6000)), (1, slice(50, 150, rate: 3500))]
   expect in_steps(layer + [(1, slice(100, 200, rate: 500))]).owed(120) == [42, 24, 1]
-  expect in_steps(layer + [(1, slice(100, 200, rate: 501))]) fails Excess {
+  expect in_steps(layer + [(1, slice(100, 200, rate: 501))]) fails ExcessCover {
     step: 1,
     from: 100,
     rate: 10_001,
   }
 
-  expect in_steps(layer + [(1, percentage(600, limit: 0))]) fails Excess {
+  expect in_steps(layer + [(1, percentage(600, limit: 0))]) fails ExcessCover {
     step: 1,
     from: 50,
     rate: 10_100,
@@ -95,5 +104,5 @@ test "too much cover is reported where it starts, and not where it's worst or fi
     (9, slice(20, 90, rate: 6000)),
     (9, slice(10, 90, rate: 5000)),
     (9, slice(20, 21, rate: 1)),
-  ]) fails Excess { step: 9, from: 20, rate: 11_001 }
+  ]) fails ExcessCover { step: 9, from: 20, rate: 11_001 }
 }

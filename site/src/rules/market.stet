@@ -1,6 +1,6 @@
 // A set of companies and contracts that a loss can be followed through.
 import json { Json }
-import ./contracts { CompanyId, Contract, Cover, Excess, has_sound_cover, is_first_excess }
+import ./contracts { CompanyId, Contract, Cover, ExcessCover, has_sound_cover, is_first_excess }
 import ./money { Cents }
 import ./tiers { Circle, Tiers, chains_descend, climbs, is_circle, rank }
 
@@ -14,7 +14,7 @@ pub data Company is Json { key id: CompanyId, name: Text, capital: Cents? = none
 pub type Malformed = no_policyholders | repeated_id | unknown_company | policyholders_sell
 
 // This has the buyer's name, since a file that's refused has no market to look it up in.
-pub data TooMuchCover { buyer: Company, excess: Excess }
+pub data TooMuchCover { buyer: Company, excess: ExcessCover }
 
 // Only `Market.of` makes one, so every market on the page keeps these claims.
 pub type Market {

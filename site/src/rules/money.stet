@@ -72,8 +72,8 @@ pub fn plain(cents: Int) -> Text {
 // Writes "$1.25K" or "$12.5M", rounded to three figures for a label.
 pub fn rounded(cents: Int) -> Text {
   if cents < thousand { return plain(cents) }
-  step = 10.pow("{cents}".size - 3)
-  brief((cents + step / 2) / step * step)
+  precision = 10.pow("{cents}".size - 3)
+  brief((cents + precision / 2) / precision * precision)
 }
 
 // Writes "$12.5M" if that's exact, and otherwise the whole amount.

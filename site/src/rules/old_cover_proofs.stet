@@ -2,7 +2,7 @@ part of contracts
 
 // Cover that was saved before there were shares and steps is still accepted, and owes the same.
 pub proof fn old_cover_is_unchanged(cover: [Contract], loss: Cents) {
-  require has_no_new_terms(cover) and was_accepted(cover)
+  require has_no_shares_or_steps(cover) and was_accepted(cover)
   claim covers_once(cover)
   claim every contract in cover {
     promised(contract, loss, cover) == was_promised(contract.terms, loss, cover)
@@ -12,7 +12,7 @@ pub proof fn old_cover_is_unchanged(cover: [Contract], loss: Cents) {
   prove due_in(1, loss, cover) == cover.sum(it => in_slice(it.terms, loss))
 }
 
-spec fn has_no_new_terms(cover: [Contract]) -> Bool {
+spec fn has_no_shares_or_steps(cover: [Contract]) -> Bool {
   every contract in cover {
     contract.step is none
       and if contract.terms is :slice(slice) { slice.rate is none } else { true }

@@ -29,9 +29,14 @@ pub fn Scenario.set_flood(edit self, flood: Cents) {
   self = Scenario { ..self, flood, scale: if is_in_view { @scale } else { scale_for(flood) } }
 }
 
+// A scale is 1, 2 or 5 and then some zeros, in cents. The smallest is $10, the first power of ten
+// at which each of the slider's 200 notches is a whole number of cents. The largest is `max_cents`.
+const smallest_scale_zeros = 3
+const max_cents_zeros = 14
+
 // The first round amount that leaves room for the flood to double.
 fn scale_for(flood: Cents) -> Cents {
-  for zeros in 3..14 {
+  for zeros in smallest_scale_zeros..max_cents_zeros {
     for lead in [1, 2, 5] {
       if lead * 10.pow(zeros) >= 2 * flood { return lead * 10.pow(zeros) }
     }
@@ -156,7 +161,8 @@ pub fn Scenario.hand_over(edit self, seller: Company, successor: CompanyId) -> I
     }
   }
 
-  // No buyer loses any cover, or is left relying on the company that handed over.
+  // The last two claims add no rule. They follow from those above, and check that those say enough:
+  // no buyer loses any cover, or is left relying on the company that handed over.
   claim every at, was in old @contracts {
     @contracts[at].buyer == was.buyer
       and step_of(@contracts[at]) == step_of(was)

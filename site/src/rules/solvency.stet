@@ -4,7 +4,7 @@ import ./settlement { Settlement, denied_to, left_with }
 
 // How much more than its capital a company keeps, or 0 if it copes or its capital isn't known.
 pub fn shortfall(company: Company, settlement: Settlement) -> Int {
-  claim result == excess_of(company, settlement)
+  claim result == kept_over_capital(company, settlement)
   claim never panics
 
   capital = company.capital else return 0
@@ -13,9 +13,9 @@ pub fn shortfall(company: Company, settlement: Settlement) -> Int {
 
 // The companies that keep more than their capital, worst first.
 pub fn overwhelmed(market: Market, settlement: Settlement) -> List<Company> {
-  claim is_permutation(result, market.companies.filter(it => excess_of(it, settlement) > 0))
+  claim is_permutation(result, market.companies.filter(it => kept_over_capital(it, settlement) > 0))
   claim every at in 1..result.size {
-    excess_of(result[at - 1], settlement) >= excess_of(result[at], settlement)
+    kept_over_capital(result[at - 1], settlement) >= kept_over_capital(result[at], settlement)
   }
 
   market.companies
@@ -27,31 +27,33 @@ pub fn overwhelmed(market: Market, settlement: Settlement) -> List<Company> {
 pub fn victims(market: Market, failure: Settlement, expected: Settlement) -> List<Company> {
   // Nobody that it falls back on, and leaves past their capital, goes unnamed.
   claim every company in market.companies {
-    if denied_to(company.id, failure.payments) > 0 and excess_of(company, failure) > 0 {
+    if denied_to(company.id, failure.payments) > 0 and kept_over_capital(company, failure) > 0 {
       result.has(company)
     }
   }
 
   // Nor does anybody who would have coped if everyone paid.
   claim every company in market.companies {
-    if excess_of(company, expected) == 0 and excess_of(company, failure) > 0 { result.has(company) }
+    if kept_over_capital(company, expected) == 0 and kept_over_capital(company, failure) > 0 {
+      result.has(company)
+    }
   }
 
   // It isn't blamed for one that copes, or for one that's past anyway and has nothing fall back.
   claim every company in result {
-    excess_of(company, failure) > 0
-      and (denied_to(company.id, failure.payments) > 0 or excess_of(company, expected) == 0)
+    kept_over_capital(company, failure) > 0
+      and (denied_to(company.id, failure.payments) > 0 or kept_over_capital(company, expected) == 0)
   }
 
   claim every at in 1..result.size {
-    excess_of(result[at - 1], failure) >= excess_of(result[at], failure)
+    kept_over_capital(result[at - 1], failure) >= kept_over_capital(result[at], failure)
   }
 
   overwhelmed(market, failure)
     .filter(it => failure.fell_back(it.id) > 0 or shortfall(it, expected) == 0)
 }
 
-pub spec fn excess_of(company: Company, settlement: Settlement) -> Int {
+pub spec fn kept_over_capital(company: Company, settlement: Settlement) -> Int {
   kept = left_with(company.id, settlement.flood, settlement.payments)
   if company.capital is some(capital) and kept > capital { kept - capital } else { 0 }
 }

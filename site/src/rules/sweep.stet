@@ -5,7 +5,8 @@ import ./money { Cents }
 import ./settlement { settle }
 import ./solvency { shortfall }
 
-const steps = 100
+// A flood is sampled at each end of this many equal parts of the range.
+const intervals = 100
 
 pub data Sample { flood: Cents, kept: Int, fell_back: Int }
 
@@ -17,7 +18,8 @@ pub data Curve {
 }
 
 pub fn sweep(market: Market, largest: Cents, failed: [CompanyId]) -> List<Curve> {
-  settlements = List.filled_by(steps + 1, step => settle(market, largest * step / steps, failed))
+  settlements =
+    List.filled_by(intervals + 1, at => settle(market, largest * at / intervals, failed))
   market.companies.map(company => Curve {
     company,
     samples: settlements.map(it => Sample {

@@ -32,11 +32,12 @@ test "a failed company's share falls back on those who bought its cover" {
 test "failures can be followed all the way back to the policyholders" {
   tab = open_tab("/")
   tab.click("What if it can't pay?")
-  for (name, excess) in [
+  for (name, over_capital) in [
     ("Alpine Retro", 80), ("Meridian Re", 60), ("Riverside Mutual", 110), ("Northgate Re", 20),
     ("Levee & County", 70), ("Harbor Home", 40),
   ] {
-    expect tab.texts(css(".prompt p")) == ["{name} is left with ${excess}M more than its capital."]
+    expect tab.texts(css(".prompt p"))
+      == ["{name} is left with ${over_capital}M more than its capital."]
     tab.click("Let it fail")
   }
 

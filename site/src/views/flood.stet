@@ -4,7 +4,7 @@ import ../model
 import ../rules/money
 import ../typed_flood
 
-const slider_steps = 200
+const slider_notches = 200
 
 pub view FloodControl() {
   live flood = model.scenario.flood
@@ -27,9 +27,9 @@ pub view FloodControl() {
         aria-label="Size of the flood"
         aria-valuetext={money.plain(@flood)}
         min="0"
-        max={slider_steps}
-        value={(@flood * slider_steps + @scale / 2) / @scale}
-        on.input={changes.slide_flood(@scale * value / slider_steps)}
+        max={slider_notches}
+        value={(@flood * slider_notches + @scale / 2) / @scale}
+        on.input={changes.slide_flood(@scale * value / slider_notches)}
         on.pointerup={history.end_slide()}
         on.keyup={history.end_slide()}
         on.blur={history.end_slide()}

@@ -108,7 +108,7 @@ view Account(company: Company) {
 
 view Burden(company: Company) {
   live fell_back = model.outcome.fell_back(company.id)
-  live excess = shortfall(company, model.outcome)
+  live over_capital = shortfall(company, model.outcome)
 
   <ul>
     if @fell_back > 0 {
@@ -117,8 +117,12 @@ view Burden(company: Company) {
     if model.has_failed(company.id) {
       <li class="muted">"It pays nothing, so it has nothing to claim."</li>
     } else if company.capital is some(capital) {
-      comparison = if @excess > 0 { "{money.rounded(@excess)} more than" } else { "within" }
-      <li class="capital" class.danger={@excess > 0} class.muted={@excess == 0}>
+      comparison = if @over_capital > 0 {
+        "{money.rounded(@over_capital)} more than"
+      } else {
+        "within"
+      }
+      <li class="capital" class.danger={@over_capital > 0} class.muted={@over_capital == 0}>
         "That's {comparison} its capital of {money.brief(capital)}."
       </li>
     }

@@ -20,8 +20,8 @@ pub view Prompt() {
       <p>"The flood falls first on the policyholders, and they have no cover yet."</p>
       <button class="primary" on.click={insure_policyholders()}>"Insure them"</button>
     } else if @worst is some(company) {
-      excess = money.rounded(shortfall(company, model.outcome))
-      <p><b>{company.name}</b> " is left with {excess} more than its capital."</p>
+      over_capital = money.rounded(shortfall(company, model.outcome))
+      <p><b>{company.name}</b> " is left with {over_capital} more than its capital."</p>
       <button class="danger" on.click={marks.set_failed(company.id, true)}>"Let it fail"</button>
     } else if not model.scenario.failed.is_empty() {
       unpaid = money.rounded(model.outcome.unpaid())

@@ -22,7 +22,7 @@ pub view RestingPlaces() {
 view Place(company: Company, largest: Int) {
   live kept = model.outcome.kept(company.id)
   live fell_back = model.outcome.fell_back(company.id)
-  live excess = shortfall(company, model.outcome)
+  live over_capital = shortfall(company, model.outcome)
 
   fn width(cents: Int) -> F64 { 100.0 * F64(cents) / F64(max(largest, 1)) }
 
@@ -37,8 +37,8 @@ view Place(company: Company, largest: Int) {
     if @fell_back > 0 {
       <small class="note">"{money.rounded(@fell_back)} fell back"</small>
     }
-    if @excess > 0 {
-      <small class="note">"{money.rounded(@excess)} over its capital"</small>
+    if @over_capital > 0 {
+      <small class="note">"{money.rounded(@over_capital)} over its capital"</small>
     }
   </li>
 }

@@ -5,11 +5,22 @@ import ../rules/money
 import ../rules/settlement { Payment }
 import ../selection
 
+// The dashed lines of a stream's current are at most this far apart, in the diagram's units. So a
+// thicker stream has more of them, and any that flows has at least one.
+const current_spacing = 16.0
+
+// That's enough for a stream that carries the whole flood.
+const max_currents = 20
+
+// Each line starts partway through ribbon.css's cycle of 1.6 seconds, by this much times the square
+// of its number. That scatters the dashes, which would otherwise run in rows or diagonals.
+const head_start_ms = 370
+
 // A click on a stream is only a shortcut. The keyboard reaches its contract through an account.
 pub view Ribbon(stream: Stream) {
   live payment = stream.payment
   live strand = selection.strands?.get(@payment.contract.id)
-  live currents = (stream.thickness / 16.0).ceil().to_int_clamped(0, 20)
+  live currents = (stream.thickness / current_spacing).ceil().to_int_clamped(0, max_currents)
 
   <g
     class="stream"
@@ -38,7 +49,7 @@ pub view Ribbon(stream: Stream) {
       <path
         class="current"
         d={stream.current((F64(line) + 0.5) / F64(@currents))}
-        style.animation-delay="{line * line * -370}ms"
+        style.animation-delay="{line * line * -head_start_ms}ms"
       />
     }
   </g>
