@@ -49,8 +49,16 @@ pub fn victims(market: Market, failure: Settlement, expected: Settlement) -> Lis
     kept_over_capital(result[at - 1], failure) >= kept_over_capital(result[at], failure)
   }
 
-  overwhelmed(market, failure)
-    .filter(it => failure.fell_back(it.id) > 0 or shortfall(it, expected) == 0)
+  // Any two are in order, and not just neighbors, so leaving some out keeps the order.
+  worst_first = overwhelmed(market, failure)
+  prove every later in 0..worst_first.size {
+    every earlier in 0..later {
+      kept_over_capital(worst_first[earlier], failure)
+        >= kept_over_capital(worst_first[later], failure)
+    }
+  }
+
+  worst_first.filter(it => failure.fell_back(it.id) > 0 or shortfall(it, expected) == 0)
 }
 
 pub spec fn kept_over_capital(company: Company, settlement: Settlement) -> Int {
